@@ -1,0 +1,24 @@
+# Notes
+
+## Open questions
+- **What does a leg ask for when several cheapest paths tie?** Here it asks for any of them. A list
+  may then spread traffic over the tied paths, and spends no entry on choosing one. An engineer who
+  wants one path writes its hops. The other reading, that the command picks one of the tied paths,
+  would make lists longer and refuse routes that fit.
+- **Can a link entry be used from afar?** Here it can't. The packet has to be at one of the link's
+  ends already, as with a local adjacency segment.
+- **Which entries count against a router's limit?** Here all of them do, including the one that
+  reaches the destination, and a link that leaves the first router. Routers that omit those have
+  room to spare, but no list is ever too long for one that doesn't.
+- **Is a route worked out again after a link fails?** Here it isn't. A list strays if it leaves the
+  paths that its route had on the intact network, even if the detour is now the cheapest.
+
+## Rules that must always hold
+1. On the intact network, every path that my list permits follows my route to its end, even when
+   costs tie.
+2. No shorter list would do that.
+3. If my route needs more entries than its first router supports, it's refused and never cut short.
+   If it fits, it isn't refused.
+4. A leg never touches a place that I told it to avoid, and is the cheapest that doesn't.
+5. When a link fails, I'm told of exactly those lists that would leave their routes or lose packets.
+6. A mistake in my files is reported with its line, and is never guessed at or skipped.
