@@ -1,0 +1,76 @@
+// A slow and obvious model of the spec, which works by listing every path. It shares only plain
+// records with the program, and calls none of its code except to build a Network.
+import random
+import ./network { Closed, Hop, Network, Router }
+
+pub data World { router_count: Size, hops: List<Hop> }
+
+// A small network. Its costs are low, so that many paths tie. It may have parallel links, links
+// whose directions cost different amounts, and routers that are cut off.
+pub fn random_world(edit rng: random.Rng) -> World {
+  router_count = 2 + rng.below(6)
+  highest_cost = 1 + rng.below(4)
+  var hops = List<Hop>()
+  for link in 0..router_count - 1 + rng.below(6) {
+    from = rng.below(router_count)
+    to = (from + 1 + rng.below(router_count - 1)) % router_count
+    cost = 1 + rng.below(highest_cost)
+    back = if rng.below(4) == 0 { 1 + rng.below(highest_cost) } else { cost }
+    hops.push(Hop { link, from, to, cost })
+    hops.push(Hop { link, from: to, to: from, cost: back })
+  }
+
+  World { router_count, hops }
+}
+
+pub fn World.link_count(self) -> Size { @hops.size / 2 }
+
+pub fn World.network(self, limit: Size = 99) -> Network {
+  var network = Network.new()
+  for router in 0..@router_count { network.add_router(Router { name: "r{router}", limit }) }
+  for pair in @hops.chunks(2) {
+    network.add_link("l{pair[0].link}", pair[0].from, pair[0].to, pair[0].cost, pair[1].cost)
+  }
+
+  network
+}
+
+// Closes a few places, but never `from` or `to`.
+pub fn World.random_closed(self, edit rng: random.Rng, from: Size, to: Size) -> Closed {
+  var closed = Closed {}
+  for _ in 0..rng.below(3) {
+    router = rng.below(@router_count)
+    if router != from and router != to {
+      closed.routers.push(router)
+    } else {
+      closed.links.push(rng.below(@link_count()))
+    }
+  }
+
+  closed
+}
+
+pub fn World.without(self, closed: Closed) -> World {
+  hops = @hops.filter(hop => {
+    not closed.links.has(hop.link)
+      and closed.routers.all(router => router != hop.from and router != hop.to)
+  })
+
+  World { router_count: @router_count, hops }
+}
+
+pub fn total_cost(path: [Hop]) -> Int { path.sum(hop => Int(hop.cost)) }
+
+// Every path that goes on from `so_far`, which ends at `at`, to `to`, and visits no router twice.
+fn World.simple_paths(self, so_far: List<Hop>, at: Size, to: Size) -> List<List<Hop>> {
+  if at == to { return [so_far] }
+  @hops
+    .filter(hop => hop.from == at and so_far.all(earlier => earlier.from != hop.to))
+    .flat_map(hop => @simple_paths(so_far + [hop], hop.to, to))
+}
+
+pub fn World.cheapest_paths(self, from: Size, to: Size) -> List<List<Hop>> {
+  paths = @simple_paths([], from, to)
+  least = paths.map(path => total_cost(path)).min()
+  paths.filter(path => total_cost(path) == least)
+}

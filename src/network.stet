@@ -1,0 +1,65 @@
+// The routers and links of a backbone.
+
+pub type RouterId = Size  // A position in `Network.routers`.
+pub type LinkId = Size    // A position in `Network.link_names`.
+
+// Routing protocols keep a link's cost in at most 32 bits. A cost of 0 would let packets loop.
+pub const max_cost = 4_294_967_295
+
+pub type Cost = Int where 1 <= it <= max_cost
+
+// `limit` is the number of entries that the router can put on a packet.
+pub data Router { name: Text, limit: Size }
+
+// One direction of a link.
+pub data Hop { link: LinkId, from: RouterId, to: RouterId, cost: Cost }
+
+pub type Network {
+  pub readonly routers: List<Router> = [],
+  pub readonly link_names: List<Text> = [],
+  pub readonly leaving: List<List<Hop>> = [],   // For each router, the hops that start there.
+  pub readonly entering: List<List<Hop>> = [],  // For each router, the hops that end there.
+}
+
+pub fn Network.new() -> Network { Network {} }
+
+pub fn Network.add_router(edit self, take router: Router) -> ignorable RouterId {
+  @routers.push(router)
+  @leaving.push([])
+  @entering.push([])
+  @routers.size - 1
+}
+
+// Adds a link that costs `cost` from `from` to `to`, and `back` in the other direction.
+pub fn Network.add_link(
+  edit self,
+  name: Str,
+  from: RouterId,
+  to: RouterId,
+  cost: Cost,
+  back: Cost,
+) -> ignorable LinkId {
+  link = @link_names.size
+  @link_names.push(name)
+  @add_hop(Hop { link, from, to, cost })
+  @add_hop(Hop { link, from: to, to: from, cost: back })
+  link
+}
+
+fn Network.add_hop(edit self, hop: Hop) {
+  require hop.from < @routers.size, hop.to < @routers.size
+
+  @leaving[hop.from].push(hop)
+  @entering[hop.to].push(hop)
+}
+
+pub fn Network.hops_between(self, from: RouterId, to: RouterId) -> List<Hop> {
+  @leaving[from].filter(hop => hop.to == to)
+}
+
+// Places that a path may not use, because a leg avoids them or because they've failed.
+pub data Closed { routers: List<RouterId> = [], links: List<LinkId> = [] }
+
+pub fn Closed.blocks(self, hop: Hop) -> Bool {
+  @links.has(hop.link) or @routers.has(hop.from) or @routers.has(hop.to)
+}
