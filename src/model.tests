@@ -2,6 +2,7 @@
 // records with the program, and calls none of its code except to build a Network.
 import random
 import ./network { Closed, Hop, Network, Router }
+import ./route { Leg, Step }
 
 pub data World { router_count: Size, hops: List<Hop> }
 
@@ -73,4 +74,48 @@ pub fn World.cheapest_paths(self, from: Size, to: Size) -> List<List<Hop>> {
   paths = @simple_paths([], from, to)
   least = paths.map(path => total_cost(path)).min()
   paths.filter(path => total_cost(path) == least)
+}
+
+pub data Request { from: Size, steps: List<Step> }
+
+// A few hops and legs, which may double back. A leg may have no path.
+pub fn World.random_request(self, edit rng: random.Rng) -> Request {
+  from = rng.below(@router_count)
+  var steps = List<Step>(), at = from
+  for _ in 0..1 + rng.below(4) {
+    hops = @hops.filter(hop => hop.from == at)
+    if rng.below(2) == 0 and rng.choice(hops) is some(hop) {
+      steps.push(:hop(hop))
+      at = hop.to
+    } else {
+      to = (at + 1 + rng.below(@router_count - 1)) % @router_count
+      steps.push(:leg(Leg { to, avoid: @random_closed(edit rng, at, to) }))
+      at = to
+    }
+  }
+
+  Request { from, steps }
+}
+
+fn joined(firsts: [List<Hop>], seconds: [List<Hop>]) -> List<List<Hop>> {
+  firsts.flat_map(first => seconds.map(second => first + second))
+}
+
+// Every path that follows the request. There are none if one of its legs has no path.
+pub fn World.wanted_paths(self, request: Request) -> List<List<Hop>> {
+  var paths: List<List<Hop>> = [[]], at = request.from
+  for step in request.steps {
+    match step {
+      :hop(hop) => {
+        paths = joined(paths, [[hop]])
+        at = hop.to
+      }
+      :leg(leg) => {
+        paths = joined(paths, @without(leg.avoid).cheapest_paths(at, leg.to))
+        at = leg.to
+      }
+    }
+  }
+
+  paths
 }
