@@ -31,6 +31,10 @@ pub fn paths_from(network: Network, from: RouterId, closed: Closed) -> CheapestP
   CheapestPaths { from, closed, costs }
 }
 
+pub fn CheapestPaths.cost_to(self, router: RouterId) -> Int {
+  @costs[router] else panic("only a reachable router's cost is asked for")
+}
+
 // Whether some cheapest path ends with this hop.
 pub fn CheapestPaths.use_hop(self, hop: Hop) -> Bool {
   @costs[hop.from] is some(before)

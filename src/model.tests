@@ -1,6 +1,7 @@
 // A slow and obvious model of the spec, which works by listing every path. It shares only plain
 // records with the program, and calls none of its code except to build a Network.
 import random
+import ./entries { Entry }
 import ./network { Closed, Hop, Network, Router }
 import ./route { Leg, Step }
 
@@ -118,4 +119,51 @@ pub fn World.wanted_paths(self, request: Request) -> List<List<Hop>> {
   }
 
   paths
+}
+
+// Every path on which forwarding may send a packet that carries the list. There are none if the
+// packet is dropped.
+pub fn World.permitted_paths(self, from: Size, list: [Entry]) -> List<List<Hop>> {
+  var paths: List<List<Hop>> = [[]], at = from
+  for entry in list {
+    match entry {
+      :waypoint(router) => {
+        paths = joined(paths, @cheapest_paths(at, router))
+        at = router
+      }
+      :link(hop) => {
+        if hop.from != at or not @hops.has(hop) { return [] }
+        paths = joined(paths, [[hop]])
+        at = hop.to
+      }
+    }
+  }
+
+  paths
+}
+
+fn starts_with(path: [Hop], start: [Hop]) -> Bool { path.first_items(start.size) == start }
+
+// Tries every list of each size in turn, apart from those whose first entries have already strayed.
+pub fn World.fewest_entries(self, from: Size, wanted: [List<Hop>]) -> Int {
+  var every_entry = @hops.map(hop => Entry.link(hop))
+  for router in 0..@router_count { every_entry.push(:waypoint(router)) }
+
+  // Lists that permit the same paths can be continued in the same ways, so one of them will do.
+  var lists: List<List<Entry>> = [[]], tried = Set<List<List<Hop>>>()
+  loop {
+    var longer_lists = List<List<Entry>>()
+    for list in lists {
+      for entry in every_entry {
+        paths = @permitted_paths(from, list + [entry])
+        if paths.is_empty() or not tried.add(paths) { continue }
+        if paths.all(path => wanted.has(path)) { return list.size + 1 }
+        if paths.all(path => wanted.any(whole => starts_with(whole, path))) {
+          longer_lists.push(list + [entry])
+        }
+      }
+    }
+
+    lists = longer_lists
+  }
 }

@@ -41,8 +41,7 @@ fn Route.add_leg(edit self, network: Network, leg: Leg) {
   paths = cheapest.paths_from(network, @end.router, leg.avoid)
   cost = paths.costs[leg.to] else fail NoPath { from: @end.router, leg }
   for hop in paths.hops_to(network, leg.to) {
-    before = paths.costs[hop.from] else panic("a hop of a path starts at a reachable router")
-    @moves.add(Move { spent: @end.spent + before, hop })
+    @moves.add(Move { spent: @end.spent + paths.cost_to(hop.from), hop })
   }
 
   @end = Spot { router: leg.to, spent: @end.spent + cost }

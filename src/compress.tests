@@ -1,0 +1,71 @@
+import random
+import ./entries { Entry }
+import ./model { World }
+import ./network { Closed, Hop }
+import ./route { Leg, Step, resolve }
+
+test "a list is faithful, is as short as any, and is refused just if it's too long" (seed: u64) {
+  var rng = random.new(seed)
+  world = model.random_world(edit rng)
+  for _ in 0..5 {
+    request = world.random_request(edit rng)
+    wanted = world.wanted_paths(request)
+    if wanted.is_empty() { continue }
+    fewest = world.fewest_entries(request.from, wanted)
+    route = resolve(world.network(), request.from, request.steps)
+
+    list = compress(world.network(limit: fewest), route).map(segment => segment.entry)
+    permitted = world.permitted_paths(request.from, list)
+    expect list.size == fewest
+    expect not permitted.is_empty() and permitted.all(path => wanted.has(path))
+    expect compress(world.network(limit: fewest - 1), route) fails TooManyEntries { .. }
+  }
+}
+
+// Each link is (one end, the other end, its cost).
+fn world_of(router_count: Size, links: [(Int, Int, Int)]) -> World {
+  var hops = List<Hop>()
+  for link, (from, to, cost) in links {
+    hops.extend([Hop { link, from, to, cost }, Hop { link, from: to, to: from, cost }])
+  }
+
+  World { router_count, hops }
+}
+
+fn list_for(world: World, steps: [Step]) -> List<Entry> {
+  network = world.network()
+  compress(network, resolve(network, 0, steps)).map(segment => segment.entry)
+}
+
+fn square() -> World { world_of(4, [(0, 1, 1), (1, 3, 1), (0, 2, 1), (2, 3, 1)]) }
+
+test "a tied path that leaves the route costs an entry" {
+  world = square()
+  expect list_for(world, [:hop(world.hops[0]), :hop(world.hops[2])]) == [:waypoint(1), :waypoint(3)]
+}
+
+test "tied paths that all follow the route cost nothing" {
+  expect list_for(square(), [:leg(Leg { to: 3, avoid: Closed {} })]) == [:waypoint(3)]
+}
+
+test "only a link entry can choose between equal parallel links, or take a dear link" {
+  parallel = world_of(2, [(0, 1, 1), (0, 1, 1)])
+  expect list_for(parallel, [:hop(parallel.hops[2])]) == [:link(parallel.hops[2])]
+
+  dear = world_of(3, [(0, 2, 5), (0, 1, 1), (1, 2, 1)])
+  expect list_for(dear, [:hop(dear.hops[0])]) == [:link(dear.hops[0])]
+}
+
+test "a route that doubles back isn't cut at its first visit to the destination" {
+  line = world_of(2, [(0, 1, 1)])
+  expect list_for(line, [:hop(line.hops[0]), :hop(line.hops[1]), :hop(line.hops[0])])
+    == [:waypoint(1), :waypoint(0), :waypoint(1)]
+}
+
+test "the entry that gets furthest isn't always the best" {
+  // Around router 4, the paths 0 1 2 5 and 0 3 5 tie. One entry gets as far as 1, but two more are
+  // needed from there, because the way from 1 to 2 through 4 is as cheap as the direct one.
+  world = world_of(6, [(0, 1, 5), (1, 2, 2), (2, 5, 2), (1, 4, 1), (4, 2, 1), (0, 3, 1), (3, 5, 8)])
+  leg = Leg { to: 5, avoid: Closed { routers: [4] } }
+  expect list_for(world, [:leg(leg)]) == [:waypoint(3), :waypoint(5)]
+}
