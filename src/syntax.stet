@@ -1,0 +1,148 @@
+// Reads the declarations in a file. Their names are looked up later, once every file has been read.
+import scan { Scanner }
+import ./network { Cost, max_cost }
+
+// A place in one of the input files, which are numbered from 0. `offset` counts bytes.
+pub data Position { file: Size, offset: Size }
+
+pub data Mistake { at: Position, message: Text }
+
+pub data Name { text: Text, at: Position }
+pub data Router { name: Name, limit: Size }
+pub data Link { name: Name, from: Name, to: Name, cost: Cost, back: Cost }
+pub data Route { name: Name, from: Name, steps: List<Step> }
+
+pub type Step = hop(to: Name, via: Name?) | leg(to: Name, avoid: List<Name>)
+
+pub data Declarations {
+  routers: List<Router> = [],
+  links: List<Link> = [],
+  routes: List<Route> = [],
+}
+
+// No name may be one of these, so that an unfinished declaration can't swallow the next one.
+const reserved_words: List<Text> = ["router", "link", "stretch", "route"]
+
+const word_bytes = ascii_set_where(c => c is 'a'..='z' | 'A'..='Z' | '0'..='9' | '_' | '.' | '-')
+
+type Parser { scanner: Scanner, file: Size }
+
+// Skips any space and comments, and returns where the next token starts.
+fn Parser.position(edit self) -> Position {
+  _ = @scanner.skip_to_token()
+  Position { file: @file, offset: @scanner.offset() }
+}
+
+// Returns the next word without consuming it. In "a->b", the word is "a".
+fn Parser.peek_word(edit self) -> Text {
+  _ = @scanner.skip_to_token()
+  var ahead = copy @scanner
+  word = ahead.eat_while(word_bytes)
+  if ahead.eat(">") { word.trim_suffix("-") } else { word }
+}
+
+fn Parser.eat_word(edit self, word: Str) -> Bool { @peek_word() == word and @scanner.eat(word) }
+
+fn Parser.expected(edit self, wanted: Str) -> Mistake {
+  word = @peek_word()
+  found = match @scanner.peek() {
+    none => "the end of the file"
+    some(_) if not word.is_empty() => "'{word}'"
+    some(_) if @scanner.rest.starts_with("->") => "'->'"
+    some(_) if @scanner.rest.starts_with("~>") => "'~>'"
+    some(character) => "'{character}'"
+  }
+
+  Mistake { at: @position(), message: "expected {wanted}, but found {found}" }
+}
+
+fn Parser.name(edit self, wanted: Str) -> Name {
+  name = Name { text: @peek_word(), at: @position() }
+  if name.text.is_empty() or name.text.starts_with("-") or reserved_words.has(name.text) {
+    fail @expected(wanted)
+  }
+
+  _ = @scanner.eat(name.text)
+  name
+}
+
+fn Parser.names(edit self, wanted: Str) -> List<Name> {
+  var names: List<Name> = [@name(wanted)]
+  while @scanner.eat_token(",") { names.push(@name(wanted)) }
+  names
+}
+
+fn Parser.number(edit self, wanted: Str, low: Int, high: Int) -> Int {
+  word = @peek_word()
+  if word.to_int() is some(number) and low <= number <= high and @scanner.eat(word) {
+    return number
+  }
+
+  fail @expected("{wanted} from {low} to {high}")
+}
+
+// The name that a declaration defines, with its equals sign.
+fn Parser.defined_name(edit self, wanted: Str) -> Name {
+  name = @name(wanted)
+  if not @scanner.eat_token("=") { fail @expected("'='") }
+  name
+}
+
+// router NAME, ... limit NUMBER
+fn Parser.routers(edit self) -> List<Router> {
+  names = @names("a name for the router")
+  if not @eat_word("limit") { fail @expected("'limit'") }
+  limit = @number("a limit", 0, Int(u32.max_value()))
+  names.map(name => Router { name, limit })
+}
+
+// link NAME = ROUTER ROUTER cost NUMBER [back NUMBER]
+fn Parser.link(edit self) -> Link {
+  name = @defined_name("a name for the link")
+  from = @name("a router")
+  to = @name("a router")
+  if not @eat_word("cost") { fail @expected("'cost'") }
+  cost = @number("a cost", 1, max_cost)
+  back = if @eat_word("back") { @number("a cost", 1, max_cost) } else { cost }
+  Link { name, from, to, cost, back }
+}
+
+// -> ROUTER [via LINK], or ~> ROUTER [avoid PLACE, ...]
+fn Parser.step(edit self) -> Step? {
+  if @scanner.eat_token("->") {
+    to = @name("a router")
+    return :hop(to, if @eat_word("via") { @name("a link") } else { none })
+  }
+
+  if @scanner.eat_token("~>") {
+    to = @name("a router")
+    return :leg(to, if @eat_word("avoid") { @names("a router or a link") } else { [] })
+  }
+
+  none
+}
+
+// route NAME = ROUTER STEP...
+fn Parser.route(edit self) -> Route {
+  name = @defined_name("a name for the route")
+  from = @name("a router")
+  var steps = List<Step>()
+  while @step() is some(step) { steps.push(step) }
+  Route { name, from, steps }
+}
+
+// Adds the declarations in one file's text.
+pub fn Declarations.read(edit self, file: Size, text: Str) {
+  var parser = Parser { scanner: scan.new(text, scan.Comments { line: "#" }), file }
+  while parser.scanner.skip_to_token() is not none {
+    if parser.eat_word("router") {
+      @routers.append(parser.routers())
+    } else if parser.eat_word("link") {
+      @links.push(parser.link())
+    } else if parser.eat_word("route") {
+      @routes.push(parser.route())
+    } else {
+      fail parser.expected("'router', 'link' or 'route'")
+    }
+  }
+}

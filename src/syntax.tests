@@ -1,0 +1,47 @@
+fn parse(text: Str) -> Declarations {
+  var declarations = Declarations {}
+  declarations.read(0, text)
+  declarations
+}
+
+// The mistake's byte offset and message.
+fn mistake_in(text: Str) -> Text {
+  _ = parse(text) catch mistake { return "{mistake.at.offset}: {mistake.message}" }
+  "no mistake"
+}
+
+test "routers share a limit, and a link costs the same both ways unless it says otherwise" {
+  parsed = parse("router a, b-1.x limit 3 # two\r\nlink l = a b cost 5\nlink m = a b cost 5 back 7")
+  expect parsed.routers.map(router => "{router.name.text} {router.limit}") == ["a 3", "b-1.x 3"]
+  expect parsed.links.map(link => (link.cost, link.back)) == [(5, 5), (5, 7)]
+}
+
+test "a route needs no spaces around its arrows, and may run over several lines" {
+  route = parse("route r=a-1->b via l->c\n  # onward\n  ~>d avoid x,y").routes[0]
+  expect route.from.text == "a-1" and route.steps.size == 3
+  expect route.steps[0] is :hop(to, some(via)) and to.text == "b" and via.text == "l"
+  expect route.steps[1] is :hop(_, none)
+  expect route.steps[2] is :leg(_, avoid) and avoid.map(name => name.text) == ["x", "y"]
+}
+
+test "a cost has to be a whole number in range" {
+  cost = each("0", "-1", "1.5", "4294967296", "99999999999999999999", "5km")
+  expect mistake_in("link l = a b cost {cost}")
+    == "18: expected a cost from 1 to 4294967295, but found '{cost}'"
+  expect mistake_in("link l = a b cost 4294967295 back 1") == "no mistake"
+}
+
+test "a mistake says what was expected, and where" {
+  expect mistake_in("router a") == "8: expected 'limit', but found the end of the file"
+  expect mistake_in("router a limit -1")
+    == "15: expected a limit from 0 to 4294967295, but found '-1'"
+  expect mistake_in("router é limit 1") == "7: expected a name for the router, but found 'é'"
+  expect mistake_in("link a b cost 1") == "7: expected '=', but found 'b'"
+  expect mistake_in("link l = a -> b cost 1") == "11: expected a router, but found '->'"
+  expect mistake_in("route r = a ->\nroute s = a") == "15: expected a router, but found 'route'"
+}
+
+test "a place to avoid is never dropped for want of a comma, or after an explicit hop" {
+  expect mistake_in("route r = a ~> b avoid x y").ends_with("but found 'y'")
+  expect mistake_in("route r = a -> b avoid x").ends_with("but found 'avoid'")
+}
