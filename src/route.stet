@@ -11,6 +11,13 @@ pub data Leg { to: RouterId, avoid: Closed }
 
 pub type Step = hop(Hop) | leg(Leg)
 
+pub fn Step.end(self) -> RouterId {
+  match self {
+    :hop(hop) => hop.to
+    :leg(leg) => leg.to
+  }
+}
+
 // A point on a route: a router, and the cost of the route up to there.
 pub data Spot { router: RouterId, spent: Int }
 

@@ -1,0 +1,59 @@
+// The network comes last, since a name may be used before it's declared.
+fn plan_of(text: Str) -> Plan {
+  var declarations = Declarations {}
+  declarations.read(0, text)
+  declarations.read(1, """
+    link ab = a b cost 1 back 2
+    link bc1 = b c cost 3
+    link bc2 = c b cost 4
+    router a, b, c, d limit 3
+    """)
+  check(declarations)
+}
+
+// The mistake's byte offset and message.
+fn mistake_in(text: Str) -> Text {
+  _ = plan_of(text) catch mistake { return "{mistake.at.offset}: {mistake.message}" }
+  "no mistake"
+}
+
+test "a route's names become hops and legs" {
+  expect plan_of("route r = b -> a ~> c avoid bc1, d -> b via bc2").requests == [
+    Request {
+      name: "r",
+      from: 1,
+      steps: [
+        :hop(Hop { link: 0, from: 1, to: 0, cost: 2 }),
+        :leg(Leg { to: 2, avoid: Closed { routers: [3], links: [1] } }),
+        :hop(Hop { link: 2, from: 2, to: 1, cost: 4 }),
+      ],
+    },
+  ]
+}
+
+test "a name has to be declared once, and be of the right kind" {
+  expect mistake_in("route a = a -> b") == "6: 'a' is also the name of a router"
+  expect mistake_in("router x, x limit 1") == "10: 'x' is also the name of a router"
+  expect mistake_in("link l = a x cost 1") == "11: no router is named 'x'"
+  expect mistake_in("route r = a ~> c avoid B") == "23: no router or link is named 'B'"
+  expect mistake_in("route r = a ~> c avoid r") == "23: 'r' is a route, not a router or link"
+  expect mistake_in("route r = a -> ab") == "15: 'ab' is a link, not a router"
+}
+
+test "an explicit hop has to mean exactly one link" {
+  expect mistake_in("route r = a -> c")
+    == "15: no link joins a and c (for the cheapest way, write ~>)"
+  expect mistake_in("route r = b -> c")
+    == "15: several links join b and c, so add 'via bc1' or 'via bc2'"
+  expect mistake_in("route r = b -> c via ab") == "21: link ab doesn't join b and c"
+}
+
+test "links, legs and routes have to go somewhere" {
+  expect mistake_in("link l = a a cost 1") == "11: a link has to join two different routers"
+  expect mistake_in("route r = a") == "10: expected a step after a"
+  expect mistake_in("route r = a ~> a") == "15: this leg starts and ends at a"
+
+  end = each("a", "c")
+  expect mistake_in("route r = a ~> c avoid {end}")
+    == "23: this leg can't avoid {end}, which is one of its ends"
+}
