@@ -1,0 +1,109 @@
+// Compiles each route of a plan, and says what came of it.
+import unicode
+import ./cheapest
+import ./compress { TooManyEntries }
+import ./entries { Entry, Segment }
+import ./network { Closed, Hop, Network, RouterId }
+import ./plan { Plan, Request }
+import ./route { NoPath }
+
+// `is_clean` is false if a route needs the engineer's attention.
+pub data Report { text: Text, is_clean: Bool }
+
+data Refusal { reason: Text }
+
+// Writes a path as a route would be written, so that it can be pasted into one.
+fn path_text(network: Network, from: RouterId, path: [Hop]) -> Text {
+  var text = network.routers[from].name
+  for hop in path {
+    text.add(" -> {network.routers[hop.to].name}")
+    if network.hops_between(hop.from, hop.to).size > 1 {
+      text.add(" via {network.link_names[hop.link]}")
+    }
+  }
+
+  text
+}
+
+// Shows one of the cheapest paths, and the other links of those that tie with it.
+fn cheapest_paths_text(network: Network, from: RouterId, to: RouterId, closed: Closed) -> Text {
+  paths = cheapest.paths_from(network, from, closed)
+  path = paths.one_path_to(network, to)
+  shown = Set.of(path)
+  others = paths.hops_to(network, to).filter(hop => not shown.has(hop))
+
+  text = path_text(network, from, path)
+  if others.is_empty() { return text }
+  names = others.map(hop => network.link_names[hop.link]).sorted()
+  "{text} (tied paths also use {names.join(", ")})"
+}
+
+fn entry_text(network: Network, entry: Entry) -> Text {
+  match entry {
+    :waypoint(router) => "waypoint {network.routers[router].name}"
+    :link(hop) => "link {network.link_names[hop.link]}"
+  }
+}
+
+// One line for each segment, with its entry and where that takes a packet.
+fn segments_text(network: Network, segments: [Segment], closed: Closed) -> Text {
+  rows: List<List<Text>> = segments.map(segment => [
+    "  {entry_text(network, segment.entry)}",
+    match segment.entry {
+      :waypoint(router) => cheapest_paths_text(network, segment.from.router, router, closed)
+      :link(hop) => path_text(network, hop.from, [hop])
+    },
+  ])
+
+  unicode.format_table(rows, [])
+}
+
+fn no_path_text(network: Network, problem: NoPath) -> Text {
+  ends = "{network.routers[problem.from].name} to {network.routers[problem.leg.to].name}"
+  avoided = problem.leg.avoid.routers.map(router => network.routers[router].name)
+    + problem.leg.avoid.links.map(link => network.link_names[link])
+  if avoided.is_empty() {
+    "no path leads from {ends}"
+  } else {
+    "no path from {ends} avoids {avoided.join(", ")}"
+  }
+}
+
+fn list_for(network: Network, request: Request) -> List<Segment> {
+  compress.compress(network, route.resolve(network, request.from, request.steps)) catch e {
+    reason = match e {
+      NoPath(problem) => no_path_text(network, problem)
+      TooManyEntries(problem) => {
+        needed = problem.needed.with_noun("entry", "entries")
+        "it needs {needed}, and {network.routers[request.from].name} supports {problem.limit}"
+      }
+    }
+
+    fail Refusal { reason }
+  }
+}
+
+// Describes the list of each route in turn, or says why it has none.
+fn report_each(plan: Plan, describe: fn([Segment]) -> Report) -> Report {
+  var whole = Report { text: "", is_clean: true }
+  for request in plan.requests {
+    part = describe(list_for(plan.network, request)) catch refusal {
+      Report { text: "refused: {refusal.reason}\n", is_clean: false }
+    }
+
+    whole.text.add("{request.name}: {part.text}")
+    if not part.is_clean { whole.is_clean = false }
+  }
+
+  whole
+}
+
+fn describe_list(network: Network, list: [Segment]) -> Report {
+  first = network.routers[list[0].from.router]
+  end = list[list.size - 1].to
+  heading = "{first.name} to {network.routers[end.router].name}, cost {end.spent}"
+  usage = "{list.size} of {first.limit.with_noun("entry", "entries")}"
+  Report { text: "{heading}, {usage}\n{segments_text(network, list, Closed {})}", is_clean: true }
+}
+
+pub fn lists(plan: Plan) -> Report { report_each(plan, list => describe_list(plan.network, list)) }
