@@ -81,6 +81,37 @@ test "only the first router's limit counts" with scenarios {
   })
 }
 
+test "a route that doubles itself 80 times is refused without being written out" with scenarios {
+  var routes = "stretch s0 = a -> b -> a\nroute huge = s80\n"
+  for level in 0..80 { routes.add("stretch s{level + 1} = s{level} + s{level}\n") }
+  with_tool(() => {
+    expect compile(routes) == CommandResult {
+      exit_code: 1,
+      stdout: "huge: refused: it needs more than the 2 entries that a supports\n",
+    }
+  })
+}
+
+test "an entry can span the joins between stretches" with scenarios {
+  with_tool(() => {
+    write_file(
+      "line",
+      """
+        router a, b, c, d limit 1
+        link ab = a b cost 1
+        link bc = b c cost 1
+        link cd = c d cost 1
+        stretch west = a -> b
+        stretch east = c ~> d
+        route r = west -> c + east
+        """,
+    )
+    expect run_command("compile line") == CommandResult {
+      stdout: "r: a to d, cost 3, 1 of 1 entry\n  waypoint d  a -> b -> c -> d\n",
+    }
+  })
+}
+
 test "a mistake is reported with its file and line, and no list is printed" with scenarios {
   with_tool(() => {
     expect compile("route fine = a -> b\nroute r = a ~> d avoid x")
@@ -102,7 +133,8 @@ test "a file may be empty, or start with a byte-order mark" with scenarios {
 // Changes one byte of a valid input, or truncates the input there.
 test "damaged input is compiled or reported, and never crashes" (position: u16, new_byte: u8?)
     with scenarios {
-  var input = concat([square, "\nroute r = a -> b ~> d avoid c, ac -> e via de1 # Done."])
+  var input =
+    concat([square, "\nstretch s = d -> e via de1\nroute r = a -> b ~> d avoid c, ac + s # Done."])
   index = Int(position) % input.size
   if new_byte is some(byte) { input[index] = byte } else { input.truncate(index) }
   with_tool(() => {

@@ -1,14 +1,16 @@
 // Turns declarations into a network and the routes wanted on it. It looks up every name, and
 // reports any mistake that can be seen without finding a path.
+import graph
 import ./network { Closed, Hop, LinkId, Network, Router, RouterId }
-import ./route { Leg, Step }
+import ./route { Leg }
+import ./stretches { Course, Part, StretchId, Stretches }
 import ./syntax { Declarations, Mistake, Name }
 
-pub data Request { name: Text, from: RouterId, steps: List<Step> }
+pub data Request { name: Text, course: Course }
 
-pub data Plan { network: Network, requests: List<Request> }
+pub data Plan { network: Network, stretches: Stretches, requests: List<Request> }
 
-type Kind = router | link | route
+type Kind = router | link | stretch | route
 
 // What a name stands for. `id` is its position among the declarations of its kind.
 data Meaning { kind: Kind, id: Size }
@@ -30,6 +32,7 @@ fn Names.of(declarations: Declarations) -> Names {
   var names = Names { meanings: Map() }
   for id, router in declarations.routers { names.define(router.name, :router, id) }
   for id, link in declarations.links { names.define(link.name, :link, id) }
+  for id, stretch in declarations.stretches { names.define(stretch.name, :stretch, id) }
   for id, route in declarations.routes { names.define(route.name, :route, id) }
   names
 }
@@ -65,8 +68,8 @@ fn build_network(declarations: Declarations, names: Names) -> Network {
   network
 }
 
-// Checks the steps of routes against the network.
-type Checker { network: Network, names: Names }
+// Checks steps against the network, and against the stretches that have been checked so far.
+type Checker { network: Network, names: Names, stretches: Stretches }
 
 fn Checker.hop(self, from: RouterId, to: Name, via: Name?) -> Hop {
   hops = @network.hops_between(from, @names.id(to, :router))
@@ -106,29 +109,83 @@ fn Checker.leg(self, from: RouterId, to: Name, avoid: [Name]) -> Leg {
   leg
 }
 
-fn Checker.request(self, route: syntax.Route) -> Request {
-  from = @names.id(route.from, :router)
-  if route.steps.is_empty() {
-    fail mistake(route.from, "expected a step after {route.from.text}")
+fn Checker.stretch(self, from: RouterId, name: Name) -> StretchId {
+  id = @names.id(name, :stretch)
+  start = @stretches[id].from
+  if start != from {
+    (there, here) = (@network.routers[start].name, @network.routers[from].name)
+    fail mistake(name, "{name.text} starts at {there}, but what comes before it ends at {here}")
   }
 
-  var steps = List<Step>(), at = from
-  for written in route.steps {
-    step: Step = match written {
-      :hop(to, via) => :hop(@hop(at, to, via))
-      :leg(to, avoid) => :leg(@leg(at, to, avoid))
+  id
+}
+
+fn Checker.course(self, written: syntax.Course) -> Course {
+  start = @names.meaning(written.from, [:router, :stretch])
+  var course = if start.kind == :router {
+    Course { from: start.id, to: start.id, parts: [] }
+  } else {
+    Course {
+      from: @stretches[start.id].from,
+      to: @stretches[start.id].to,
+      parts: [:stretch(start.id)],
+    }
+  }
+
+  for step in written.steps {
+    part: Part = match step {
+      :hop(to, via) => :step(:hop(@hop(course.to, to, via)))
+      :leg(to, avoid) => :step(:leg(@leg(course.to, to, avoid)))
+      :stretch(name) => :stretch(@stretch(course.to, name))
     }
 
-    at = step.end()
-    steps.push(step)
+    course.to = match part {
+      :step(checked) => checked.end()
+      :stretch(id) => @stretches[id].to
+    }
+
+    course.parts.push(part)
   }
 
-  Request { name: route.name.text, from, steps }
+  if course.parts.is_empty() {
+    fail mistake(written.from, "expected a step after {written.from.text}")
+  }
+
+  course
+}
+
+fn stretches_used_by(written: syntax.Course, names: Names) -> List<StretchId> {
+  start = names.meaning(written.from, [:router, :stretch])
+  var used: List<StretchId> = if start.kind == :stretch { [start.id] } else { [] }
+  for step in written.steps {
+    if step is :stretch(name) { used.push(names.id(name, :stretch)) }
+  }
+
+  used
+}
+
+// Puts each stretch after those that it uses.
+fn checking_order(stretches: [syntax.Course], names: Names) -> List<u32> {
+  uses = stretches.map(stretch => stretches_used_by(stretch, names))
+  graph.Graph.of(uses, (edges, used) => edges.add_all(used)).reverse_toposort() catch cycle {
+    first = stretches[cycle.nodes[0]].name
+    chain = cycle.nodes.map(id => stretches[id].name.text).join(" uses ")
+    fail mistake(first, "a stretch can't contain itself, but {chain} uses {first.text}")
+  }
 }
 
 pub fn check(declarations: Declarations) -> Plan {
   names = Names.of(declarations)
-  checker = Checker { network: build_network(declarations, names), names }
-  requests = declarations.routes.map(route => checker.request(route))
-  Plan { network: checker.network, requests }
+  order = checking_order(declarations.stretches, names)
+  var checker = Checker { network: build_network(declarations, names), names, stretches: Map() }
+  for id in order {
+    checker.stretches[id] = checker.course(declarations.stretches[id])
+  }
+
+  requests = declarations.routes.map(route => Request {
+    name: route.name.text,
+    course: checker.course(route),
+  })
+
+  Plan { network: checker.network, stretches: checker.stretches, requests }
 }

@@ -1,3 +1,5 @@
+import ./route { Step }
+
 // The network comes last, since a name may be used before it's declared.
 fn plan_of(text: Str) -> Plan {
   var declarations = Declarations {}
@@ -17,18 +19,41 @@ fn mistake_in(text: Str) -> Text {
   "no mistake"
 }
 
+fn steps_of_first_route(text: Str) -> List<Step>? {
+  plan = plan_of(text)
+  plan.requests[0].course.steps(plan.stretches, 99)
+}
+
 test "a route's names become hops and legs" {
-  expect plan_of("route r = b -> a ~> c avoid bc1, d -> b via bc2").requests == [
-    Request {
-      name: "r",
-      from: 1,
-      steps: [
-        :hop(Hop { link: 0, from: 1, to: 0, cost: 2 }),
-        :leg(Leg { to: 2, avoid: Closed { routers: [3], links: [1] } }),
-        :hop(Hop { link: 2, from: 2, to: 1, cost: 4 }),
-      ],
-    },
+  expected: List<Step> = [
+    :hop(Hop { link: 0, from: 1, to: 0, cost: 2 }),
+    :leg(Leg { to: 2, avoid: Closed { routers: [3], links: [1] } }),
+    :hop(Hop { link: 2, from: 2, to: 1, cost: 4 }),
   ]
+
+  expect steps_of_first_route("route r = b -> a ~> c avoid bc1, d -> b via bc2") == expected
+}
+
+test "a stretch means the same as its steps, however it's nested, repeated or ordered" {
+  with_stretches = """
+    route r = tour + out -> b via bc2
+    stretch tour = out ~> a avoid d
+    stretch out = a -> b + cable
+    stretch cable = b -> c via bc1
+    """
+  expect steps_of_first_route(with_stretches) == steps_of_first_route(
+    "route r = a -> b -> c via bc1 ~> a avoid d -> b -> c via bc1 -> b via bc2"
+  )
+}
+
+test "a stretch has to join on, can't contain itself, and is checked even if it's unused" {
+  expect mistake_in("route r = a -> b + s stretch s = a -> b")
+    == "19: s starts at a, but what comes before it ends at b"
+  expect mistake_in("stretch s = s") == "8: a stretch can't contain itself, but s uses s"
+  expect mistake_in("stretch s = a -> b + t stretch t = s")
+    == "8: a stretch can't contain itself, but s uses t uses s"
+  expect mistake_in("stretch s = a -> x") == "17: no router is named 'x'"
+  expect mistake_in("route r = a + b") == "14: 'b' is a router, not a stretch"
 }
 
 test "a name has to be declared once, and be of the right kind" {

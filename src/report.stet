@@ -4,8 +4,9 @@ import ./cheapest
 import ./compress { TooManyEntries }
 import ./entries { Entry, Segment }
 import ./network { Closed, Hop, Network, RouterId }
-import ./plan { Plan, Request }
+import ./plan { Plan }
 import ./route { NoPath }
+import ./stretches { Course }
 
 // `is_clean` is false if a route needs the engineer's attention.
 pub data Report { text: Text, is_clean: Bool }
@@ -69,14 +70,24 @@ fn no_path_text(network: Network, problem: NoPath) -> Text {
   }
 }
 
-fn list_for(network: Network, request: Request) -> List<Segment> {
-  compress.compress(network, route.resolve(network, request.from, request.steps)) catch e {
+fn entry_count(count: Int) -> Text { count.with_noun("entry", "entries") }
+
+fn list_for(plan: Plan, course: Course) -> List<Segment> {
+  network = plan.network
+  first = network.routers[course.from]
+
+  // An entry covers fewer hops than there are routers, so a route with more steps than this can't
+  // fit. Its exact need isn't worked out.
+  max_steps = (first.limit + 1) * network.routers.size
+  steps = course.steps(plan.stretches, max_steps) else fail Refusal {
+    reason: "it needs more than the {entry_count(first.limit)} that {first.name} supports",
+  }
+
+  compress.compress(network, route.resolve(network, course.from, steps)) catch e {
     reason = match e {
       NoPath(problem) => no_path_text(network, problem)
-      TooManyEntries(problem) => {
-        needed = problem.needed.with_noun("entry", "entries")
-        "it needs {needed}, and {network.routers[request.from].name} supports {problem.limit}"
-      }
+      TooManyEntries(problem) =>
+        "it needs {entry_count(problem.needed)}, and {first.name} supports {problem.limit}"
     }
 
     fail Refusal { reason }
@@ -87,7 +98,7 @@ fn list_for(network: Network, request: Request) -> List<Segment> {
 fn report_each(plan: Plan, describe: fn([Segment]) -> Report) -> Report {
   var whole = Report { text: "", is_clean: true }
   for request in plan.requests {
-    part = describe(list_for(plan.network, request)) catch refusal {
+    part = describe(list_for(plan, request.course)) catch refusal {
       Report { text: "refused: {refusal.reason}\n", is_clean: false }
     }
 
@@ -102,7 +113,7 @@ fn describe_list(network: Network, list: [Segment]) -> Report {
   first = network.routers[list[0].from.router]
   end = list[list.size - 1].to
   heading = "{first.name} to {network.routers[end.router].name}, cost {end.spent}"
-  usage = "{list.size} of {first.limit.with_noun("entry", "entries")}"
+  usage = "{list.size} of {entry_count(first.limit)}"
   Report { text: "{heading}, {usage}\n{segments_text(network, list, Closed {})}", is_clean: true }
 }
 

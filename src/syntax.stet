@@ -10,14 +10,17 @@ pub data Mistake { at: Position, message: Text }
 pub data Name { text: Text, at: Position }
 pub data Router { name: Name, limit: Size }
 pub data Link { name: Name, from: Name, to: Name, cost: Cost, back: Cost }
-pub data Route { name: Name, from: Name, steps: List<Step> }
 
-pub type Step = hop(to: Name, via: Name?) | leg(to: Name, avoid: List<Name>)
+// A route or a stretch. It starts from a router, or with a stretch.
+pub data Course { name: Name, from: Name, steps: List<Step> }
+
+pub type Step = hop(to: Name, via: Name?) | leg(to: Name, avoid: List<Name>) | stretch(Name)
 
 pub data Declarations {
   routers: List<Router> = [],
   links: List<Link> = [],
-  routes: List<Route> = [],
+  stretches: List<Course> = [],
+  routes: List<Course> = [],
 }
 
 // No name may be one of these, so that an unfinished declaration can't swallow the next one.
@@ -107,7 +110,7 @@ fn Parser.link(edit self) -> Link {
   Link { name, from, to, cost, back }
 }
 
-// -> ROUTER [via LINK], or ~> ROUTER [avoid PLACE, ...]
+// -> ROUTER [via LINK], or ~> ROUTER [avoid PLACE, ...], or + STRETCH
 fn Parser.step(edit self) -> Step? {
   if @scanner.eat_token("->") {
     to = @name("a router")
@@ -119,16 +122,18 @@ fn Parser.step(edit self) -> Step? {
     return :leg(to, if @eat_word("avoid") { @names("a router or a link") } else { [] })
   }
 
+  if @scanner.eat_token("+") { return :stretch(@name("a stretch")) }
+
   none
 }
 
-// route NAME = ROUTER STEP...
-fn Parser.route(edit self) -> Route {
-  name = @defined_name("a name for the route")
-  from = @name("a router")
+// route NAME = START STEP..., and the same for a stretch
+fn Parser.course(edit self, keyword: Str) -> Course {
+  name = @defined_name("a name for the {keyword}")
+  from = @name("a router or a stretch")
   var steps = List<Step>()
   while @step() is some(step) { steps.push(step) }
-  Route { name, from, steps }
+  Course { name, from, steps }
 }
 
 // Adds the declarations in one file's text.
@@ -139,10 +144,12 @@ pub fn Declarations.read(edit self, file: Size, text: Str) {
       @routers.append(parser.routers())
     } else if parser.eat_word("link") {
       @links.push(parser.link())
+    } else if parser.eat_word("stretch") {
+      @stretches.push(parser.course("stretch"))
     } else if parser.eat_word("route") {
-      @routes.push(parser.route())
+      @routes.push(parser.course("route"))
     } else {
-      fail parser.expected("'router', 'link' or 'route'")
+      fail parser.expected("'router', 'link', 'stretch' or 'route'")
     }
   }
 }
