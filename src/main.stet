@@ -9,11 +9,12 @@ import ./syntax { Declarations }
 
 // Turns backbone routes into the shortest lists of waypoints that forwarding follows faithfully.
 type Command =
-  | compile(files: Files)  // print each route's list
+  | compile(files: Files)              // print each route's list
+  | failure(link: Text, files: Files)  // show which lists would stray if this link failed
 
 type Files = List<cli.File> where it.size > 0, "name at least one file"
 
-Command is cli.Cli
+Command is cli.Cli { failure as "fail" }
 
 const needs_attention: u8 = 1
 const bad_input: u8 = 2
@@ -42,6 +43,12 @@ fn read_plan(files: [cli.File]) -> Plan {
 fn run(command: Command) -> report.Report {
   match command {
     :compile(files) => report.lists(read_plan(files))
+    :failure(name, files) => {
+      plan = read_plan(files)
+      link = plan.network.link_names.find(name)
+        else fail BadInput { message: "waypoints: no link is named '{name}'" }
+      report.fates(plan, link)
+    }
   }
 }
 

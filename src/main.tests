@@ -112,6 +112,60 @@ test "an entry can span the joins between stretches" with scenarios {
   })
 }
 
+test "a failed link is reported for each list" with scenarios {
+  with_tool(() => {
+    write_file(
+      "routes",
+      """
+        route any = a ~> d
+        route exact = a -> c -> d
+        route cable = b -> d -> e via de2
+        """,
+    )
+    expect run_command("fail ab net routes")
+      == CommandResult { stdout: "any: holds\nexact: holds\ncable: holds\n" }
+    expect run_command("fail cd net routes") == CommandResult {
+      exit_code: 1,
+      stdout: """
+        any: holds
+        exact: strays, and its cost goes from 2 to 4
+          waypoint d  c -> a -> b -> d
+        cable: holds
+
+        """,
+    }
+
+    expect run_command("fail de2 net routes") == CommandResult {
+      exit_code: 1,
+      stdout: "any: holds\nexact: holds\ncable: dropped at d, because link de2 is down\n",
+    }
+
+    expect run_command("fail a net routes")
+      == CommandResult { exit_code: 2, stderr: "waypoints: no link is named 'a'\n" }
+  })
+}
+
+test "a failure can cut a waypoint off, and a refused route stays refused" with scenarios {
+  with_tool(() => {
+    write_file(
+      "routes",
+      """
+        link ferry = d island cost 9
+        route trip = a ~> island
+        route long = a -> b -> a -> b
+        """,
+    )
+    expect run_command("fail ferry net routes") == CommandResult {
+      exit_code: 1,
+      stdout: """
+        trip: dropped at a, because waypoint island is unreachable
+        long: refused: it needs 3 entries, and a supports 2
+
+        """,
+    }
+  })
+}
+
 test "a mistake is reported with its file and line, and no list is printed" with scenarios {
   with_tool(() => {
     expect compile("route fine = a -> b\nroute r = a ~> d avoid x")

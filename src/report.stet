@@ -3,7 +3,8 @@ import unicode
 import ./cheapest
 import ./compress { TooManyEntries }
 import ./entries { Entry, Segment }
-import ./network { Closed, Hop, Network, RouterId }
+import ./failure
+import ./network { Closed, Hop, LinkId, Network, RouterId }
 import ./plan { Plan }
 import ./route { NoPath }
 import ./stretches { Course }
@@ -118,3 +119,25 @@ fn describe_list(network: Network, list: [Segment]) -> Report {
 }
 
 pub fn lists(plan: Plan) -> Report { report_each(plan, list => describe_list(plan.network, list)) }
+
+fn describe_fate(network: Network, list: [Segment], failed: LinkId) -> Report {
+  fate = failure.fate(network, list, failed)
+  text = match fate {
+    :holds => "holds\n"
+    :strays(detours, cost) => {
+      lines = segments_text(network, detours, Closed { links: [failed] })
+      "strays, and its cost goes from {list[list.size - 1].to.spent} to {cost}\n{lines}"
+    }
+    :dropped(segment) => {
+      problem = if segment.entry is :link(_) { "is down" } else { "is unreachable" }
+      place = network.routers[segment.from.router].name
+      "dropped at {place}, because {entry_text(network, segment.entry)} {problem}\n"
+    }
+  }
+
+  Report { text, is_clean: fate is :holds }
+}
+
+pub fn fates(plan: Plan, failed: LinkId) -> Report {
+  report_each(plan, list => describe_fate(plan.network, list, failed))
+}

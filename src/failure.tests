@@ -1,0 +1,34 @@
+import random
+import ./compress { compress }
+import ./model
+import ./route { resolve }
+
+test "each link's failure has the effect that it has in the model" (seed: u64) {
+  var rng = random.new(seed)
+  world = model.random_world(edit rng)
+  network = world.network()
+  for _ in 0..5 {
+    request = world.random_request(edit rng)
+    wanted = world.wanted_paths(request)
+    if wanted.is_empty() { continue }
+    list = compress(network, resolve(network, request.from, request.steps))
+
+    for failed in 0..world.link_count() {
+      broken = world.without(Closed { links: [failed] })
+      permitted = broken.permitted_paths(request.from, list.map(segment => segment.entry))
+      match fate(network, list, failed) {
+        :holds => expect not permitted.is_empty() and permitted.all(path => wanted.has(path))
+        :strays(_, cost) => {
+          expect not permitted.is_empty()
+          expect permitted.all(path => not wanted.has(path) and model.total_cost(path) == cost)
+        }
+        :dropped(segment) => {
+          expect permitted.is_empty()
+          expect segment == list.first_where(
+            each => broken.permitted_paths(each.from.router, [each.entry]).is_empty()
+          )
+        }
+      }
+    }
+  }
+}
