@@ -1,4 +1,5 @@
 // Compiles each route of a plan, and says what came of it.
+import cores
 import unicode
 import ./cheapest
 import ./compress { TooManyEntries }
@@ -95,19 +96,17 @@ fn list_for(plan: Plan, course: Course) -> List<Segment> {
   }
 }
 
-// Describes the list of each route in turn, or says why it has none.
-fn report_each(plan: Plan, describe: fn([Segment]) -> Report) -> Report {
-  var whole = Report { text: "", is_clean: true }
-  for request in plan.requests {
+// Describes the list of each route, or says why it has none. Routes are compiled on all cores.
+fn report_each(plan: Plan, describe: concurrent fn([Segment]) -> Report) -> Report {
+  parts = cores.map(plan.requests, request => {
     part = describe(list_for(plan, request.course)) catch refusal {
       Report { text: "refused: {refusal.reason}\n", is_clean: false }
     }
 
-    whole.text.add("{request.name}: {part.text}")
-    if not part.is_clean { whole.is_clean = false }
-  }
+    Report { ..part, text: "{request.name}: {part.text}" }
+  })
 
-  whole
+  Report { text: parts.map(part => part.text).join(""), is_clean: parts.all(part => part.is_clean) }
 }
 
 fn describe_list(network: Network, list: [Segment]) -> Report {

@@ -1,0 +1,41 @@
+#!/bin/sh
+# Runs both commands on large inputs whose answers are known.
+set -eu
+
+# A grid of 10,000 routers with equal costs, which has about 10^58 tied paths from corner to corner.
+awk 'BEGIN {
+  for (i = 0; i < 10000; i++) {
+    print "router r" i " limit 10"
+    if (i % 100 < 99) print "link h" i " = r" i " r" i + 1 " cost 1"
+    if (i < 9900) print "link v" i " = r" i " r" i + 100 " cost 1"
+  }
+}' > grid
+awk 'BEGIN {
+  print "route across = r0 ~> r9999"
+  print "route around = r0 ~> r9999 avoid r5050"
+  for (row = 0; row < 100; row++) print "route row" row " = r" row * 100 " ~> r" row * 100 + 99
+}' > routes
+
+"$PROGRAM" compile grid routes > out
+grep -qx 'across: r0 to r9999, cost 198, 1 of 10 entries' out
+grep -qx 'around: r0 to r9999, cost 198, 2 of 10 entries' out
+[ "$(grep -c 'cost 99, 1 of 10 entries' out)" = 100 ]
+
+code=0
+"$PROGRAM" fail h750 grid routes > out || code=$?
+[ "$code" = 1 ]
+grep -qx 'row7: strays, and its cost goes from 99 to 101' out
+[ "$(grep -c ': holds$' out)" = 101 ]
+
+# Stretches nested 100,000 deep, each of which adds a hop with the highest cost.
+awk 'BEGIN {
+  print "router r0 limit 1"
+  print "route long = s100000"
+  for (i = 100000; i > 0; i--) {
+    print "router r" i " limit 1"
+    print "link l" i " = r" i - 1 " r" i " cost 4294967295"
+    print "stretch s" i " = " (i > 1 ? "s" i - 1 : "r0") " -> r" i
+  }
+}' > chain
+"$PROGRAM" compile chain > out
+grep -qx 'long: r0 to r100000, cost 429496729500000, 1 of 1 entry' out
