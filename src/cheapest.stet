@@ -1,6 +1,44 @@
 // Finds the cheapest paths from one router, keeping all of those that tie.
 import ./network { Closed, Hop, Network, RouterId }
 
+part proofs/cheapest
+
+// A claim says `every path: Path` to speak of paths of any length.
+pub spec data Path { hops: List<Hop> }
+
+pub spec fn cost_of(hops: [Hop]) -> Int {
+  claim result >= hops.size
+
+  hops.sum(hop => hop.cost)
+}
+
+// Whether the hops lead from one router to another, without using a closed place.
+pub spec fn is_path(
+  network: Network,
+  closed: Closed,
+  from: RouterId,
+  hops: [Hop],
+  to: RouterId,
+) -> Bool {
+  last = hops.last() else return from == to
+  last.to == to
+    and network.has_hop(last)
+    and not closed.blocks(last)
+    and is_path(network, closed, from, hops[..hops.size - 1], last.from)
+}
+
+pub spec fn is_cheapest(
+  network: Network,
+  closed: Closed,
+  from: RouterId,
+  hops: [Hop],
+  to: RouterId,
+) -> Bool {
+  is_path(network, closed, from, hops, to) and every other: Path {
+    if is_path(network, closed, from, other.hops, to) { cost_of(hops) <= cost_of(other.hops) }
+  }
+}
+
 pub type CheapestPaths {
   pub readonly from: RouterId,
   pub readonly closed: Closed,
@@ -14,12 +52,33 @@ fn is_cheaper(a: Queued, b: Queued) -> Bool { a.cost < b.cost }
 // This is Dijkstra's algorithm. The graph library's would need a new graph for each set of closed
 // places.
 pub fn paths_from(network: Network, from: RouterId, closed: Closed) -> CheapestPaths {
+  claim result.from == from and result.closed == closed and result.are_right(network)
+
   var costs = List<Int?>.filled(network.routers.size, none), queue = Heap<Queued>()
   costs[from] = 0
   queue.push(Queued { cost: 0, router: from }, is_cheaper)
   while queue.pop(is_cheaper) is some(next) {
+    invariant costs.size == network.routers.size and costs[from] == 0
+    invariant are_attained(network, closed, from, costs)
+    invariant every router in 0..costs.size {
+      is_relaxed(network, closed, costs, router) or is_queued(queue.items(), costs, router)
+    }
+
     if costs[next.router] != next.cost { continue }  // A cheaper path was found after this one.
-    for hop in network.leaving[next.router] {
+    for done, hop in network.leaving[next.router] {
+      invariant costs.size == network.routers.size and costs[from] == 0
+      invariant costs[next.router] == next.cost
+      invariant are_attained(network, closed, from, costs)
+      invariant every router in 0..costs.size {
+        router == next.router
+          or is_relaxed(network, closed, costs, router)
+          or is_queued(queue.items(), costs, router)
+      }
+
+      invariant every each in network.leaving[next.router][..done] {
+        is_no_shortcut(closed, costs, each)
+      }
+
       cost = next.cost + hop.cost
       if costs[hop.to] is some(known) and known <= cost { continue }
       if closed.blocks(hop) { continue }
@@ -37,6 +96,8 @@ pub fn CheapestPaths.cost_to(self, router: RouterId) -> Int {
 
 // Whether some cheapest path ends with this hop.
 pub fn CheapestPaths.use_hop(self, hop: Hop) -> Bool {
+  claim result == @is_tight(hop)
+
   @costs[hop.from] is some(before)
     and @costs[hop.to] == before + hop.cost
     and not @closed.blocks(hop)

@@ -20,6 +20,22 @@ pub type Network {
   pub readonly leaving: List<List<Hop>> = [],   // For each router, the hops that start there.
   pub readonly entering: List<List<Hop>> = [],  // For each router, the hops that end there.
 }
+  // `leaving` and `entering` hold the same hops, each under the right router.
+  claim @leaving.size == @routers.size and @entering.size == @routers.size
+  claim every router in 0..@routers.size {
+    every hop in @leaving[router] {
+      hop.from == router and hop.to < @routers.size and @entering[hop.to].has(hop)
+    }
+  }
+  claim every router in 0..@routers.size {
+    every hop in @entering[router] {
+      hop.to == router and hop.from < @routers.size and @leaving[hop.from].has(hop)
+    }
+  }
+
+pub spec fn Network.has_hop(self, hop: Hop) -> Bool {
+  hop.from < @leaving.size and @leaving[hop.from].has(hop)
+}
 
 pub fn Network.new() -> Network { Network {} }
 

@@ -1,0 +1,155 @@
+// Why Dijkstra's costs are the least ones. The search keeps two facts about single hops, and
+// induction turns those into facts about whole paths.
+part of cheapest
+
+spec fn cost_at(costs: [Int?], router: Int) -> Int? {
+  if 0 <= router < costs.size { costs[router] } else { none }
+}
+
+// Whether taking this hop would find nothing cheaper.
+spec fn is_no_shortcut(closed: Closed, costs: [Int?], hop: Hop) -> Bool {
+  if cost_at(costs, hop.from) is some(before) and not closed.blocks(hop) {
+    cost_at(costs, hop.to) is some(after) and after <= before + hop.cost
+  } else {
+    true
+  }
+}
+
+spec fn is_relaxed(network: Network, closed: Closed, costs: [Int?], router: Int) -> Bool {
+  0 <= router < network.leaving.size
+    and every hop in network.leaving[router] { is_no_shortcut(closed, costs, hop) }
+}
+
+spec fn is_queued(queue: [Queued], costs: [Int?], router: Int) -> Bool {
+  any each in queue {
+    each.router == router and cost_at(costs, router) == each.cost
+  }
+}
+
+// Whether this hop arrives for no more than the cost that's known for its end.
+spec fn attains(closed: Closed, costs: [Int?], hop: Hop) -> Bool {
+  cost_at(costs, hop.from) is some(before)
+    and cost_at(costs, hop.to) is some(after)
+    and before + hop.cost <= after
+    and not closed.blocks(hop)
+}
+
+spec fn are_attained(network: Network, closed: Closed, from: RouterId, costs: [Int?]) -> Bool {
+  costs.size == network.entering.size and every router in 0..costs.size {
+    if costs[router] is some(cost) {
+      cost >= 0
+        and (router == from or any hop in network.entering[router] { attains(closed, costs, hop) })
+    }
+  }
+}
+
+pub spec fn CheapestPaths.are_right(self, network: Network) -> Bool {
+  cost_at(@costs, @from) == 0
+    and are_attained(network, @closed, @from, @costs)
+    and every router in 0..@costs.size { is_relaxed(network, @closed, @costs, router) }
+}
+
+pub spec fn CheapestPaths.least(self, router: Int) -> Int? { cost_at(@costs, router) }
+
+pub spec fn CheapestPaths.is_tight(self, hop: Hop) -> Bool {
+  @least(hop.from) is some(before)
+    and @least(hop.to) is some(after)
+    and before + hop.cost == after
+    and not @closed.blocks(hop)
+}
+
+pub proof fn no_path_is_cheaper(network: Network, paths: CheapestPaths, hops: [Hop], to: RouterId) {
+  require paths.are_right(network), is_path(network, paths.closed, paths.from, hops, to)
+  claim paths.least(to) is some(least) and 0 <= least <= cost_of(hops)
+
+  if hops.last() is some(last) {
+    no_path_is_cheaper(network, paths, hops[..hops.size - 1], last.from)
+    prove is_relaxed(network, paths.closed, paths.costs, last.from)
+    prove is_no_shortcut(paths.closed, paths.costs, last)
+  }
+}
+
+// A path to a reachable router that costs what was found for it.
+pub spec fn CheapestPaths.witness(self, network: Network, to: RouterId) -> [Hop] {
+  require @are_right(network), @least(to) is not none
+  decreases @least(to) else 0
+  claim is_path(network, @closed, @from, result, to)
+  claim @least(to) is some(least) and cost_of(result) <= least
+
+  if to == @from { return [] }
+  last = network.entering[to].first_where(hop => attains(@closed, @costs, hop)) else return []
+  @witness(network, last.from) + [last]
+}
+
+proof fn cheapest_is_least(
+  network: Network,
+  closed: Closed,
+  from: RouterId,
+  hops: [Hop],
+  to: RouterId,
+  other: Path,
+) {
+  require is_cheapest(network, closed, from, hops, to),
+    is_path(network, closed, from, other.hops, to)
+  claim cost_of(hops) <= cost_of(other.hops)
+}
+
+// The cheapest paths are those that cost what the search found.
+pub proof fn cheapest_costs_least(
+  network: Network,
+  paths: CheapestPaths,
+  hops: [Hop],
+  to: RouterId,
+) {
+  require paths.are_right(network), is_path(network, paths.closed, paths.from, hops, to)
+  claim is_cheapest(network, paths.closed, paths.from, hops, to)
+    == (paths.least(to) is some(least) and least == cost_of(hops))
+
+  no_path_is_cheaper(network, paths, hops, to)
+  if is_cheapest(network, paths.closed, paths.from, hops, to) {
+    cheapest_is_least(network, paths.closed, paths.from, hops, to, Path {
+      hops: paths.witness(network, to),
+    })
+  }
+
+  prove every other: Path {
+    if is_path(network, paths.closed, paths.from, other.hops, to) {
+      paths.least(to) is some(least) and least <= cost_of(other.hops)
+    }
+  } by {
+    no_path_is_cheaper(network, paths, other.hops, to)
+  }
+}
+
+pub proof fn witness_is_cheapest(network: Network, paths: CheapestPaths, to: RouterId) {
+  require paths.are_right(network), paths.least(to) is not none
+  claim is_cheapest(network, paths.closed, paths.from, paths.witness(network, to), to)
+  claim paths.least(to) is some(least) and least == cost_of(paths.witness(network, to))
+
+  no_path_is_cheaper(network, paths, paths.witness(network, to), to)
+  cheapest_costs_least(network, paths, paths.witness(network, to), to)
+}
+
+// A path is cheapest just if its last hop is tight, and what comes before that is cheapest.
+pub proof fn cheapest_by_last_hop(
+  network: Network,
+  paths: CheapestPaths,
+  before: [Hop],
+  last: Hop,
+) {
+  require paths.are_right(network)
+  claim is_cheapest(network, paths.closed, paths.from, before + [last], last.to)
+    == (is_cheapest(network, paths.closed, paths.from, before, last.from)
+      and network.has_hop(last)
+      and paths.is_tight(last))
+
+  prove (before + [last])[..before.size] == before
+
+  if is_path(network, paths.closed, paths.from, before + [last], last.to) {
+    no_path_is_cheaper(network, paths, before, last.from)
+    cheapest_costs_least(network, paths, before, last.from)
+    cheapest_costs_least(network, paths, before + [last], last.to)
+    prove is_relaxed(network, paths.closed, paths.costs, last.from)
+    prove is_no_shortcut(paths.closed, paths.costs, last)
+  }
+}
