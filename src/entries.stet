@@ -1,7 +1,9 @@
 // The entries of a list, and how far along a route one entry can safely take a packet.
-import ./cheapest { CheapestPaths }
+import ./cheapest { CheapestPaths, Path, cost_of, is_cheapest, is_path }
 import ./network { Closed, Hop, Network, RouterId }
 import ./route { Route, Spot }
+
+part proofs/entries
 
 pub type Entry =
   | waypoint(RouterId)  // Go to this router, by any of the cheapest paths.
@@ -9,6 +11,31 @@ pub type Entry =
 
 // An entry, with the part of the route that it covers.
 pub data Segment { from: Spot, entry: Entry, to: Spot }
+
+pub spec fn Entry.end(self) -> RouterId {
+  match self {
+    :waypoint(router) => router
+    :link(hop) => hop.to
+  }
+}
+
+// This defines forwarding: whether a packet at `from` may take these hops because of the entry.
+pub spec fn Entry.permits(self, network: Network, from: RouterId, hops: [Hop]) -> Bool {
+  match self {
+    :waypoint(router) => is_cheapest(network, Closed {}, from, hops, router)
+    :link(hop) => hop.from == from and network.has_hop(hop) and hops == [hop]
+  }
+}
+
+// Whether the entry permits some path, and all that it permits follow the segment's part of the
+// route.
+pub spec fn Segment.is_faithful(self, network: Network, route: Route) -> Bool {
+  @entry.end() == @to.router
+    and (any path: Path { @entry.permits(network, @from.router, path.hops) })
+    and every path: Path {
+      if @entry.permits(network, @from.router, path.hops) { route.leads(@from, path.hops, @to) }
+    }
+}
 
 // Whether the last hop of each cheapest path to `router` is on the route, and starts at a router
 // that's known to be safe.
@@ -20,6 +47,8 @@ fn arrives_safely(
   safe: Set<RouterId>,
   router: RouterId,
 ) -> Bool {
+  claim result == has_safe_last_hops(network, route, from, paths, safe, router)
+
   network.entering[router].all(hop => {
     not paths.use_hop(hop)
       or (safe.has(hop.from) and route.allows(from.spent + paths.cost_to(hop.from), hop))
@@ -33,32 +62,130 @@ fn safe_waypoints(
   from: Spot,
   paths: CheapestPaths,
 ) -> Set<RouterId> {
+  proved require paths.are_right(network), paths.from == from.router
+  claim every router: RouterId {
+    result.has(router) == is_safe(network, route, from, paths, router)
+  }
+
+  proof start_is_safe(network, route, from, paths)
   var safe = Set.of([from.router]), waiting: List<RouterId> = [from.router]
   while waiting.pop() is some(router) {
-    for hop in network.leaving[router] {
+    invariant safe.has(from.router)
+    invariant every each in safe { is_safe(network, route, from, paths, each) }
+    invariant every other: RouterId {
+      if is_overlooked(network, route, from, paths, safe, other) {
+        any hop in network.entering[other] { paths.is_tight(hop) and waiting.has(hop.from) }
+      }
+    }
+
+    for done, hop in network.leaving[router] {
+      invariant safe.has(from.router)
+      invariant every each in safe { is_safe(network, route, from, paths, each) }
+      invariant every other: RouterId {
+        if is_overlooked(network, route, from, paths, safe, other) {
+          any last in network.entering[other] {
+            paths.is_tight(last)
+              and (waiting.has(last.from) or network.leaving[router][done..].has(last))
+          }
+        }
+      }
+
       if safe.has(hop.to) or not paths.use_hop(hop) { continue }
       if arrives_safely(network, route, from, paths, safe, hop.to) {
+        proof safe_by_last_hops(network, route, from, paths, safe, hop.to)
         safe.add(hop.to)
         waiting.push(hop.to)
       }
     }
   }
 
+  prove every router: RouterId {
+    if is_safe(network, route, from, paths, router) { safe.has(router) }
+  } by {
+    none_is_missed(network, route, from, paths, safe, router)
+  }
+
   safe
 }
 
-// Every entry that keeps a packet at this spot on the route. Waypoints come before links.
-pub fn segments_from(network: Network, route: Route, from: Spot) -> List<Segment> {
-  paths = cheapest.paths_from(network, from.router, Closed {})
-  var segments = List<Segment>()
-  for router in safe_waypoints(network, route, from, paths) {
-    to = Spot { router, spent: from.spent + paths.cost_to(router) }
-    segments.push(Segment { from, entry: :waypoint(router), to })
+fn waypoints_from(network: Network, route: Route, from: Spot) -> List<Segment> {
+  claim every segment in result { segment.from == from and segment.is_faithful(network, route) }
+  claim every segment: Segment {
+    if segment.from == from
+        and segment.entry is :waypoint(_)
+        and segment.is_faithful(network, route) {
+      result.has(segment)
+    }
   }
 
-  for hop in route.exits(network, from) {
-    segments.push(Segment { from, entry: :link(hop), to: from.after(hop) })
+  paths = cheapest.paths_from(network, from.router, Closed {})
+  routers = safe_waypoints(network, route, from, paths).keys()
+  segments = routers.map(router => Segment {
+    from,
+    entry: :waypoint(router),
+    to: Spot { router, spent: from.spent + paths.cost_to(router) },
+  })
+
+  prove every segment in segments {
+    segment.from == from and segment.is_faithful(network, route)
+  } by {
+    faithful_waypoint(network, route, paths, segment)
+  }
+
+  prove every segment: Segment {
+    if segment.from == from
+        and segment.entry is :waypoint(_)
+        and segment.is_faithful(network, route) {
+      segments.has(segment)
+    }
+  } by {
+    faithful_waypoint(network, route, paths, segment)
+    prove routers.has(segment.to.router)
+    if routers.find(segment.to.router) is some(index) { prove segments[index] == segment }
   }
 
   segments
+}
+
+fn links_from(network: Network, route: Route, from: Spot) -> List<Segment> {
+  claim every segment in result { segment.from == from and segment.is_faithful(network, route) }
+  claim every segment: Segment {
+    if segment.from == from and segment.entry is :link(_) and segment.is_faithful(network, route) {
+      result.has(segment)
+    }
+  }
+
+  hops = route.exits(network, from)
+  segments = hops.map(hop => Segment { from, entry: :link(hop), to: from.after(hop) })
+
+  prove every segment in segments {
+    segment.from == from and segment.is_faithful(network, route)
+  } by {
+    faithful_link(network, route, segment)
+  }
+
+  prove every segment: Segment {
+    if segment.from == from and segment.entry is :link(_) and segment.is_faithful(network, route) {
+      segments.has(segment)
+    }
+  } by {
+    faithful_link(network, route, segment)
+    if segment.entry is :link(hop) {
+      prove hops.has(hop)
+      if hops.find(hop) is some(index) { prove segments[index] == segment }
+    }
+  }
+
+  segments
+}
+
+// Every entry that keeps a packet at this spot on the route. Waypoints come first, so that the
+// search prefers them: a waypoint can still be reached after a link fails.
+pub fn segments_from(network: Network, route: Route, from: Spot) -> List<Segment> {
+  claim every segment in result { segment.from == from and segment.is_faithful(network, route) }
+  claim every segment: Segment {
+    if segment.from == from and segment.is_faithful(network, route) { result.has(segment) }
+  }
+
+  waypoints_from(network, route, from) + links_from(network, route, from)
 }

@@ -3,7 +3,7 @@
 // Where a leg's cheapest paths tie, a route has several paths, and may have too many to list. They
 // all cost the same in each step, so a route is kept as the hops that a packet may take once it has
 // spent a given cost. That also tells apart two visits to the same router.
-import ./cheapest
+import ./cheapest { cost_of }
 import ./network { Closed, Hop, Network, RouterId }
 
 // The cheapest way to a router that keeps clear of some places.
@@ -30,10 +30,35 @@ pub type Route { pub readonly start: Spot, pub readonly end: Spot, moves: Set<Mo
 pub data NoPath { from: RouterId, leg: Leg }
 
 // Whether a packet that has spent this much on the route may take the hop next.
-pub fn Route.allows(self, spent: Int, hop: Hop) -> Bool { @moves.has(Move { spent, hop }) }
+pub fn Route.allows(self, spent: Int, hop: Hop) -> Bool {
+  claim result == @has_move(spent, hop)
+
+  @moves.has(Move { spent, hop })
+}
+
+pub spec fn Route.has_move(self, spent: Int, hop: Hop) -> Bool {
+  any move in @moves { move.spent == spent and move.hop == hop }
+}
+
+// Whether a packet that has spent this much stays on the route as it takes these hops.
+pub spec fn Route.includes(self, spent: Int, hops: [Hop]) -> Bool {
+  last = hops.last() else return true
+  before = hops[..hops.size - 1]
+  @includes(spent, before) and @has_move(spent + cost_of(before), last)
+}
+
+// Whether a path between two spots' routers follows the route all the way from one to the other.
+pub spec fn Route.leads(self, from: Spot, hops: [Hop], to: Spot) -> Bool {
+  @includes(from.spent, hops) and from.spent + cost_of(hops) == to.spent
+}
 
 // The hops that carry the route on from a spot.
 pub fn Route.exits(self, network: Network, spot: Spot) -> List<Hop> {
+  claim every hop: Hop {
+    result.has(hop)
+      == (hop.from == spot.router and network.has_hop(hop) and @has_move(spot.spent, hop))
+  }
+
   network.leaving[spot.router].filter(hop => @allows(spot.spent, hop))
 }
 
