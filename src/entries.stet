@@ -147,7 +147,7 @@ fn waypoints_from(network: Network, route: Route, from: Spot) -> List<Segment> {
   segments
 }
 
-fn links_from(network: Network, route: Route, from: Spot) -> List<Segment> {
+pub fn links_from(network: Network, route: Route, from: Spot) -> List<Segment> {
   claim every segment in result { segment.from == from and segment.is_faithful(network, route) }
   claim every segment: Segment {
     if segment.from == from and segment.entry is :link(_) and segment.is_faithful(network, route) {

@@ -81,7 +81,7 @@ pub spec fn CheapestPaths.witness(self, network: Network, to: RouterId) -> [Hop]
   @witness(network, last.from) + [last]
 }
 
-proof fn cheapest_is_least(
+pub proof fn cheapest_is_least(
   network: Network,
   closed: Closed,
   from: RouterId,
