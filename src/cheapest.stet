@@ -105,9 +105,31 @@ pub fn CheapestPaths.use_hop(self, hop: Hop) -> Bool {
 
 // Every hop of every cheapest path to `to`, each once.
 pub fn CheapestPaths.hops_to(self, network: Network, to: RouterId) -> List<Hop> {
+  proved require @are_right(network)
+  claim @are_hops_to(network, result, to)
+
   var hops = List<Hop>(), seen = Set.of([to]), waiting: List<RouterId> = [to]
   while waiting.pop() is some(router) {
-    for hop in network.entering[router] {
+    invariant seen.has(to) and every each in waiting { seen.has(each) }
+    invariant every each in seen { @is_before(each, to) }
+    invariant every hop in hops { @is_tight(hop) and seen.has(hop.from) and seen.has(hop.to) }
+    invariant every each in seen { waiting.has(each) or @has_last_hops(network, hops, each) }
+
+    for done, hop in network.entering[router] {
+      invariant seen.has(to) and seen.has(router) and every each in waiting { seen.has(each) }
+      invariant every each in seen { @is_before(each, to) }
+      invariant every each in hops {
+        @is_tight(each) and seen.has(each.from) and seen.has(each.to)
+      }
+
+      invariant every each in seen {
+        each == router or waiting.has(each) or @has_last_hops(network, hops, each)
+      }
+
+      invariant every each in network.entering[router][..done] {
+        if @is_tight(each) { hops.has(each) }
+      }
+
       if not @use_hop(hop) { continue }
       hops.push(hop)
       if seen.add(hop.from) { waiting.push(hop.from) }

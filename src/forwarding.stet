@@ -2,7 +2,7 @@
 import ./cheapest { Path, cost_of, is_cheapest, is_path }
 import ./entries { Entry, Segment }
 import ./network { Closed, Hop, Network, RouterId }
-import ./route { Route, Spot }
+import ./route { Route, Spot, includes_joined }
 
 part proofs/forwarding
 

@@ -3,8 +3,10 @@
 // Where a leg's cheapest paths tie, a route has several paths, and may have too many to list. They
 // all cost the same in each step, so a route is kept as the hops that a packet may take once it has
 // spent a given cost. That also tells apart two visits to the same router.
-import ./cheapest { cost_of }
+import ./cheapest { CheapestPaths, Path, cost_of, is_cheapest, is_path }
 import ./network { Closed, Hop, Network, RouterId }
+
+part proofs/route
 
 // The cheapest way to a router that keeps clear of some places.
 pub data Leg { to: RouterId, avoid: Closed }
@@ -15,6 +17,39 @@ pub fn Step.end(self) -> RouterId {
   match self {
     :hop(hop) => hop.to
     :leg(leg) => leg.to
+  }
+}
+
+// This defines what a step asks for: whether these hops, starting at `from`, will do.
+pub spec fn Step.accepts(self, network: Network, from: RouterId, hops: [Hop]) -> Bool {
+  match self {
+    :hop(hop) => hop.from == from and network.has_hop(hop) and hops == [hop]
+    :leg(leg) => is_cheapest(network, leg.avoid, from, hops, leg.to)
+  }
+}
+
+// Whichever of its tied paths a leg takes, it never touches a place that it avoids.
+pub proof fn leg_keeps_clear(network: Network, from: RouterId, leg: Leg, hops: [Hop]) {
+  require Step.leg(leg).accepts(network, from, hops)
+  claim every hop in hops {
+    leg.avoid.routers.all(router => router != hop.from and router != hop.to)
+      and leg.avoid.links.all(link => link != hop.link)
+  }
+
+  cheapest.path_is_open(network, leg.avoid, from, hops, leg.to)
+}
+
+spec fn end_of(from: RouterId, steps: [Step]) -> RouterId {
+  if steps.last() is some(last) { last.end() } else { from }
+}
+
+// Whether the hops can be cut into a piece for each step, which that step accepts.
+pub spec fn follows(network: Network, from: RouterId, steps: [Step], hops: [Hop]) -> Bool {
+  last = steps.last() else return hops.is_empty()
+  before = steps[..steps.size - 1]
+  any cut in 0..=hops.size {
+    follows(network, from, before, hops[..cut])
+      and last.accepts(network, end_of(from, before), hops[cut..])
   }
 }
 
@@ -52,6 +87,11 @@ pub spec fn Route.leads(self, from: Spot, hops: [Hop], to: Spot) -> Bool {
   @includes(from.spent, hops) and from.spent + cost_of(hops) == to.spent
 }
 
+// Whether the hops are a path through the network that follows the route from `from` to its end.
+pub spec fn Route.has_path(self, network: Network, from: Spot, hops: [Hop]) -> Bool {
+  is_path(network, Closed {}, from.router, hops, @end.router) and @leads(from, hops, @end)
+}
+
 // The hops that carry the route on from a spot.
 pub fn Route.exits(self, network: Network, spot: Spot) -> List<Hop> {
   claim every hop: Hop {
@@ -64,30 +104,88 @@ pub fn Route.exits(self, network: Network, spot: Spot) -> List<Hop> {
 
 fn Route.add_hop(edit self, hop: Hop) {
   require hop.from == @end.router
+  proved require @is_tidy()
+  claim @is_tidy() and @extends(old self) and @end.router == hop.to
+  claim every network: Network { @adds_step(network, old self, :hop(hop)) }
 
+  spec before = self
   @moves.add(Move { spent: @end.spent, hop })
   @end = @end.after(hop)
+  prove every network: Network { @adds_step(network, before, :hop(hop)) } by {
+    hop_is_added(network, before, self, hop)
+  }
 }
 
 fn Route.add_leg(edit self, network: Network, leg: Leg) {
+  proved require @is_tidy()
+  claim if succeeds {
+    @is_tidy()
+      and @extends(old self)
+      and @end.router == leg.to
+      and @adds_step(network, old self, :leg(leg))
+  }
+
+  claim if fails {
+    every path: Path {
+      not is_path(network, leg.avoid, (old self).end.router, path.hops, leg.to)
+    }
+  }
+
+  spec before = self
   paths = cheapest.paths_from(network, @end.router, leg.avoid)
+  prove every path: Path {
+    if is_path(network, leg.avoid, @end.router, path.hops, leg.to) {
+      paths.least(leg.to) is not none
+    }
+  } by {
+    cheapest.no_path_is_cheaper(network, paths, path.hops, leg.to)
+  }
+
   cost = paths.costs[leg.to] else fail NoPath { from: @end.router, leg }
-  for hop in paths.hops_to(network, leg.to) {
+  hops = paths.hops_to(network, leg.to)
+  for done, hop in hops {
+    invariant @has_leg_moves(before, paths, hops[..done])
+
     @moves.add(Move { spent: @end.spent + paths.cost_to(hop.from), hop })
   }
 
   @end = Spot { router: leg.to, spent: @end.spent + cost }
+  proof leg_is_added(network, before, self, paths, hops, leg)
 }
 
 // Each explicit hop has to start where the step before it ends.
 pub fn resolve(network: Network, from: RouterId, steps: [Step]) -> Route {
+  // The route has exactly the paths that follow the steps, and it's only refused if there are none.
+  claim if succeeds {
+    result.start.router == from and result.is_resolved(network, steps)
+  }
+
+  claim if fails {
+    every path: Path { not follows(network, from, steps, path.hops) }
+  }
+
   start = Spot { router: from, spent: 0 }
   var route = Route { start, end: start, moves: Set() }
-  for step in steps {
+  proof empty_route(network, route)
+  for done, step in steps {
+    invariant route.start == start and route.is_tidy() and route.is_resolved(network, steps[..done])
+
+    spec before = route
+    prove every path: Path {
+      if follows(network, from, steps, path.hops) {
+        any piece: Path { step.accepts(network, route.end.router, piece.hops) }
+      }
+    } by {
+      each_step_has_a_piece(network, from, steps, path.hops, done)
+    }
+
     match step {
       :hop(hop) => route.add_hop(hop)
       :leg(leg) => route.add_leg(network, leg)
     }
+
+    proof resolves_one_more(network, before, route, steps[..done], step)
+    prove steps[..done + 1] == steps[..done] + [step]
   }
 
   route

@@ -153,3 +153,59 @@ pub proof fn cheapest_by_last_hop(
     prove is_no_shortcut(paths.closed, paths.costs, last)
   }
 }
+
+spec fn CheapestPaths.is_before(self, router: RouterId, to: RouterId) -> Bool {
+  router == to or (@least(router) is some(cost) and @least(to) is some(whole) and cost < whole)
+}
+
+pub spec fn CheapestPaths.has_last_hops(
+  self,
+  network: Network,
+  hops: [Hop],
+  router: RouterId,
+) -> Bool {
+  router < network.entering.size and every hop in network.entering[router] {
+    if @is_tight(hop) { hops.has(hop) }
+  }
+}
+
+// Whether these are tight hops, and include all that can be traced back from `to`.
+pub spec fn CheapestPaths.are_hops_to(self, network: Network, hops: [Hop], to: RouterId) -> Bool {
+  @has_last_hops(network, hops, to) and every hop in hops {
+    @is_tight(hop) and @is_before(hop.to, to) and @has_last_hops(network, hops, hop.from)
+  }
+}
+
+pub proof fn paths_join(
+  network: Network,
+  closed: Closed,
+  from: RouterId,
+  first: [Hop],
+  middle: RouterId,
+  second: [Hop],
+  to: RouterId,
+) {
+  require is_path(network, closed, from, first, middle),
+    is_path(network, closed, middle, second, to)
+  claim is_path(network, closed, from, first + second, to)
+
+  if second.last() is some(last) {
+    prove (first + second)[..first.size + second.size - 1] == first + second[..second.size - 1]
+    paths_join(network, closed, from, first, middle, second[..second.size - 1], last.from)
+  }
+}
+
+pub proof fn path_is_open(
+  network: Network,
+  closed: Closed,
+  from: RouterId,
+  hops: [Hop],
+  to: RouterId,
+) {
+  require is_path(network, closed, from, hops, to)
+  claim every hop in hops { not closed.blocks(hop) }
+
+  if hops.last() is some(last) {
+    path_is_open(network, closed, from, hops[..hops.size - 1], last.from)
+  }
+}

@@ -2,16 +2,6 @@
 // one spot is faithful from the next spot on its way.
 part of forwarding
 
-proof fn includes_joined(route: Route, spent: Int, first: [Hop], second: [Hop]) {
-  claim route.includes(spent, first + second)
-    == (route.includes(spent, first) and route.includes(spent + cost_of(first), second))
-
-  if second.size > 0 {
-    prove (first + second)[..first.size + second.size - 1] == first + second[..second.size - 1]
-    includes_joined(route, spent, first, second[..second.size - 1])
-  }
-}
-
 proof fn path_leads(network: Network, route: Route, list: [Entry], to: Spot, path: Path) {
   require is_permitted(network, route.start.router, list, path.hops)
   claim any other: Path { is_permitted(network, route.start.router, list, other.hops) }
