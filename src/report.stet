@@ -2,6 +2,7 @@
 import cores
 import unicode
 import ./cheapest
+import ./compile
 import ./compress { TooManyEntries }
 import ./entries { Entry, Segment }
 import ./failure
@@ -85,7 +86,7 @@ fn list_for(plan: Plan, course: Course) -> List<Segment> {
     reason: "it needs more than the {entry_count(first.limit)} that {first.name} supports",
   }
 
-  compress.compress(network, route.resolve(network, course.from, steps)) catch e {
+  compile.compile(network, course.from, steps) catch e {
     reason = match e {
       NoPath(problem) => no_path_text(network, problem)
       TooManyEntries(problem) =>

@@ -235,3 +235,31 @@ pub proof fn waypoint_splits(
     includes_joined(route, whole.from.spent, [first], path.hops)
   }
 }
+
+pub proof fn permitted_is_path(network: Network, from: RouterId, list: [Entry], hops: [Hop]) {
+  require is_permitted(network, from, list, hops)
+  decreases list.size
+  claim is_path(network, Closed {}, from, hops, end_of(from, list))
+
+  if list.last() is some(last) {
+    spec before = list[..list.size - 1]
+    prove every cut in 0..=hops.size {
+      if is_permitted(network, from, before, hops[..cut])
+          and last.permits(network, end_of(from, before), hops[cut..]) {
+        is_path(network, Closed {}, from, hops, last.end())
+      }
+    } by {
+      permitted_is_path(network, from, before, hops[..cut])
+      cheapest.paths_join(
+        network,
+        Closed {},
+        from,
+        hops[..cut],
+        end_of(from, before),
+        hops[cut..],
+        last.end(),
+      )
+      prove hops == hops[..cut] + hops[cut..]
+    }
+  }
+}
