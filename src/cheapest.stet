@@ -58,7 +58,7 @@ pub fn paths_from(network: Network, from: RouterId, closed: Closed) -> CheapestP
   costs[from] = 0
   queue.push(Queued { cost: 0, router: from }, is_cheaper)
   while queue.pop(is_cheaper) is some(next) {
-    invariant costs.size == network.routers.size and costs[from] == 0
+    // Each cost is that of some path, and a router stays queued until its hops have been tried.
     invariant are_attained(network, closed, from, costs)
     invariant every router in 0..costs.size {
       is_relaxed(network, closed, costs, router) or is_queued(queue.items(), costs, router)

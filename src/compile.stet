@@ -39,9 +39,7 @@ pub fn compile(network: Network, from: RouterId, steps: [Step]) -> List<Segment>
     faithful_to_route(network, resolved, steps, other.entries)
   }
 
-  list = compress.compress(network, resolved)
-  proof faithful_to_route(network, resolved, steps, entries_of(list))
-  list
+  compress.compress(network, resolved)
 }
 
 proof fn faithful_to_route(network: Network, resolved: Route, steps: [Step], list: [Entry]) {

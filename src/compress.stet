@@ -23,8 +23,7 @@ type Reached { by_spot: Map<Spot, Arrival> }
 fn Reached.is_on_edge(self, network: Network, route: Route, spot: Spot) -> Bool {
   claim result or @has_next_spots(network, route, spot)
 
-  links = entries.links_from(network, route, spot)
-  links.any(segment => not @by_spot.has(segment.to))
+  entries.links_from(network, route, spot).any(segment => not @by_spot.has(segment.to))
 }
 
 // Adds the spots that are one entry from the edge, and returns them. It stops at the route's end.

@@ -67,7 +67,6 @@ fn safe_waypoints(
     result.has(router) == is_safe(network, route, from, paths, router)
   }
 
-  proof start_is_safe(network, route, from, paths)
   var safe = Set.of([from.router]), waiting: List<RouterId> = [from.router]
   while waiting.pop() is some(router) {
     invariant safe.has(from.router)
@@ -126,12 +125,6 @@ fn waypoints_from(network: Network, route: Route, from: Spot) -> List<Segment> {
     to: Spot { router, spent: from.spent + paths.cost_to(router) },
   })
 
-  prove every segment in segments {
-    segment.from == from and segment.is_faithful(network, route)
-  } by {
-    faithful_waypoint(network, route, paths, segment)
-  }
-
   prove every segment: Segment {
     if segment.from == from
         and segment.entry is :waypoint(_)
@@ -140,8 +133,6 @@ fn waypoints_from(network: Network, route: Route, from: Spot) -> List<Segment> {
     }
   } by {
     faithful_waypoint(network, route, paths, segment)
-    prove routers.has(segment.to.router)
-    if routers.find(segment.to.router) is some(index) { prove segments[index] == segment }
   }
 
   segments
@@ -162,18 +153,6 @@ pub fn links_from(network: Network, route: Route, from: Spot) -> List<Segment> {
     segment.from == from and segment.is_faithful(network, route)
   } by {
     faithful_link(network, route, segment)
-  }
-
-  prove every segment: Segment {
-    if segment.from == from and segment.entry is :link(_) and segment.is_faithful(network, route) {
-      segments.has(segment)
-    }
-  } by {
-    faithful_link(network, route, segment)
-    if segment.entry is :link(hop) {
-      prove hops.has(hop)
-      if hops.find(hop) is some(index) { prove segments[index] == segment }
-    }
   }
 
   segments

@@ -108,12 +108,8 @@ fn Route.add_hop(edit self, hop: Hop) {
   claim @is_tidy() and @extends(old self) and @end.router == hop.to
   claim every network: Network { @adds_step(network, old self, :hop(hop)) }
 
-  spec before = self
   @moves.add(Move { spent: @end.spent, hop })
   @end = @end.after(hop)
-  prove every network: Network { @adds_step(network, before, :hop(hop)) } by {
-    hop_is_added(network, before, self, hop)
-  }
 }
 
 fn Route.add_leg(edit self, network: Network, leg: Leg) {
@@ -166,7 +162,6 @@ pub fn resolve(network: Network, from: RouterId, steps: [Step]) -> Route {
 
   start = Spot { router: from, spent: 0 }
   var route = Route { start, end: start, moves: Set() }
-  proof empty_route(network, route)
   for done, step in steps {
     invariant route.start == start and route.is_tidy() and route.is_resolved(network, steps[..done])
 
@@ -185,7 +180,6 @@ pub fn resolve(network: Network, from: RouterId, steps: [Step]) -> Route {
     }
 
     proof resolves_one_more(network, before, route, steps[..done], step)
-    prove steps[..done + 1] == steps[..done] + [step]
   }
 
   route

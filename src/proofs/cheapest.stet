@@ -64,8 +64,6 @@ pub proof fn no_path_is_cheaper(network: Network, paths: CheapestPaths, hops: [H
 
   if hops.last() is some(last) {
     no_path_is_cheaper(network, paths, hops[..hops.size - 1], last.from)
-    prove is_relaxed(network, paths.closed, paths.costs, last.from)
-    prove is_no_shortcut(paths.closed, paths.costs, last)
   }
 }
 
@@ -127,7 +125,6 @@ pub proof fn witness_is_cheapest(network: Network, paths: CheapestPaths, to: Rou
   claim paths.least(to) is some(least) and least == cost_of(paths.witness(network, to))
 
   no_path_is_cheaper(network, paths, paths.witness(network, to), to)
-  cheapest_costs_least(network, paths, paths.witness(network, to), to)
 }
 
 // A path is cheapest just if its last hop is tight, and what comes before that is cheapest.
@@ -148,9 +145,6 @@ pub proof fn cheapest_by_last_hop(
   if is_path(network, paths.closed, paths.from, before + [last], last.to) {
     no_path_is_cheaper(network, paths, before, last.from)
     cheapest_costs_least(network, paths, before, last.from)
-    cheapest_costs_least(network, paths, before + [last], last.to)
-    prove is_relaxed(network, paths.closed, paths.costs, last.from)
-    prove is_no_shortcut(paths.closed, paths.costs, last)
   }
 }
 
@@ -190,7 +184,6 @@ pub proof fn paths_join(
   claim is_path(network, closed, from, first + second, to)
 
   if second.last() is some(last) {
-    prove (first + second)[..first.size + second.size - 1] == first + second[..second.size - 1]
     paths_join(network, closed, from, first, middle, second[..second.size - 1], last.from)
   }
 }

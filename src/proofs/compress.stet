@@ -43,7 +43,6 @@ proof fn chain_carries(network: Network, route: Route, reached: Reached, size: I
     spec before = forwarding.entries_of(reached.chain_to(last.from))
     chain_carries(network, route, reached, size, last.from)
     forwarding.carries_further(network, route, before, last)
-    prove forwarding.entries_of(reached.chain_to(spot)) == before + [last.entry]
   } else {
     forwarding.empty_list_carries(network, route, spot)
   }
@@ -82,10 +81,6 @@ spec fn needs_at_least(network: Network, route: Route, size: Int) -> Bool {
 proof fn starts_complete(network: Network, route: Route, reached: Reached) {
   require reached.by_spot.has(route.start)
   claim reached.is_complete(network, route, 0)
-
-  prove every spot: Spot { carries(network, route, [], spot) == (spot == route.start) } by {
-    forwarding.empty_list_carries(network, route, spot)
-  }
 }
 
 // Whether a round kept the spots that it started with, and tried every entry from their edge.
@@ -114,14 +109,11 @@ proof fn edge_is_enough(
   decreases hops.size
   claim after.by_spot.has(segment.to)
 
-  entries.permitted_path_leads(network, route, segment, Path { hops })
   if segment.entry is :waypoint(_)
       and before.has_next_spots(network, route, segment.from)
       and hops.first() is some(first) {
-    prove hops == [first] + hops[1..]
     forwarding.waypoint_splits(network, route, segment, first, hops[1..])
     spec next = Spot { router: first.to, spent: segment.from.spent + first.cost }
-    prove Segment { from: segment.from, entry: :link(first), to: next }.is_faithful(network, route)
     edge_is_enough(network, route, before, after, Segment { ..segment, from: next }, hops[1..])
   }
 }
@@ -177,7 +169,6 @@ proof fn round_is_complete(
   } by {
     if list.entries.last() is some(last) {
       spec shorter = EntryList { entries: list.entries[..list.entries.size - 1] }
-      prove list.entries == shorter.entries + [last]
       one_more_entry(network, route, before, after, size, shorter, last, spot)
     }
   }

@@ -60,19 +60,6 @@ proof fn safe_path(
   claim route.includes(from.spent, path.hops)
 }
 
-proof fn start_is_safe(network: Network, route: Route, from: Spot, paths: CheapestPaths) {
-  require paths.are_right(network)
-  claim is_safe(network, route, from, paths, paths.from)
-
-  prove every path: Path {
-    if is_cheapest(network, paths.closed, paths.from, path.hops, paths.from) {
-      route.includes(from.spent, path.hops)
-    }
-  } by {
-    cheapest.cheapest_costs_least(network, paths, path.hops, paths.from)
-  }
-}
-
 proof fn safe_by_last_hops(
   network: Network,
   route: Route,
@@ -97,7 +84,6 @@ proof fn safe_by_last_hops(
       cheapest.cheapest_by_last_hop(network, paths, before, last)
       cheapest.cheapest_costs_least(network, paths, before, last.from)
       prove network.entering[router].has(last)
-      safe_path(network, route, from, paths, last.from, Path { hops: before })
     }
   }
 }
@@ -151,15 +137,6 @@ proof fn none_is_missed(
     safe_before(network, route, from, paths, hop)
     none_is_missed(network, route, from, paths, safe, hop.from)
   }
-
-  spec witness = paths.witness(network, router)
-  cheapest.witness_is_cheapest(network, paths, router)
-  if witness.last() is some(last) {
-    prove witness == witness[..witness.size - 1] + [last] and last.to == router
-    cheapest.cheapest_by_last_hop(network, paths, witness[..witness.size - 1], last)
-    prove network.entering[router].has(last)
-    prove not is_overlooked(network, route, from, paths, safe, router)
-  }
 }
 
 pub proof fn permitted_path_leads(network: Network, route: Route, segment: Segment, path: Path) {
@@ -186,8 +163,6 @@ proof fn faithful_waypoint(network: Network, route: Route, paths: CheapestPaths,
       if is_cheapest(network, paths.closed, paths.from, path.hops, router) {
         paths.least(router) is some(cost) and cost == cost_of(path.hops)
       }
-    } by {
-      cheapest.cheapest_costs_least(network, paths, path.hops, router)
     }
 
     if paths.least(router) is not none {

@@ -36,7 +36,6 @@ pub proof fn carries_further(network: Network, route: Route, list: [Entry], segm
 
   spec start = route.start.router
   spec longer = list + [segment.entry]
-  prove longer[..list.size] == list
   prove every first: Path {
     every second: Path {
       if is_permitted(network, start, list, first.hops)
@@ -46,7 +45,6 @@ pub proof fn carries_further(network: Network, route: Route, list: [Entry], segm
     }
   } by {
     pieces_are_permitted(network, start, list, segment.entry, first.hops, second.hops)
-    path_leads(network, route, longer, segment.to, Path { hops: first.hops + second.hops })
   }
 
   prove every path: Path {
@@ -60,9 +58,6 @@ pub proof fn carries_further(network: Network, route: Route, list: [Entry], segm
         route.leads(route.start, path.hops, segment.to)
       }
     } by {
-      path_leads(network, route, list, segment.from, Path { hops: path.hops[..cut] })
-      entries.permitted_path_leads(network, route, segment, Path { hops: path.hops[cut..] })
-      prove path.hops == path.hops[..cut] + path.hops[cut..]
       includes_joined(route, route.start.spent, path.hops[..cut], path.hops[cut..])
     }
   }
@@ -137,7 +132,6 @@ pub proof fn last_segment_is_faithful(
   claim ends_with_segment(network, route, list, last, to)
 
   spec start = route.start.router
-  prove (list + [last])[..list.size] == list
   prove every path: Path {
     if is_permitted(network, start, list + [last], path.hops) {
       ends_with_segment(network, route, list, last, to)
@@ -167,7 +161,6 @@ proof fn path_by_first_hop(
       and is_path(network, Closed {}, first.to, rest, to))
 
   if rest.last() is some(last) {
-    prove ([first] + rest)[..rest.size] == [first] + rest[..rest.size - 1]
     path_by_first_hop(network, from, first, rest[..rest.size - 1], last.from)
   }
 }
@@ -187,18 +180,10 @@ proof fn cheapest_by_first_hop(
   }
 
   path_by_first_hop(network, first.from, first, rest, to)
-  path_by_first_hop(network, first.from, first, other, to)
   prove every path: Path {
     if is_path(network, Closed {}, first.to, path.hops, to) { cost_of(rest) <= cost_of(path.hops) }
   } by {
     path_by_first_hop(network, first.from, first, path.hops, to)
-    cheapest.cheapest_is_least(network, Closed {}, first.from, [first] + rest, to, Path {
-      hops: [first] + path.hops,
-    })
-  }
-
-  if is_cheapest(network, Closed {}, first.to, other, to) {
-    cheapest.cheapest_is_least(network, Closed {}, first.to, other, to, Path { hops: rest })
   }
 }
 
@@ -219,18 +204,15 @@ pub proof fn waypoint_splits(
   claim Segment { ..whole, from: whole.from.after(first) }.is_faithful(network, route)
   claim whole.entry.permits(network, first.to, rest)
 
-  entries.permitted_path_leads(network, route, whole, Path { hops: [first] + rest })
   includes_joined(route, whole.from.spent, [first], rest)
   path_by_first_hop(network, whole.from.router, first, rest, whole.to.router)
   cheapest_by_first_hop(network, first, rest, rest, whole.to.router)
 
   spec next = Spot { router: first.to, spent: whole.from.spent + first.cost }
   entries.faithful_link(network, route, Segment { from: whole.from, entry: :link(first), to: next })
-  entries.permitted_path_leads(network, route, Segment { ..whole, from: next }, Path { hops: rest })
   prove every path: Path {
     if whole.entry.permits(network, first.to, path.hops) { route.leads(next, path.hops, whole.to) }
   } by {
-    cheapest_by_first_hop(network, first, rest, path.hops, whole.to.router)
     entries.permitted_path_leads(network, route, whole, Path { hops: [first] + path.hops })
     includes_joined(route, whole.from.spent, [first], path.hops)
   }
@@ -259,7 +241,6 @@ pub proof fn permitted_is_path(network: Network, from: RouterId, list: [Entry], 
         hops[cut..],
         last.end(),
       )
-      prove hops == hops[..cut] + hops[cut..]
     }
   }
 }

@@ -7,7 +7,6 @@ pub proof fn includes_joined(route: Route, spent: Int, first: [Hop], second: [Ho
     == (route.includes(spent, first) and route.includes(spent + cost_of(first), second))
 
   if second.size > 0 {
-    prove (first + second)[..first.size + second.size - 1] == first + second[..second.size - 1]
     includes_joined(route, spent, first, second[..second.size - 1])
   }
 }
@@ -38,35 +37,6 @@ pub spec fn Route.is_resolved(self, network: Network, steps: [Step]) -> Bool {
   @end.router == end_of(@start.router, steps) and every path: Path {
     @has_path(network, @start, path.hops) == follows(network, @start.router, steps, path.hops)
   }
-}
-
-proof fn empty_route(network: Network, route: Route) {
-  require route.end == route.start
-  claim route.is_resolved(network, [])
-}
-
-proof fn hop_is_added(network: Network, before: Route, after: Route, hop: Hop) {
-  require before.is_tidy(), hop.from == before.end.router
-  require after.end.router == hop.to, after.end.spent == before.end.spent + hop.cost
-  require every move: Move {
-    after.moves.has(move)
-      == (before.moves.has(move) or move == Move { spent: before.end.spent, hop })
-  }
-
-  claim after.adds_step(network, before, :hop(hop))
-
-  prove after.has_move(before.end.spent, hop) by {
-    prove after.moves.has(Move { spent: before.end.spent, hop })
-  }
-
-  prove every path: Path {
-    if after.has_path(network, before.end, path.hops) { path.hops == [hop] }
-  } by {
-    prove path.hops.size > 0
-    prove path.hops.last() == hop and cost_of(path.hops[..path.hops.size - 1]) == 0
-  }
-
-  prove after.has_path(network, before.end, [hop]) == network.has_hop(hop)
 }
 
 spec fn is_leg_move(before: Route, paths: CheapestPaths, move: Move) -> Bool {
@@ -102,11 +72,9 @@ proof fn cheapest_is_included(
 
   if hops.last() is some(last) {
     spec earlier = hops[..hops.size - 1]
-    prove hops == earlier + [last] and last.to == to
     cheapest.cheapest_by_last_hop(network, paths, earlier, last)
     cheapest.cheapest_costs_least(network, paths, earlier, last.from)
     prove network.entering[to].has(last)
-    prove leg_hops.has(last)
     cheapest_is_included(network, before, after, paths, leg_hops, end, earlier, last.from)
   }
 }
@@ -128,7 +96,6 @@ proof fn included_is_open(
 
   if hops.last() is some(last) {
     included_is_open(network, before, after, paths, leg_hops, hops[..hops.size - 1], last.from)
-    prove leg_hops.has(last)
   }
 }
 
@@ -146,20 +113,16 @@ proof fn leg_is_added(
   require paths.least(leg.to) is some(cost) and after.end.spent == before.end.spent + cost
   claim after.is_tidy() and after.extends(before) and after.adds_step(network, before, :leg(leg))
 
-  cheapest.witness_is_cheapest(network, paths, leg.to)
-  prove after.end.spent > before.end.spent or after.end == before.end
   prove every path: Path {
     after.has_path(network, before.end, path.hops)
       == is_cheapest(network, paths.closed, paths.from, path.hops, leg.to)
   } by {
     if after.has_path(network, before.end, path.hops) {
       included_is_open(network, before, after, paths, leg_hops, path.hops, leg.to)
-      cheapest.cheapest_costs_least(network, paths, path.hops, leg.to)
     }
 
     if is_cheapest(network, paths.closed, paths.from, path.hops, leg.to) {
       cheapest_is_included(network, before, after, paths, leg_hops, leg.to, path.hops, leg.to)
-      cheapest.cheapest_costs_least(network, paths, path.hops, leg.to)
     }
   }
 }
@@ -168,10 +131,7 @@ proof fn earlier_part_is_kept(before: Route, after: Route, hops: [Hop]) {
   require after.extends(before), cost_of(hops) <= before.end.spent
   claim after.includes(0, hops) == before.includes(0, hops)
 
-  if hops.last() is some(last) {
-    prove cost_of(hops) == cost_of(hops[..hops.size - 1]) + last.cost
-    earlier_part_is_kept(before, after, hops[..hops.size - 1])
-  }
+  if hops.last() is some(last) { earlier_part_is_kept(before, after, hops[..hops.size - 1]) }
 }
 
 // The fewest of the first hops that together cost at least `spent`.
@@ -202,13 +162,9 @@ proof fn passes_earlier_end(
 
   if hops.last() is some(last) {
     spec earlier = hops[..hops.size - 1]
-    spec cut = cut_at(hops, before.end.spent)
-    prove cost_of(hops) == cost_of(earlier) + last.cost
     if cost_of(earlier) >= before.end.spent {
       passes_earlier_end(network, before, after, earlier, last.from)
-      prove hops[..cut] == earlier[..cut] and hops[cut..][..hops.size - cut - 1] == earlier[cut..]
     } else {
-      prove cost_of(hops) == before.end.spent and to == before.end.router
       earlier_part_is_kept(before, after, hops)
     }
   }
@@ -255,7 +211,6 @@ proof fn resolves_one_more(
   claim after.is_resolved(network, steps + [step])
 
   spec from = before.start.router
-  prove (steps + [step])[..steps.size] == steps
   prove every path: Path {
     if after.has_path(network, after.start, path.hops) {
       follows(network, from, steps + [step], path.hops)
@@ -265,17 +220,6 @@ proof fn resolves_one_more(
     passes_earlier_end(network, before, after, path.hops, after.end.router)
     prove path.hops == path.hops[..cut] + path.hops[cut..]
     includes_joined(after, 0, path.hops[..cut], path.hops[cut..])
-    pieces_match(
-      network,
-      before,
-      after,
-      steps,
-      step,
-      Path { hops: path.hops[..cut] },
-      Path { hops: path.hops[cut..] },
-    )
-    prove follows(network, from, steps, path.hops[..cut])
-      and step.accepts(network, end_of(from, steps), path.hops[cut..])
   }
 
   prove every path: Path {
@@ -292,7 +236,6 @@ proof fn resolves_one_more(
       spec first = path.hops[..cut]
       spec second = path.hops[cut..]
       pieces_match(network, before, after, steps, step, Path { hops: first }, Path { hops: second })
-      prove path.hops == first + second
       earlier_part_is_kept(before, after, first)
       includes_joined(after, 0, first, second)
       cheapest.paths_join(
@@ -306,11 +249,6 @@ proof fn resolves_one_more(
       )
     }
   }
-}
-
-proof fn is_a_piece(network: Network, from: RouterId, step: Step, piece: Path) {
-  require step.accepts(network, from, piece.hops)
-  claim any other: Path { step.accepts(network, from, other.hops) }
 }
 
 proof fn each_step_has_a_piece(
@@ -337,9 +275,6 @@ proof fn each_step_has_a_piece(
   } by {
     if index < earlier.size {
       each_step_has_a_piece(network, from, earlier, hops[..cut], index)
-      prove earlier[..index] == steps[..index]
-    } else {
-      is_a_piece(network, end_of(from, earlier), steps[index], Path { hops: hops[cut..] })
     }
   }
 }
