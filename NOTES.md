@@ -22,3 +22,20 @@
 4. A leg never touches a place that I told it to avoid, and is the cheapest that doesn't.
 5. When a link fails, I'm told of exactly those lists that would leave their routes or lose packets.
 6. A mistake in my files is reported with its line, and is never guessed at or skipped.
+
+## Other rules
+- The first mistake in the files stops the command, and no list is printed. A refused route doesn't
+  stop the others. Routes are reported in the order that they were declared.
+- Every router has to state its limit, from 0 to 4294967295. Only the first router's limit counts.
+- Routers, links, stretches and routes share one set of names, in which case matters. A name can't
+  start with `-`, or be `router`, `link`, `stretch` or `route`.
+- These are mistakes: a link from a router to itself, a route with no steps, a leg that ends where it
+  starts or avoids one of its own ends, and a stretch that contains itself. An unused stretch is
+  checked for mistakes too, but its legs' paths are only looked for when a route uses it.
+- A route may visit a router or cross a link more than once. A stretch runs in one direction only.
+- A list has a link entry only where a waypoint for that link's far end wouldn't do the same. Which
+  of several equally short lists is printed depends on the order of the declarations.
+- A refusal says how many entries are needed, unless the route has more steps than (limit + 1) times
+  the number of routers.
+- A link fails in both directions. Fast reroute isn't modeled, so a link entry for it drops packets.
+  A list that would stray and then be dropped is reported as dropped.

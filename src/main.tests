@@ -278,3 +278,18 @@ test "the printed list is right in the model, from text to text" (seed: u64) wit
     }
   })
 }
+
+const readme: [u8] = embed "../README.md"
+const europe_net: [u8] = embed "../examples/europe.net"
+const europe_routes: [u8] = embed "../examples/europe.routes"
+
+test "the README's examples print what it shows" with scenarios {
+  command = each("compile", "fail fra-prg")
+  with_tool(() => {
+    write_file("examples/europe.net", europe_net)
+    write_file("examples/europe.routes", europe_routes)
+    arguments = "{command} examples/europe.net examples/europe.routes"
+    shown = run_command(arguments).stdout.lines().map(line => "    {line}\n").join("")
+    expect readme.contains("$ out/waypoints {arguments}\n{shown}\n")
+  })
+}
