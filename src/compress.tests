@@ -19,6 +19,11 @@ test "a list is faithful, is as short as any, and is refused just if it's too lo
     expect list.size == fewest
     expect not permitted.is_empty() and permitted.all(path => wanted.has(path))
     expect compress(world.network(limit: fewest - 1), route) fails TooManyEntries { .. }
+
+    // A link entry is only used where a waypoint wouldn't do the same.
+    for entry in list {
+      if entry is :link(hop) { expect world.cheapest_paths(hop.from, hop.to) != [[hop]] }
+    }
   }
 }
 
