@@ -1,9 +1,8 @@
 // These tests run the real main on a simulated machine.
 import random
 import server/scenarios { CommandResult, run_command, start_command, write_file }
-import ./entries { Entry }
-import ./model { World }
-import ./route { Step }
+import ./model { Request, World }
+import ./texts { Block }
 
 // A square whose two sides tie, then two parallel links, and a router that's cut off.
 const square = """
@@ -211,71 +210,44 @@ test "a reader that goes away ends the tool with 141" with scenarios {
   })
 }
 
-fn network_text(world: World, limit: Int) -> Text {
-  var text = ""
-  for router in 0..world.router_count { text.add("router r{router} limit {limit}\n") }
-  for pair in world.hops.chunks(2) {
-    hop = pair[0]
-    text.add("link l{hop.link} = r{hop.from} r{hop.to} cost {hop.cost} back {pair[1].cost}\n")
-  }
+// A random network, and some routes over it. The route at index 0 is named t0.
+data Trial { world: World, limits: List<Int>, requests: List<Request> }
 
-  text
-}
-
-fn step_text(step: Step) -> Text {
-  match step {
-    :hop(hop) => " -> r{hop.to} via l{hop.link}"
-    :leg(leg) => {
-      places = leg.avoid.routers.map(id => "r{id}") + leg.avoid.links.map(id => "l{id}")
-      if places.is_empty() { " ~> r{leg.to}" } else { " ~> r{leg.to} avoid {places.join(", ")}" }
-    }
-  }
-}
-
-// Reads back the entries under a route's heading.
-fn printed_entries(world: World, from: Size, lines: [Str]) -> List<Entry> {
-  var list = List<Entry>(), at = from
-  for line in lines {
-    words = line.words().list()
-    id = words[1][1..].to_int() else panic("a name is a letter and a number")
-    if words[0] == "waypoint" {
-      list.push(:waypoint(id))
-      at = id
-    } else {
-      hop = world.hops.first_where(each => each.link == id and each.from == at)
-        else panic("a link starts where the packet is")
-      list.push(:link(hop))
-      at = hop.to
-    }
-  }
-
-  list
-}
-
-test "the printed list is right in the model, from text to text" (seed: u64) with scenarios {
+// Makes a trial, and writes it to the file `trial`.
+fn write_trial(seed: u64) -> Trial {
   var rng = random.new(seed)
   world = model.random_world(edit rng)
-  request = world.random_request(edit rng)
-  limit = rng.below(6)
-  wanted = world.wanted_paths(request)
+  limits = List.filled_by(world.router_count, _ => rng.below(7))
+  requests = List.filled_by(6, _ => world.random_request(edit rng))
 
-  // The first steps are written as a stretch.
-  steps = request.steps.map(step => step_text(step))
-  cut = 1 + rng.below(steps.size)
-  routes = "stretch s = r{request.from}{steps[..cut].join("")}\nroute r = s{steps[cut..].join("")}"
+  var text = texts.network_text(world, limits)
+  for index, request in requests {
+    text.add(texts.route_text("t{index}", request, 1 + rng.below(request.steps.size)))
+  }
 
+  write_file("trial", text)
+  Trial { world, limits, requests }
+}
+
+test "all that compile prints is right in the model, from text to text" (seed: u64) with scenarios {
   with_tool(() => {
-    write_file("world", network_text(world, limit) + routes)
-    outcome = run_command("compile world")
-    lines = outcome.stdout.lines()
-    if wanted.is_empty() or world.fewest_entries(request.from, wanted) > limit {
-      expect outcome.exit_code == 1 and lines.size == 1 and lines[0].starts_with("r: refused: ")
-    } else {
-      list = printed_entries(world, request.from, lines[1..])
-      permitted = world.permitted_paths(request.from, list)
-      expect outcome.exit_code == 0 and list.size == world.fewest_entries(request.from, wanted)
-      expect not permitted.is_empty() and permitted.all(path => wanted.has(path))
+    Trial { world, limits, requests } = write_trial(seed)
+    outcome = run_command("compile trial")
+    blocks = texts.blocks_in(outcome.stdout)
+    expect blocks.size == requests.size and outcome.stderr == ""
+
+    var is_clean = true
+    for index, request in requests {
+      limit = limits[request.from]
+      if texts.refusal_for(world, request, limit) is some(reason) {
+        expect blocks[index] == Block { heading: "t{index}: refused: {reason}", rows: [] }
+        is_clean = false
+      } else {
+        texts.expect_list(world, "t{index}", request, limit, blocks[index])
+      }
     }
+
+    expect outcome.exit_code == if is_clean { 0 } else { 1 }
   })
 }
 

@@ -79,6 +79,13 @@ pub fn World.cheapest_paths(self, from: Size, to: Size) -> List<List<Hop>> {
 
 pub data Request { from: Size, steps: List<Step> }
 
+pub fn end_of(step: Step) -> Size {
+  match step {
+    :hop(hop) => hop.to
+    :leg(leg) => leg.to
+  }
+}
+
 // A few hops and legs, which may double back. A leg may have no path.
 pub fn World.random_request(self, edit rng: random.Rng) -> Request {
   from = rng.below(@router_count)

@@ -1,0 +1,147 @@
+// The model's side of the comparisons from text to text. It writes input files, and says what the
+// command may print for them. Router 3 is named r3, and link 3 is named l3.
+import ./entries { Entry }
+import ./model { Request, World }
+import ./network { Hop }
+import ./route { Leg, Step }
+
+pub fn network_text(world: World, limits: [Int]) -> Text {
+  var text = ""
+  for router, limit in limits { text.add("router r{router} limit {limit}\n") }
+  for pair in world.hops.chunks(2) {
+    hop = pair[0]
+    text.add("link l{hop.link} = r{hop.from} r{hop.to} cost {hop.cost} back {pair[1].cost}\n")
+  }
+
+  text
+}
+
+fn avoided_text(leg: Leg) -> Text {
+  (leg.avoid.routers.map(id => "r{id}") + leg.avoid.links.map(id => "l{id}")).join(", ")
+}
+
+fn step_text(step: Step) -> Text {
+  match step {
+    :hop(hop) => " -> r{hop.to} via l{hop.link}"
+    :leg(leg) => {
+      places = avoided_text(leg)
+      if places.is_empty() { " ~> r{leg.to}" } else { " ~> r{leg.to} avoid {places}" }
+    }
+  }
+}
+
+// Declares a route, with its first `cut` steps in a stretch.
+pub fn route_text(name: Str, request: Request, cut: Int) -> Text {
+  steps = request.steps.map(step => step_text(step))
+  "stretch {name}.s = r{request.from}{steps[..cut].join("")}\n"
+    + "route {name} = {name}.s{steps[cut..].join("")}\n"
+}
+
+// What's printed about one route: a heading, and the lines under it without their padding.
+pub data Block { heading: Text, rows: List<Text> }
+
+pub fn blocks_in(output: Str) -> List<Block> {
+  var blocks = List<Block>()
+  for line in output.lines() {
+    if line.starts_with("  ") {
+      blocks[blocks.size - 1].rows.push(line.words().list().join(" "))
+    } else {
+      blocks.push(Block { heading: line, rows: [] })
+    }
+  }
+
+  blocks
+}
+
+// An entry, and the router where a packet is when its turn comes.
+pub data Turn { at: Size, entry: Entry }
+
+// Reads back the entries under a route's heading.
+pub fn turns_in(world: World, from: Size, rows: [Text]) -> List<Turn> {
+  var turns = List<Turn>(), at = from
+  for row in rows {
+    words = row.words().list()
+    id = words[1][1..].to_int() else panic("a name is a letter and a number")
+    if words[0] == "waypoint" {
+      turns.push(Turn { at, entry: :waypoint(id) })
+      at = id
+    } else {
+      hop = world.hops.first_where(each => each.link == id and each.from == at)
+        else panic("a link starts where the packet is")
+      turns.push(Turn { at, entry: :link(hop) })
+      at = hop.to
+    }
+  }
+
+  turns
+}
+
+fn entry_text(entry: Entry) -> Text {
+  match entry {
+    :waypoint(router) => "waypoint r{router}"
+    :link(hop) => "link l{hop.link}"
+  }
+}
+
+fn hop_text(world: World, hop: Hop) -> Text {
+  has_twin = world.hops.any(other => other != hop and other.from == hop.from and other.to == hop.to)
+  if has_twin { " -> r{hop.to} via l{hop.link}" } else { " -> r{hop.to}" }
+}
+
+// The rows that would be right for an entry. A row shows any one of the paths that the entry
+// permits over the links that are `working`, and names every other link of those paths.
+fn rows_for(world: World, working: World, turn: Turn) -> List<Text> {
+  paths = working.permitted_paths(turn.at, [turn.entry])
+  used = Set.of(paths.flat_map(path => path))
+  paths.map(path => {
+    others = used.filter(hop => not path.has(hop)).map(hop => "l{hop.link}").sorted()
+    ties = if others.is_empty() { "" } else { " (tied paths also use {others.join(", ")})" }
+    "{entry_text(turn.entry)} r{turn.at}{path.map(hop => hop_text(world, hop)).join("")}{ties}"
+  })
+}
+
+fn expect_rows(world: World, working: World, turns: [Turn], rows: [Text]) {
+  expect rows.size == turns.size
+  for index, turn in turns { expect rows_for(world, working, turn).has(rows[index]) }
+}
+
+fn entry_count(count: Int) -> Text {
+  if count == 1 { "1 entry" } else { "{count} entries" }
+}
+
+// Why the route has to be refused, or none if it has to be given a list.
+pub fn refusal_for(world: World, request: Request, limit: Int) -> Text? {
+  first = "r{request.from}"
+  if request.steps.size > (limit + 1) * world.router_count {
+    return "it needs more than the {entry_count(limit)} that {first} supports"
+  }
+
+  var at = request.from
+  for step in request.steps {
+    if step is :leg(leg) and world.without(leg.avoid).cheapest_paths(at, leg.to).is_empty() {
+      (ends, places) = ("r{at} to r{leg.to}", avoided_text(leg))
+      if places.is_empty() { return "no path leads from {ends}" }
+      return "no path from {ends} avoids {places}"
+    }
+
+    at = model.end_of(step)
+  }
+
+  fewest = world.fewest_entries(request.from, world.wanted_paths(request))
+  if fewest <= limit { return none }
+  "it needs {entry_count(fewest)}, and {first} supports {limit}"
+}
+
+// Checks all that `compile` printed about a route that fits.
+pub fn expect_list(world: World, name: Str, request: Request, limit: Int, block: Block) {
+  wanted = world.wanted_paths(request)
+  turns = turns_in(world, request.from, block.rows)
+  permitted = world.permitted_paths(request.from, turns.map(turn => turn.entry))
+  expect not permitted.is_empty() and permitted.all(path => wanted.has(path))
+  expect turns.size == world.fewest_entries(request.from, wanted)
+
+  ends = "r{request.from} to r{model.end_of(request.steps[request.steps.size - 1])}"
+  cost = model.total_cost(wanted[0])
+  expect block.heading == "{name}: {ends}, cost {cost}, {turns.size} of {entry_count(limit)}"
+  expect_rows(world, world, turns, block.rows)
+}
