@@ -169,6 +169,47 @@ test "a failure can cut a waypoint off, and a refused route stays refused" with 
   })
 }
 
+test "every entry that goes another way is shown, and a drop is placed where it happens"
+    with scenarios {
+  with_tool(() => {
+    write_file(
+      "routes",
+      """
+        router hub limit 4
+        link spoke = hub a cost 1
+        link ferry = d island cost 9
+        route twice = hub -> a -> b -> d -> b -> a
+        route back = hub -> a -> b -> a -> c
+        route trip = hub -> a -> b ~> island
+        """,
+    )
+    expect run_command("fail ab net routes") == CommandResult {
+      exit_code: 1,
+      stdout: """
+        twice: strays, and its cost goes from 5 to 9
+          waypoint b  hub -> a -> c -> d -> b
+          waypoint a  b -> d -> c -> a
+        back: strays, and its cost goes from 4 to 8
+          waypoint b  hub -> a -> c -> d -> b
+          waypoint a  b -> d -> c -> a
+        trip: strays, and its cost goes from 12 to 14
+          waypoint b  hub -> a -> c -> d -> b
+
+        """,
+    }
+
+    expect run_command("fail ferry net routes") == CommandResult {
+      exit_code: 1,
+      stdout: """
+        twice: holds
+        back: holds
+        trip: dropped at b, because waypoint island is unreachable
+
+        """,
+    }
+  })
+}
+
 test "a mistake is reported with its file and line, and no list is printed" with scenarios {
   with_tool(() => {
     expect compile("route fine = a -> b\nroute r = a ~> d avoid x")
@@ -248,6 +289,33 @@ test "all that compile prints is right in the model, from text to text" (seed: u
     }
 
     expect outcome.exit_code == if is_clean { 0 } else { 1 }
+  })
+}
+
+test "all that fail prints is right in the model, from text to text" (seed: u64) with scenarios {
+  with_tool(() => {
+    Trial { world, limits, requests } = write_trial(seed)
+    lists = texts.blocks_in(run_command("compile trial").stdout)
+    refusals = requests.map(request => texts.refusal_for(world, request, limits[request.from]))
+    for failed in 0..world.link_count() {
+      outcome = run_command("fail l{failed} trial")
+      blocks = texts.blocks_in(outcome.stdout)
+      expect blocks.size == requests.size and outcome.stderr == ""
+
+      var is_clean = true
+      for index, request in requests {
+        if refusals[index] is some(reason) {
+          expect blocks[index] == Block { heading: "t{index}: refused: {reason}", rows: [] }
+          is_clean = false
+        } else {
+          turns = texts.turns_in(world, request.from, lists[index].rows)
+          holds = texts.expect_fate(world, "t{index}", request, turns, failed, blocks[index])
+          is_clean = is_clean and holds
+        }
+      }
+
+      expect outcome.exit_code == if is_clean { 0 } else { 1 }
+    }
   })
 }
 

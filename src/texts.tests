@@ -2,7 +2,7 @@
 // command may print for them. Router 3 is named r3, and link 3 is named l3.
 import ./entries { Entry }
 import ./model { Request, World }
-import ./network { Hop }
+import ./network { Closed, Hop }
 import ./route { Leg, Step }
 
 pub fn network_text(world: World, limits: [Int]) -> Text {
@@ -144,4 +144,40 @@ pub fn expect_list(world: World, name: Str, request: Request, limit: Int, block:
   cost = model.total_cost(wanted[0])
   expect block.heading == "{name}: {ends}, cost {cost}, {turns.size} of {entry_count(limit)}"
   expect_rows(world, world, turns, block.rows)
+}
+
+// Checks all that `fail` printed about a list, and returns whether the list holds.
+pub fn expect_fate(
+  world: World,
+  name: Str,
+  request: Request,
+  turns: [Turn],
+  failed: Size,
+  block: Block,
+) -> Bool {
+  working = world.without(Closed { links: [failed] })
+  stuck = turns.first_where(turn => working.permitted_paths(turn.at, [turn.entry]).is_empty())
+  if stuck is some(turn) {
+    problem = if turn.entry is :link(_) { "is down" } else { "is unreachable" }
+    heading = "{name}: dropped at r{turn.at}, because {entry_text(turn.entry)} {problem}"
+    expect block == Block { heading, rows: [] }
+    return false
+  }
+
+  wanted = world.wanted_paths(request)
+  permitted = working.permitted_paths(request.from, turns.map(turn => turn.entry))
+  if permitted.all(path => wanted.has(path)) {
+    expect block == Block { heading: "{name}: holds", rows: [] }
+    return true
+  }
+
+  (before, after) = (model.total_cost(wanted[0]), model.total_cost(permitted[0]))
+  expect block.heading == "{name}: strays, and its cost goes from {before} to {after}"
+  detours = turns.filter(turn => {
+    usual = world.permitted_paths(turn.at, [turn.entry])
+    working.permitted_paths(turn.at, [turn.entry]).any(path => not usual.has(path))
+  })
+
+  expect_rows(world, working, detours, block.rows)
+  false
 }
