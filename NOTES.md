@@ -26,6 +26,7 @@
 ## Other rules
 - The first mistake in the files stops the command, and no list is printed. A refused route doesn't
   stop the others. Routes are reported in the order that they were declared.
+- A file has to be UTF-8, and its lines end with LF or CR LF. A lone CR is a mistake.
 - Every router has to state its limit, from 0 to 4294967295. Only the first router's limit counts.
 - Routers, links, stretches and routes share one set of names, in which case matters. A name can't
   start with `-`, or be `router`, `link`, `stretch` or `route`.

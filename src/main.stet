@@ -22,19 +22,19 @@ const lost_output: u8 = 3
 
 data BadInput { message: Text }
 
-fn read_text(file: cli.File) -> Text {
-  text = io.read_text(file.path()) catch e { fail BadInput { message: "waypoints: {e}" } }
-  text.trim_prefix("\u{feff}")  // Some editors start a file with a byte-order mark.
+fn read_file(file: cli.File) -> List<u8> {
+  bytes = io.read(file.path()) catch e { fail BadInput { message: "waypoints: {e}" } }
+  bytes.strip_prefix("\u{feff}") else bytes  // Some editors start a file with a byte-order mark.
 }
 
 fn read_plan(files: [cli.File]) -> Plan {
-  texts = files.map(file => read_text(file))
+  contents = files.map(file => read_file(file))
   {
     var declarations = Declarations {}
-    for index, text in texts { declarations.read(index, text) }
+    for index, bytes in contents { declarations.read(index, bytes) }
     plan.check(declarations)
   } catch mistake {
-    position = scan.position(texts[mistake.at.file], mistake.at.offset)
+    position = scan.position(contents[mistake.at.file].utf8_lossy(), mistake.at.offset)
     place = "{files[mistake.at.file].text()}:{position.line}:{position.column}"
     fail BadInput { message: "{place}: {mistake.message}" }
   }

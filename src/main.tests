@@ -221,6 +221,24 @@ test "a mistake is reported with its file and line, and no list is printed" with
   })
 }
 
+test "a comment can't hide what follows a lone carriage return" with scenarios {
+  with_tool(() => {
+    problem = "a line has to end with LF or CR LF, but this one has only CR\n"
+    expect compile("\nroute r = a ~> d # west\r  avoid b\r")
+      == CommandResult { exit_code: 2, stderr: "routes:2:24: {problem}" }
+    expect compile("route r = a ~> d # west\r\n  avoid b\r\n")
+      == compile("route r = a ~> d avoid b")
+  })
+}
+
+test "a byte that isn't UTF-8 is reported with its line" with scenarios {
+  with_tool(() => {
+    write_file("routes", concat(["route r = a -> b\n# é, caf", [u8(0xe9)], "\n"]))
+    expect run_command("compile net routes")
+      == CommandResult { exit_code: 2, stderr: "routes:2:9: this isn't UTF-8 text\n" }
+  })
+}
+
 test "a file may be empty, or start with a byte-order mark" with scenarios {
   with_tool(() => {
     expect compile("") == CommandResult {}

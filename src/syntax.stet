@@ -136,8 +136,26 @@ fn Parser.course(edit self, keyword: Str) -> Course {
   Course { name, from, steps }
 }
 
-// Adds the declarations in one file's text.
-pub fn Declarations.read(edit self, file: Size, text: Str) {
+// An editor may start a new line at a lone CR, where a comment would go on and hide that line.
+fn check_line_ends(file: Size, text: Str) {
+  for offset, byte in text.bytes {
+    if byte == '\r' and text.get(offset + 1) != '\n' {
+      fail Mistake {
+        at: Position { file, offset },
+        message: "a line has to end with LF or CR LF, but this one has only CR",
+      }
+    }
+  }
+}
+
+// Adds the declarations in one file.
+pub fn Declarations.read(edit self, file: Size, contents: [u8]) {
+  if contents.find_invalid_utf8() is some(offset) {
+    fail Mistake { at: Position { file, offset }, message: "this isn't UTF-8 text" }
+  }
+
+  text = contents.utf8() else panic("no byte was invalid")
+  check_line_ends(file, text)
   var parser = Parser { scanner: scan.new(text, scan.Comments { line: "#" }), file }
   while parser.scanner.skip_to_token() is not none {
     if parser.eat_word("router") {
