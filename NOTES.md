@@ -24,8 +24,9 @@
 6. A mistake in my files is reported with its line, and is never guessed at or skipped.
 
 ## Other rules
-- The first mistake in the files stops the command, and no list is printed. A refused route doesn't
-  stop the others. Routes are reported in the order that they were declared.
+- The first mistake that's found stops the command, and no list is printed. Every file's syntax is
+  checked before any name is looked up, so that mistake may not be the earliest one.
+- A refused route doesn't stop the others. Routes are reported in the order that they were declared.
 - A file has to be UTF-8, and its lines end with LF or CR LF. A lone CR is a mistake.
 - Every router has to state its limit, from 0 to 4294967295. Only the first router's limit counts.
 - Routers, links, stretches and routes share one set of names, in which case matters. A name can't

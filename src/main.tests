@@ -221,6 +221,52 @@ test "a mistake is reported with its file and line, and no list is printed" with
   })
 }
 
+// Each of these has one mistake, wherever it's put among the declarations of `square`.
+const mistaken_lines: List<Text> = [
+  "router x limit many",
+  "router x, x limit 1",
+  "link x = a b cost 0",
+  "link x = a b cost 1 back 0",
+  "link x = a a cost 1",
+  "link x = a nowhere cost 1",
+  "route x = a",
+  "route x = a -> d",
+  "route x = d -> e",
+  "route x = d -> e via ab",
+  "route x = a ~> a",
+  "route x = a ~> d avoid d",
+  "route x = a ~> d avoid b, nowhere",
+  "route x = a ~> d avoid b c",
+  "route x = a -> b + y stretch y = a -> c",
+  "route x = ab -> d",
+  "stretch x = a -> nowhere",
+  "stretch x = a -> b -> a + x",
+  "stray",
+]
+
+test "a mistake is placed on its own line, in any file and for either command" (seed: u64)
+    with scenarios {
+  var rng = random.new(seed)
+  with_tool(() => {
+    for mistaken in mistaken_lines {
+      var lines: List<Text> = ["", "# é", "route fine = a -> b # ->", mistaken]
+      for line in square.lines() { lines.push(line) }
+      rng.shuffle(edit lines)
+
+      cut = rng.below(lines.size + 1)
+      line_end = if rng.below(2) == 0 { "\n" } else { "\r\n" }
+      write_file("one", lines[..cut].join(line_end))
+      write_file("two", lines[cut..].join(line_end))
+
+      index = lines.find(mistaken) else panic("it was put there")
+      place = if index < cut { "one:{index + 1}:" } else { "two:{index - cut + 1}:" }
+      command = if rng.below(2) == 0 { "compile" } else { "fail ab" }
+      outcome = run_command("{command} one two")
+      expect outcome.exit_code == 2 and outcome.stdout == "" and outcome.stderr.starts_with(place)
+    }
+  })
+}
+
 test "a comment can't hide what follows a lone carriage return" with scenarios {
   with_tool(() => {
     problem = "a line has to end with LF or CR LF, but this one has only CR\n"

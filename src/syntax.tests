@@ -45,3 +45,18 @@ test "a place to avoid is never dropped for want of a comma, or after an explici
   expect mistake_in("route r = a ~> b avoid x y").ends_with("but found 'y'")
   expect mistake_in("route r = a -> b avoid x").ends_with("but found 'avoid'")
 }
+
+test "a stray word or sign is never skipped, wherever it's put" {
+  text = """
+    router a , b limit 1 link l = a b cost 1 back 2 link m = a b cost 1
+    stretch s = a -> b via l -> a route r = s ~> b avoid l , m ~> a + s
+    """
+  expect mistake_in(text) == "no mistake"
+
+  words = text.words().list()
+  stray = each("x", "7", ",", "=", "->", "~>", "+", "?", "limit", "back", "via", "avoid", "route")
+  for gap in 0..=words.size {
+    (before, after) = (words[..gap].join(" "), words[gap..].join(" "))
+    expect parse("{before} {stray} {after}") fails Mistake { at, .. } and at.offset >= before.size
+  }
+}
