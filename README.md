@@ -70,7 +70,7 @@ starts a comment. A name has ASCII letters, digits, `_`, `.` and `-`.
 ## What's proved and what's tested
 
 These are proved for every network and every series of hops and legs, whenever the compiler gives an
-answer. The claims are in src/compile.stet, and the last is in src/route.stet.
+answer. The claims are in src/compile.stet, src/route.stet and src/cheapest.stet.
 
 - On the intact network, a list permits at least one path, and every path that it permits follows
   the route to its end, even when costs tie.
@@ -78,6 +78,8 @@ answer. The claims are in src/compile.stet, and the last is in src/route.stet.
 - A list is never longer than its first router's limit, and the compiler only refuses a route if no
   faithful list would fit.
 - A leg is a cheapest path among those that keep clear of what it avoids, and never touches those places.
+- The path that's found to show for a waypoint is a cheapest one, and the links that are found to tie
+  are exactly the others that a cheapest path can take.
 
 The rest is only tested, much of it against a model that lists every path and tries every list on
 small random networks:

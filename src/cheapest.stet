@@ -107,6 +107,7 @@ pub fn CheapestPaths.use_hop(self, hop: Hop) -> Bool {
 pub fn CheapestPaths.hops_to(self, network: Network, to: RouterId) -> List<Hop> {
   proved require @are_right(network)
   claim @are_hops_to(network, result, to)
+  claim every hop in result { network.has_hop(hop) and goes_on(result, hop.to, to) }
 
   var hops = List<Hop>(), seen = Set.of([to]), waiting: List<RouterId> = [to]
   while waiting.pop() is some(router) {
@@ -114,10 +115,14 @@ pub fn CheapestPaths.hops_to(self, network: Network, to: RouterId) -> List<Hop> 
     invariant every each in seen { @is_before(each, to) }
     invariant every hop in hops { @is_tight(hop) and seen.has(hop.from) and seen.has(hop.to) }
     invariant every each in seen { waiting.has(each) or @has_last_hops(network, hops, each) }
+    invariant every each in seen { goes_on(hops, each, to) }
+    invariant every hop in hops { network.has_hop(hop) }
 
     for done, hop in network.entering[router] {
       invariant seen.has(to) and seen.has(router) and every each in waiting { seen.has(each) }
       invariant every each in seen { @is_before(each, to) }
+      invariant every each in seen { goes_on(hops, each, to) }
+      invariant every each in hops { network.has_hop(each) }
       invariant every each in hops {
         @is_tight(each) and seen.has(each.from) and seen.has(each.to)
       }
@@ -140,15 +145,62 @@ pub fn CheapestPaths.hops_to(self, network: Network, to: RouterId) -> List<Hop> 
 }
 
 // One of the cheapest paths to `to`, which has to be reachable.
-pub fn CheapestPaths.one_path_to(self, network: Network, to: RouterId) -> List<Hop> {
+fn CheapestPaths.one_path_to(self, network: Network, to: RouterId) -> List<Hop> {
+  require @costs[to] is not none
+  proved require @are_right(network)
+  claim is_cheapest(network, @closed, @from, result, to)
+
   var path = List<Hop>(), at = to
   while at != @from {
+    invariant is_path(network, @closed, at, path.reversed(), to)
+    invariant @least(at) is some(cost) and @least(to) == cost + cost_of(path.reversed())
+
     hop = network.entering[at].first_where(each => @use_hop(each))
       else panic("a router that's reachable has a last hop")
+    proof paths_join(network, @closed, hop.from, [hop], at, path.reversed(), to)
     path.push(hop)
     at = hop.from
   }
 
   path.reverse()
+  proof cheapest_costs_least(network, self, path, to)
   path
+}
+
+// Whether some cheapest path between two routers takes the hop.
+pub spec fn is_on_cheapest(
+  network: Network,
+  closed: Closed,
+  from: RouterId,
+  hop: Hop,
+  to: RouterId,
+) -> Bool {
+  any path: Path {
+    is_cheapest(network, closed, from, path.hops, to) and path.hops.has(hop)
+  }
+}
+
+// The cheapest paths between two routers, as an engineer is shown them.
+pub data Summary { path: List<Hop>, other_hops: List<Hop> }
+
+// `to` has to be reachable.
+pub fn summary(network: Network, from: RouterId, to: RouterId, closed: Closed) -> Summary {
+  // The path is a cheapest one. The other hops are all that a tied path can add to it, and no more.
+  claim is_cheapest(network, closed, from, result.path, to)
+  claim every hop: Hop {
+    result.other_hops.has(hop)
+      == (is_on_cheapest(network, closed, from, hop, to) and not result.path.has(hop))
+  }
+
+  paths = paths_from(network, from, closed)
+  path = paths.one_path_to(network, to)
+  hops = paths.hops_to(network, to)
+  prove every hop: Hop {
+    hops.has(hop) == is_on_cheapest(network, closed, from, hop, to)
+  } by {
+    hops_are_exact(network, paths, hops, to, hop)
+  }
+
+  shown = Set.of(path)
+  Summary { path, other_hops: hops.filter(hop => not shown.has(hop)) }
 }

@@ -31,14 +31,10 @@ fn path_text(network: Network, from: RouterId, path: [Hop]) -> Text {
 
 // Shows one of the cheapest paths, and the other links of those that tie with it.
 fn cheapest_paths_text(network: Network, from: RouterId, to: RouterId, closed: Closed) -> Text {
-  paths = cheapest.paths_from(network, from, closed)
-  path = paths.one_path_to(network, to)
-  shown = Set.of(path)
-  others = paths.hops_to(network, to).filter(hop => not shown.has(hop))
-
-  text = path_text(network, from, path)
-  if others.is_empty() { return text }
-  names = others.map(hop => network.link_names[hop.link]).sorted()
+  summary = cheapest.summary(network, from, to, closed)
+  text = path_text(network, from, summary.path)
+  if summary.other_hops.is_empty() { return text }
+  names = summary.other_hops.map(hop => network.link_names[hop.link]).sorted()
   "{text} (tied paths also use {names.join(", ")})"
 }
 

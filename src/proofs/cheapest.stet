@@ -202,3 +202,80 @@ pub proof fn path_is_open(
     path_is_open(network, closed, from, hops[..hops.size - 1], last.from)
   }
 }
+
+// Whether the router is `to`, or one of the hops leaves it.
+pub spec fn goes_on(hops: [Hop], router: RouterId, to: RouterId) -> Bool {
+  router == to or any hop in hops { hop.from == router }
+}
+
+proof fn cheapest_is_covered(
+  network: Network,
+  paths: CheapestPaths,
+  found: [Hop],
+  end: RouterId,
+  hops: [Hop],
+  to: RouterId,
+) {
+  require paths.are_right(network), paths.are_hops_to(network, found, end)
+  require paths.has_last_hops(network, found, to),
+    is_cheapest(network, paths.closed, paths.from, hops, to)
+  claim every hop in hops { found.has(hop) }
+
+  if hops.last() is some(last) {
+    spec earlier = hops[..hops.size - 1]
+    cheapest_by_last_hop(network, paths, earlier, last)
+    prove network.entering[to].has(last)
+    cheapest_is_covered(network, paths, found, end, earlier, last.from)
+  }
+}
+
+// A cheapest path that ends with a found hop can be continued to `to` by other found hops.
+proof fn found_path_goes_on(
+  network: Network,
+  paths: CheapestPaths,
+  found: [Hop],
+  to: RouterId,
+  before: [Hop],
+  last: Hop,
+  wanted: Hop,
+) {
+  require paths.are_right(network), paths.are_hops_to(network, found, to)
+  require every hop in found { network.has_hop(hop) and goes_on(found, hop.to, to) }
+  require is_cheapest(network, paths.closed, paths.from, before, last.from)
+  require found.has(last), (before + [last]).has(wanted)
+  decreases (paths.least(to) else 0) - (paths.least(last.from) else 0)
+  claim is_on_cheapest(network, paths.closed, paths.from, wanted, to)
+
+  spec path = Path { hops: before + [last] }
+  cheapest_by_last_hop(network, paths, before, last)
+  if last.to == to {
+    prove is_cheapest(network, paths.closed, paths.from, path.hops, to)
+  } else if found.first_where(hop => hop.from == last.to) is some(next) {
+    found_path_goes_on(network, paths, found, to, path.hops, next, wanted)
+  }
+}
+
+proof fn hops_are_exact(
+  network: Network,
+  paths: CheapestPaths,
+  found: [Hop],
+  to: RouterId,
+  hop: Hop,
+) {
+  require paths.are_right(network), paths.are_hops_to(network, found, to)
+  require every each in found { network.has_hop(each) and goes_on(found, each.to, to) }
+  claim found.has(hop) == is_on_cheapest(network, paths.closed, paths.from, hop, to)
+
+  if found.has(hop) {
+    witness_is_cheapest(network, paths, hop.from)
+    found_path_goes_on(network, paths, found, to, paths.witness(network, hop.from), hop, hop)
+  }
+
+  prove every path: Path {
+    if is_cheapest(network, paths.closed, paths.from, path.hops, to) and path.hops.has(hop) {
+      found.has(hop)
+    }
+  } by {
+    cheapest_is_covered(network, paths, found, to, path.hops, to)
+  }
+}
