@@ -75,6 +75,7 @@ answer. The claims are in src/compile.stet, src/route.stet and src/cheapest.stet
 - On the intact network, a list permits at least one path, and every path that it permits follows
   the route to its end, even when costs tie.
 - No shorter list does that.
+- The cost that's worked out for a route is the cost of each path that follows it.
 - A list is never longer than its first router's limit, and the compiler only refuses a route if no
   faithful list would fit.
 - A leg is a cheapest path among those that keep clear of what it avoids, and never touches those places.

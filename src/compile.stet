@@ -1,10 +1,10 @@
 // From a route's steps to its list. The claims here are the program's main promises.
-import ./cheapest { Path, is_path }
+import ./cheapest { Path, cost_of, is_path }
 import ./compress
 import ./entries { Entry, Segment }
-import ./forwarding { EntryList, carries, entries_of, is_permitted }
+import ./forwarding { EntryList, carries, entries_of, is_itinerary, is_permitted, last_spot }
 import ./network { Closed, Network, RouterId }
-import ./route { Route, Step, follows }
+import ./route { Route, Spot, Step, follows }
 
 // Whether the list permits some path, and every path that it permits follows the steps.
 pub spec fn is_faithful(network: Network, from: RouterId, steps: [Step], list: [Entry]) -> Bool {
@@ -13,11 +13,23 @@ pub spec fn is_faithful(network: Network, from: RouterId, steps: [Step], list: [
   }
 }
 
+// Whether the segments are a faithful list, and rightly say where each entry starts, what it costs,
+// and what the whole route costs.
+pub spec fn is_list_for(network: Network, from: RouterId, steps: [Step], list: [Segment]) -> Bool {
+  start = Spot { router: from, spent: 0 }
+  is_faithful(network, from, steps, entries_of(list))
+    and is_itinerary(network, start, list)
+    and every path: Path {
+      if follows(network, from, steps, path.hops) {
+        cost_of(path.hops) == last_spot(start, list).spent
+      }
+    }
+}
+
 pub fn compile(network: Network, from: RouterId, steps: [Step]) -> List<Segment> {
   // The list is faithful, and the first router can hold it.
   claim if succeeds {
-    is_faithful(network, from, steps, entries_of(result))
-      and result.size <= network.routers[from].limit
+    is_list_for(network, from, steps, result) and result.size <= network.routers[from].limit
   }
 
   // No faithful list is shorter, and the route is only refused if no faithful list would fit.

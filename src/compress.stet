@@ -4,7 +4,7 @@
 // may lead onto different ones. So this is a breadth-first search, which adds an entry each round.
 import ./cheapest { Path }
 import ./entries { Entry, Segment }
-import ./forwarding { EntryList, carries }
+import ./forwarding { EntryList, carries, is_itinerary, last_spot }
 import ./network { Hop, Network }
 import ./route { Route, Spot }
 
@@ -92,6 +92,7 @@ fn Reached.list_to(self, spot: Spot) -> List<Segment> {
 
 fn shortest_list(network: Network, route: Route) -> List<Segment> {
   claim carries(network, route, forwarding.entries_of(result), route.end)
+  claim is_itinerary(network, route.start, result) and last_spot(route.start, result) == route.end
   claim every other: EntryList {
     if carries(network, route, other.entries, route.end) { result.size <= other.entries.size }
   }
@@ -122,6 +123,7 @@ fn shortest_list(network: Network, route: Route) -> List<Segment> {
   }
 
   proof chain_carries(network, route, reached, size, route.end)
+  proof chain_is_itinerary(network, route, reached, size, route.end)
   reached.list_to(route.end)
 }
 
@@ -130,6 +132,8 @@ pub fn compress(network: Network, route: Route) -> List<Segment> {
   // Every path that the list permits follows the whole route, and the first router can hold it.
   claim if succeeds {
     carries(network, route, forwarding.entries_of(result), route.end)
+      and is_itinerary(network, route.start, result)
+      and last_spot(route.start, result) == route.end
       and result.size <= network.routers[route.start.router].limit
   }
 

@@ -27,6 +27,13 @@ pub spec fn Entry.permits(self, network: Network, from: RouterId, hops: [Hop]) -
   }
 }
 
+// Whether the entry permits some path, and all that it permits cost this much.
+pub spec fn Entry.has_cost(self, network: Network, from: RouterId, cost: Int) -> Bool {
+  (any path: Path { @permits(network, from, path.hops) }) and every path: Path {
+    if @permits(network, from, path.hops) { cost_of(path.hops) == cost }
+  }
+}
+
 // Whether the entry permits some path, and all that it permits follow the segment's part of the
 // route.
 pub spec fn Segment.is_faithful(self, network: Network, route: Route) -> Bool {

@@ -15,6 +15,24 @@ pub spec fn end_of(from: RouterId, list: [Entry]) -> RouterId {
   if list.last() is some(last) { last.end() } else { from }
 }
 
+// Where the last segment says that a packet ends up, and what it has spent by then.
+pub spec fn last_spot(start: Spot, segments: [Segment]) -> Spot {
+  if segments.last() is some(last) { last.to } else { start }
+}
+
+// Whether each segment says rightly where its entry starts and ends, and what it costs.
+pub spec fn is_itinerary(network: Network, start: Spot, segments: [Segment]) -> Bool {
+  every index, segment in segments {
+    segment.from == last_spot(start, segments[..index])
+      and segment.to.router == segment.entry.end()
+      and segment.entry.has_cost(
+        network,
+        segment.from.router,
+        segment.to.spent - segment.from.spent,
+      )
+  }
+}
+
 // Whether the hops can be cut into a piece for each entry, which that entry permits.
 pub spec fn is_permitted(network: Network, from: RouterId, list: [Entry], hops: [Hop]) -> Bool {
   last = list.last() else return hops.is_empty()

@@ -153,7 +153,7 @@ fn Route.add_leg(edit self, network: Network, leg: Leg) {
 pub fn resolve(network: Network, from: RouterId, steps: [Step]) -> Route {
   // The route has exactly the paths that follow the steps, and it's only refused if there are none.
   claim if succeeds {
-    result.start.router == from and result.is_resolved(network, steps)
+    result.start == Spot { router: from, spent: 0 } and result.is_resolved(network, steps)
   }
 
   claim if fails {

@@ -48,6 +48,24 @@ proof fn chain_carries(network: Network, route: Route, reached: Reached, size: I
   }
 }
 
+proof fn chain_is_itinerary(
+  network: Network,
+  route: Route,
+  reached: Reached,
+  size: Int,
+  spot: Spot,
+) {
+  require reached.is_sound(network, route, size), reached.by_spot.has(spot)
+  decreases reached.by_spot[spot].size
+  claim is_itinerary(network, route.start, reached.chain_to(spot))
+  claim last_spot(route.start, reached.chain_to(spot)) == spot
+
+  if reached.by_spot[spot].last is some(last) {
+    chain_is_itinerary(network, route, reached, size, last.from)
+    forwarding.itinerary_goes_on(network, route, reached.chain_to(last.from), last)
+  }
+}
+
 spec fn Reached.has_next_spots(self, network: Network, route: Route, spot: Spot) -> Bool {
   every segment: Segment {
     if segment.from == spot and segment.entry is :link(_) and segment.is_faithful(network, route) {
