@@ -70,7 +70,7 @@ starts a comment. A name has ASCII letters, digits, `_`, `.` and `-`.
 ## What's proved and what's tested
 
 These are proved for every network and every series of hops and legs, whenever the compiler gives an
-answer. The claims are in src/compile.stet, src/route.stet and src/cheapest.stet.
+answer. The claims are in src/compile.stet, src/route.stet, src/cheapest.stet and src/failure.stet.
 
 - On the intact network, a list permits at least one path, and every path that it permits follows
   the route to its end, even when costs tie.
@@ -81,13 +81,13 @@ answer. The claims are in src/compile.stet, src/route.stet and src/cheapest.stet
 - A leg is a cheapest path among those that keep clear of what it avoids, and never touches those places.
 - The path that's found to show for a waypoint is a cheapest one, and the links that are found to tie
   are exactly the others that a cheapest path can take.
+- When a link fails, a list holds, strays or is dropped just as `fail` works out.
 
 The rest is only tested, much of it against a model that lists every path and tries every list on
 small random networks:
 
 - reading the files, reporting their mistakes, and printing the lists and their paths
 - writing out stretches, and refusing early a route that has far too many steps to fit
-- all that `fail` reports
 - that the compiler always finishes with an answer
 
 On four cores, 5,000 routes of two legs each over 2,000 routers take about 2 seconds.

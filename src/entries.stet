@@ -19,19 +19,44 @@ pub spec fn Entry.end(self) -> RouterId {
   }
 }
 
-// This defines forwarding: whether a packet at `from` may take these hops because of the entry.
-pub spec fn Entry.permits(self, network: Network, from: RouterId, hops: [Hop]) -> Bool {
+// This defines forwarding: whether a packet at `from` may take these hops because of the
+// entry, once the routers have settled with the places in `down` out of service.
+pub spec fn Entry.permits_without(
+  self,
+  network: Network,
+  down: Closed,
+  from: RouterId,
+  hops: [Hop],
+) -> Bool {
   match self {
-    :waypoint(router) => is_cheapest(network, Closed {}, from, hops, router)
-    :link(hop) => hop.from == from and network.has_hop(hop) and hops == [hop]
+    :waypoint(router) => is_cheapest(network, down, from, hops, router)
+    :link(hop) =>
+      hop.from == from and network.has_hop(hop) and not down.blocks(hop) and hops == [hop]
   }
 }
 
+// The same, on the intact network.
+pub spec fn Entry.permits(self, network: Network, from: RouterId, hops: [Hop]) -> Bool {
+  @permits_without(network, Closed {}, from, hops)
+}
+
 // Whether the entry permits some path, and all that it permits cost this much.
-pub spec fn Entry.has_cost(self, network: Network, from: RouterId, cost: Int) -> Bool {
-  (any path: Path { @permits(network, from, path.hops) }) and every path: Path {
-    if @permits(network, from, path.hops) { cost_of(path.hops) == cost }
+pub spec fn Entry.has_cost(
+  self,
+  network: Network,
+  down: Closed,
+  from: RouterId,
+  cost: Int,
+) -> Bool {
+  (any path: Path { @permits_without(network, down, from, path.hops) }) and every path: Path {
+    if @permits_without(network, down, from, path.hops) { cost_of(path.hops) == cost }
   }
+}
+
+// Whether the segment says rightly where its entry ends, and what it costs on the intact network.
+pub spec fn Segment.is_priced(self, network: Network) -> Bool {
+  @to.router == @entry.end()
+    and @entry.has_cost(network, Closed {}, @from.router, @to.spent - @from.spent)
 }
 
 // Whether the entry permits some path, and all that it permits follow the segment's part of the

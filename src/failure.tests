@@ -18,7 +18,12 @@ test "each link's failure has the effect that it has in the model" (seed: u64) {
       permitted = broken.permitted_paths(request.from, list.map(segment => segment.entry))
       match fate(network, list, failed) {
         :holds => expect not permitted.is_empty() and permitted.all(path => wanted.has(path))
-        :strays(_, cost) => {
+        :strays(detours, cost) => {
+          expect detours == list.filter(each => {
+            usual = world.permitted_paths(each.from.router, [each.entry])
+            broken.permitted_paths(each.from.router, [each.entry]).any(path => not usual.has(path))
+          })
+
           expect not permitted.is_empty()
           expect permitted.all(path => not wanted.has(path) and model.total_cost(path) == cost)
         }

@@ -23,24 +23,29 @@ pub spec fn last_spot(start: Spot, segments: [Segment]) -> Spot {
 // Whether each segment says rightly where its entry starts and ends, and what it costs.
 pub spec fn is_itinerary(network: Network, start: Spot, segments: [Segment]) -> Bool {
   every index, segment in segments {
-    segment.from == last_spot(start, segments[..index])
-      and segment.to.router == segment.entry.end()
-      and segment.entry.has_cost(
-        network,
-        segment.from.router,
-        segment.to.spent - segment.from.spent,
-      )
+    segment.from == last_spot(start, segments[..index]) and segment.is_priced(network)
   }
 }
 
 // Whether the hops can be cut into a piece for each entry, which that entry permits.
-pub spec fn is_permitted(network: Network, from: RouterId, list: [Entry], hops: [Hop]) -> Bool {
+pub spec fn is_permitted_without(
+  network: Network,
+  down: Closed,
+  from: RouterId,
+  list: [Entry],
+  hops: [Hop],
+) -> Bool {
   last = list.last() else return hops.is_empty()
   before = list[..list.size - 1]
   any cut in 0..=hops.size {
-    is_permitted(network, from, before, hops[..cut])
-      and last.permits(network, end_of(from, before), hops[cut..])
+    is_permitted_without(network, down, from, before, hops[..cut])
+      and last.permits_without(network, down, end_of(from, before), hops[cut..])
   }
+}
+
+// The same, on the intact network.
+pub spec fn is_permitted(network: Network, from: RouterId, list: [Entry], hops: [Hop]) -> Bool {
+  is_permitted_without(network, Closed {}, from, list, hops)
 }
 
 // Whether the list permits some path from the route's start, and all that it permits follow the

@@ -8,17 +8,18 @@ proof fn path_leads(network: Network, route: Route, list: [Entry], to: Spot, pat
   claim if carries(network, route, list, to) { route.leads(route.start, path.hops, to) }
 }
 
-proof fn pieces_are_permitted(
+pub proof fn pieces_are_permitted(
   network: Network,
+  down: Closed,
   from: RouterId,
   list: [Entry],
   last: Entry,
   first: [Hop],
   second: [Hop],
 ) {
-  require is_permitted(network, from, list, first),
-    last.permits(network, end_of(from, list), second)
-  claim is_permitted(network, from, list + [last], first + second)
+  require is_permitted_without(network, down, from, list, first),
+    last.permits_without(network, down, end_of(from, list), second)
+  claim is_permitted_without(network, down, from, list + [last], first + second)
 
   prove (list + [last])[..list.size] == list
   prove (first + second)[..first.size] == first and (first + second)[first.size..] == second
@@ -44,7 +45,7 @@ pub proof fn carries_further(network: Network, route: Route, list: [Entry], segm
       }
     }
   } by {
-    pieces_are_permitted(network, start, list, segment.entry, first.hops, second.hops)
+    pieces_are_permitted(network, Closed {}, start, list, segment.entry, first.hops, second.hops)
   }
 
   prove every path: Path {
@@ -95,7 +96,7 @@ proof fn pieces_are_faithful(
   claim ends_with_segment(network, route, list, last, to)
 
   spec start = route.start.router
-  pieces_are_permitted(network, start, list, last, first, second)
+  pieces_are_permitted(network, Closed {}, start, list, last, first, second)
   path_leads(network, route, list + [last], to, Path { hops: first + second })
   spec from = Spot { router: end_of(start, list), spent: route.start.spent + cost_of(first) }
   spec segment = Segment { from, entry: last, to }
@@ -103,7 +104,7 @@ proof fn pieces_are_faithful(
   prove every path: Path {
     if is_permitted(network, start, list, path.hops) { route.leads(route.start, path.hops, from) }
   } by {
-    pieces_are_permitted(network, start, list, last, path.hops, second)
+    pieces_are_permitted(network, Closed {}, start, list, last, path.hops, second)
     path_leads(network, route, list + [last], to, Path { hops: path.hops + second })
     includes_joined(route, route.start.spent, path.hops, second)
   }
@@ -111,7 +112,7 @@ proof fn pieces_are_faithful(
   prove every path: Path {
     if last.permits(network, from.router, path.hops) { route.leads(from, path.hops, to) }
   } by {
-    pieces_are_permitted(network, start, list, last, first, path.hops)
+    pieces_are_permitted(network, Closed {}, start, list, last, first, path.hops)
     path_leads(network, route, list + [last], to, Path { hops: first + path.hops })
     includes_joined(route, route.start.spent, first, path.hops)
   }
@@ -250,6 +251,6 @@ pub proof fn itinerary_goes_on(network: Network, route: Route, before: [Segment]
   require last.from == last_spot(route.start, before)
   claim is_itinerary(network, route.start, before + [last])
 
-  prove last.entry.has_cost(network, last.from.router, last.to.spent - last.from.spent)
+  prove last.entry.has_cost(network, Closed {}, last.from.router, last.to.spent - last.from.spent)
   prove every index in 0..=before.size { (before + [last])[..index] == before[..index] }
 }
