@@ -327,7 +327,7 @@ fn write_trial(seed: u64) -> Trial {
 
   var text = texts.network_text(world, limits)
   for index, request in requests {
-    text.add(texts.route_text("t{index}", request, 1 + rng.below(request.steps.size)))
+    text.add(texts.course_text(edit rng, "route", "t{index}", request))
   }
 
   write_file("trial", text)

@@ -8,7 +8,13 @@ import ./syntax { Declarations, Mistake, Name }
 
 pub data Request { name: Text, course: Course }
 
-pub data Plan { network: Network, stretches: Stretches, requests: List<Request> }
+pub type Plan {
+  pub readonly network: Network,
+  pub readonly stretches: Stretches,
+  pub readonly requests: List<Request>,
+}
+  // Every route joins up, so none that doesn't is ever compiled.
+  claim every request in @requests { request.course.is_sound(@stretches.courses) }
 
 type Kind = router | link | stretch | route
 
@@ -69,9 +75,16 @@ fn build_network(declarations: Declarations, names: Names) -> Network {
 }
 
 // Checks steps against the network, and against the stretches that have been checked so far.
-type Checker { network: Network, names: Names, stretches: Stretches }
+type Checker {
+  network: Network,
+  names: Names,
+  stretches: Stretches = Stretches.new(),
+  stretch_ids: Map<Size, StretchId> = Map(),  // The key is a position among the declarations.
+}
 
 fn Checker.hop(self, from: RouterId, to: Name, via: Name?) -> Hop {
+  claim if succeeds { result.from == from }
+
   hops = @network.hops_between(from, @names.id(to, :router))
   ends = "{@network.routers[from].name} and {to.text}"
   if via is some(name) {
@@ -93,6 +106,8 @@ fn Checker.hop(self, from: RouterId, to: Name, via: Name?) -> Hop {
 }
 
 fn Checker.leg(self, from: RouterId, to: Name, avoid: [Name]) -> Leg {
+  claim if succeeds { result.to != from }
+
   var leg = Leg { to: @names.id(to, :router), avoid: Closed {} }
   if leg.to == from { fail mistake(to, "this leg starts and ends at {to.text}") }
   for name in avoid {
@@ -110,8 +125,8 @@ fn Checker.leg(self, from: RouterId, to: Name, avoid: [Name]) -> Leg {
 }
 
 fn Checker.stretch(self, from: RouterId, name: Name) -> StretchId {
-  id = @names.id(name, :stretch)
-  start = @stretches[id].from
+  id = @stretch_ids[@names.id(name, :stretch)]
+  start = @stretches.courses[id].from
   if start != from {
     (there, here) = (@network.routers[start].name, @network.routers[from].name)
     fail mistake(name, "{name.text} starts at {there}, but what comes before it ends at {here}")
@@ -121,30 +136,24 @@ fn Checker.stretch(self, from: RouterId, name: Name) -> StretchId {
 }
 
 fn Checker.course(self, written: syntax.Course) -> Course {
+  claim if succeeds { result.is_sound(@stretches.courses) }
+
   start = @names.meaning(written.from, [:router, :stretch])
-  var course = if start.kind == :router {
-    Course { from: start.id, to: start.id, parts: [] }
-  } else {
-    Course {
-      from: @stretches[start.id].from,
-      to: @stretches[start.id].to,
-      parts: [:stretch(start.id)],
-    }
-  }
+  first: StretchId? = if start.kind == :stretch { @stretch_ids[start.id] } else { none }
+  var course =
+    Course.starting_at(if first is some(id) { @stretches.courses[id].from } else { start.id })
+  if first is some(id) { course.add(@stretches, :stretch(id)) }
 
   for step in written.steps {
+    invariant course.is_sound(@stretches.courses)
+
     part: Part = match step {
       :hop(to, via) => :step(:hop(@hop(course.to, to, via)))
       :leg(to, avoid) => :step(:leg(@leg(course.to, to, avoid)))
       :stretch(name) => :stretch(@stretch(course.to, name))
     }
 
-    course.to = match part {
-      :step(checked) => checked.end()
-      :stretch(id) => @stretches[id].to
-    }
-
-    course.parts.push(part)
+    course.add(@stretches, part)
   }
 
   if course.parts.is_empty() {
@@ -177,9 +186,10 @@ fn checking_order(stretches: [syntax.Course], names: Names) -> List<u32> {
 pub fn check(declarations: Declarations) -> Plan {
   names = Names.of(declarations)
   order = checking_order(declarations.stretches, names)
-  var checker = Checker { network: build_network(declarations, names), names, stretches: Map() }
-  for id in order {
-    checker.stretches[id] = checker.course(declarations.stretches[id])
+  var checker = Checker { network: build_network(declarations, names), names }
+  for position in order {
+    course = checker.course(declarations.stretches[position])
+    checker.stretch_ids[position] = checker.stretches.add(course)
   }
 
   requests = declarations.routes.map(route => Request {

@@ -43,6 +43,23 @@ spec fn end_of(from: RouterId, steps: [Step]) -> RouterId {
   if steps.last() is some(last) { last.end() } else { from }
 }
 
+// A hop has to leave from the router where the packet is, and a leg has to lead somewhere else.
+pub spec fn Step.can_start_at(self, router: RouterId) -> Bool {
+  match self {
+    :hop(hop) => hop.from == router
+    :leg(leg) => leg.to != router
+  }
+}
+
+// Whether each step can start where the one before it ends.
+pub spec fn are_joined(from: RouterId, steps: [Step], to: RouterId) -> Bool {
+  last = steps.last() else return from == to
+  before = steps[..steps.size - 1]
+  last.end() == to
+    and last.can_start_at(end_of(from, before))
+    and are_joined(from, before, end_of(from, before))
+}
+
 // Whether the hops can be cut into a piece for each step, which that step accepts.
 pub spec fn follows(network: Network, from: RouterId, steps: [Step], hops: [Hop]) -> Bool {
   last = steps.last() else return hops.is_empty()

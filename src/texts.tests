@@ -1,5 +1,6 @@
 // The model's side of the comparisons from text to text. It writes input files, and says what the
 // command may print for them. Router 3 is named r3, and link 3 is named l3.
+import random
 import ./entries { Entry }
 import ./model { Request, World }
 import ./network { Closed, Hop }
@@ -30,11 +31,26 @@ fn step_text(step: Step) -> Text {
   }
 }
 
-// Declares a route, with its first `cut` steps in a stretch.
-pub fn route_text(name: Str, request: Request, cut: Int) -> Text {
-  steps = request.steps.map(step => step_text(step))
-  "stretch {name}.s = r{request.from}{steps[..cut].join("")}\n"
-    + "route {name} = {name}.s{steps[cut..].join("")}\n"
+// Declares a route or a stretch. Some runs of its steps become stretches, which may have stretches
+// of their own, and are declared before or after it.
+pub fn course_text(edit rng: random.Rng, keyword: Str, name: Str, request: Request) -> Text {
+  var parts = "", before = "", after = "", at = request.from, done = 0
+  while done < request.steps.size {
+    run = request.steps[done..].first_items(1 + rng.below(request.steps.size))
+    if rng.below(2) == 0 {
+      parts.add(if done == 0 { " r{at}" } else { "" })
+      for step in run { parts.add(step_text(step)) }
+    } else {
+      parts.add(if done == 0 { " {name}.{done}" } else { " + {name}.{done}" })
+      stretch = course_text(edit rng, "stretch", "{name}.{done}", Request { from: at, steps: run })
+      if rng.below(2) == 0 { before.add(stretch) } else { after.add(stretch) }
+    }
+
+    at = model.end_of(run[run.size - 1])
+    done += run.size
+  }
+
+  "{before}{keyword} {name} ={parts}\n{after}"
 }
 
 // What's printed about one route: a heading, and the lines under it without their padding.

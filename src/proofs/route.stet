@@ -278,3 +278,19 @@ proof fn each_step_has_a_piece(
     }
   }
 }
+
+pub proof fn steps_join(
+  from: RouterId,
+  first: [Step],
+  middle: RouterId,
+  second: [Step],
+  to: RouterId,
+) {
+  require are_joined(from, first, middle), are_joined(middle, second, to)
+  claim are_joined(from, first + second, to)
+
+  if second.size > 0 {
+    spec before = second[..second.size - 1]
+    steps_join(from, first, middle, before, end_of(middle, before))
+  }
+}
