@@ -95,6 +95,24 @@ test "a route that doubles itself 80 times is refused without being written out"
   })
 }
 
+test "such a route is refused even under the highest limit, and doesn't stop the others"
+    with scenarios {
+  var routes = "router big limit 4294967295\nlink l = big a cost 1\nstretch s0 = big -> a -> big\n"
+  for level in 0..80 { routes.add("stretch s{level + 1} = s{level} + s{level}\n") }
+  with_tool(() => {
+    expect compile(routes + "route huge = {each("s40", "s80")} route fine = a -> b")
+      == CommandResult {
+        exit_code: 1,
+        stdout: """
+          huge: refused: it needs more than the 4,294,967,295 entries that big supports
+          fine: a to b, cost 1, 1 of 2 entries
+            waypoint b  a -> b
+
+          """,
+      }
+  })
+}
+
 test "an entry can span the joins between stretches" with scenarios {
   with_tool(() => {
     write_file(

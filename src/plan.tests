@@ -19,9 +19,9 @@ fn mistake_in(text: Str) -> Text {
   "no mistake"
 }
 
-fn steps_of_first_route(text: Str) -> List<Step>? {
+fn steps_of_first_route(text: Str) -> List<Step> {
   plan = plan_of(text)
-  plan.requests[0].course.steps(plan.stretches, 99)
+  plan.requests[0].course.steps(plan.stretches)
 }
 
 test "a route's names become hops and legs" {

@@ -77,12 +77,13 @@ fn list_for(plan: Plan, course: Course) -> List<Segment> {
 
   // An entry covers fewer hops than there are routers, so a route with more steps than this can't
   // fit. Its exact need isn't worked out.
-  max_steps = (first.limit + 1) * network.routers.size
-  steps = course.steps(plan.stretches, max_steps) else fail Refusal {
-    reason: "it needs more than the {entry_count(first.limit)} that {first.name} supports",
+  if course.step_count > (first.limit + 1) * network.routers.size {
+    fail Refusal {
+      reason: "it needs more than the {entry_count(first.limit)} that {first.name} supports",
+    }
   }
 
-  compile.compile(network, course.from, steps) catch e {
+  compile.compile(network, course.from, course.steps(plan.stretches)) catch e {
     reason = match e {
       NoPath(problem) => no_path_text(network, problem)
       TooManyEntries(problem) =>

@@ -8,8 +8,9 @@ pub type StretchId = Size  // A position in `Stretches.courses`.
 
 pub type Part = step(Step) | stretch(StretchId)
 
-// A route or a stretch.
-pub data Course { from: RouterId, to: RouterId, parts: List<Part> }
+// A route or a stretch. Stretches that each repeat the one before can stand for any number of
+// steps, so `step_count` stops at the largest Int.
+pub data Course { from: RouterId, to: RouterId, parts: List<Part>, step_count: Int }
 
 pub type Stretches { pub readonly courses: List<Course> = [] }
   // Each one joins up, and uses only those before it, so none contains itself.
@@ -29,9 +30,13 @@ pub spec fn written_out(stretches: [Course], parts: [Part]) -> [Step] {
   }
 }
 
-// Whether the course uses only these stretches, and its steps lead from its start to its end.
+// Whether the course uses only these stretches, its steps lead from its start to its end, and its
+// count of them is right.
 pub spec fn Course.is_sound(self, stretches: [Course]) -> Bool {
-  are_known(stretches.size, @parts) and are_joined(@from, written_out(stretches, @parts), @to)
+  steps = written_out(stretches, @parts)
+  are_known(stretches.size, @parts)
+    and are_joined(@from, steps, @to)
+    and @step_count == min(steps.size, Int.max_value())
 }
 
 pub spec fn Part.can_start_at(self, stretches: [Course], router: RouterId) -> Bool {
@@ -51,7 +56,7 @@ pub fn Stretches.add(edit self, take course: Course) -> StretchId {
 }
 
 pub fn Course.starting_at(router: RouterId) -> Course {
-  Course { from: router, to: router, parts: [] }
+  Course { from: router, to: router, parts: [], step_count: 0 }
 }
 
 pub fn Course.add(edit self, stretches: Stretches, take part: Part) {
@@ -68,18 +73,19 @@ pub fn Course.add(edit self, stretches: Stretches, take part: Part) {
     )
   }
 
-  @to = match part {
-    :step(step) => step.end()
-    :stretch(id) => stretches.courses[id].to
+  (end, added) = match part {
+    :step(step) => (step.end(), 1)
+    :stretch(id) => (stretches.courses[id].to, stretches.courses[id].step_count)
   }
 
+  @to = end
+  @step_count = @step_count.saturating_add(added)
   @parts.push(part)
 }
 
-// Returns none if there are more than `max_steps`. Stretches that each repeat the one before can
-// stand for more steps than fit in memory.
-pub fn Course.steps(self, stretches: Stretches, max_steps: Int) -> List<Step>? {
-  claim if result is some(steps) { steps == written_out(stretches.courses, @parts) }
+// Look at `step_count` first, since there may be more steps than fit in memory.
+pub fn Course.steps(self, stretches: Stretches) -> List<Step> {
+  claim result == written_out(stretches.courses, @parts)
 
   var steps = List<Step>(), waiting = @parts.reversed()
   while waiting.pop() is some(part) {
@@ -91,8 +97,6 @@ pub fn Course.steps(self, stretches: Stretches, max_steps: Int) -> List<Step>? {
       :step(step) => steps.push(step)
       :stretch(id) => waiting.append(stretches.courses[id].parts.reversed())
     }
-
-    if steps.size > max_steps { return none }
   }
 
   steps
