@@ -5,6 +5,9 @@ import ./entries { Entry, Segment }
 import ./forwarding { EntryList, carries, entries_of, is_itinerary, is_permitted, last_spot }
 import ./network { Closed, Network, RouterId }
 import ./route { Route, Spot, Step, follows }
+import ./stretches { Course, Stretches, written_out }
+
+part proofs/compile
 
 // Whether the list permits some path, and every path that it permits follows the steps.
 pub spec fn is_faithful(network: Network, from: RouterId, steps: [Step], list: [Entry]) -> Bool {
@@ -26,24 +29,52 @@ pub spec fn is_list_for(network: Network, from: RouterId, steps: [Step], list: [
     }
 }
 
-pub fn compile(network: Network, from: RouterId, steps: [Step]) -> List<Segment> {
+// Whether the route's first router can hold some faithful list.
+pub spec fn fits(network: Network, from: RouterId, steps: [Step]) -> Bool {
+  any list: EntryList {
+    is_faithful(network, from, steps, list.entries)
+      and from < network.routers.size
+      and list.entries.size <= network.routers[from].limit
+  }
+}
+
+// The route has so many steps that it can't fit, and its exact need isn't worked out.
+pub data TooManySteps {}
+
+pub fn compile(network: Network, stretches: Stretches, course: Course) -> List<Segment> {
+  proved require course.is_sound(stretches.courses)
+  spec from = course.from
+  spec steps = written_out(stretches.courses, course.parts)
+
   // The list is faithful, and the first router can hold it.
   claim if succeeds {
     is_list_for(network, from, steps, result) and result.size <= network.routers[from].limit
   }
 
-  // No faithful list is shorter, and the route is only refused if no faithful list would fit.
+  // No faithful list is shorter.
   claim every other: EntryList {
-    if is_faithful(network, from, steps, other.entries) {
-      if succeeds {
-        result.size <= other.entries.size
-      } else {
-        other.entries.size > network.routers[from].limit
-      }
+    if succeeds and is_faithful(network, from, steps, other.entries) {
+      result.size <= other.entries.size
     }
   }
 
-  resolved = route.resolve(network, from, steps)
+  // The route is refused just if no faithful list would fit.
+  claim succeeds == fits(network, from, steps)
+
+  // A step takes at least one hop, and an entry covers no more hops than there are routers.
+  if course.step_count > (network.routers[course.from].limit + 1) * network.routers.size {
+    prove every other: EntryList {
+      if is_faithful(network, from, steps, other.entries) {
+        other.entries.size > network.routers[from].limit
+      }
+    } by {
+      steps_need_entries(network, from, steps, course.to, other.entries)
+    }
+
+    fail TooManySteps {}
+  }
+
+  resolved = route.resolve(network, course.from, course.steps(stretches))
   prove every other: EntryList {
     is_faithful(network, from, steps, other.entries)
       == carries(network, resolved, other.entries, resolved.end)
@@ -51,20 +82,8 @@ pub fn compile(network: Network, from: RouterId, steps: [Step]) -> List<Segment>
     faithful_to_route(network, resolved, steps, other.entries)
   }
 
-  compress.compress(network, resolved)
-}
-
-proof fn faithful_to_route(network: Network, resolved: Route, steps: [Step], list: [Entry]) {
-  require resolved.is_resolved(network, steps)
-  claim is_faithful(network, resolved.start.router, steps, list)
-    == carries(network, resolved, list, resolved.end)
-
-  spec from = resolved.start.router
-  prove every path: Path {
-    if is_permitted(network, from, list, path.hops) {
-      is_path(network, Closed {}, from, path.hops, forwarding.end_of(from, list))
-    }
-  } by {
-    forwarding.permitted_is_path(network, from, list, path.hops)
-  }
+  list = compress.compress(network, resolved)
+  spec found = EntryList { entries: entries_of(list) }
+  prove is_faithful(network, from, steps, found.entries)
+  list
 }

@@ -84,6 +84,31 @@ test "only the first router's limit counts" with scenarios {
   })
 }
 
+// Each pass along the line takes one entry, and as many steps as one entry can cover.
+test "a route with many steps is refused only if it doesn't fit" with scenarios {
+  limit = each(1, 2, 3, 8)
+  var text = """
+    router a, b, c, d limit {limit}
+    link ab = a b cost 1
+    link bc = b c cost 1
+    link cd = c d cost 1
+    route r = a
+    """
+  passes = [" -> b -> c -> d", " -> c -> b -> a"]
+  for pass in 0..limit { text.add(passes[pass % 2]) }
+  with_tool(() => {
+    write_file("line", text)
+    outcome = run_command("compile line")
+    expect outcome.exit_code == 0 and outcome.stdout.lines().size == 1 + limit
+
+    write_file("line", text + passes[limit % 2])
+    expect run_command("compile line") == CommandResult {
+      exit_code: 1,
+      stdout: "r: refused: it needs {limit + 1} entries, and a supports {limit}\n",
+    }
+  })
+}
+
 test "a route that doubles itself 80 times is refused without being written out" with scenarios {
   var routes = "stretch s0 = a -> b -> a\nroute huge = s80\n"
   for level in 0..80 { routes.add("stretch s{level + 1} = s{level} + s{level}\n") }

@@ -2,14 +2,14 @@
 import cores
 import unicode
 import ./cheapest
-import ./compile
+import ./compile { TooManySteps, fits }
 import ./compress { TooManyEntries }
 import ./entries { Entry, Segment }
 import ./failure
 import ./network { Closed, Hop, LinkId, Network, RouterId }
 import ./plan { Plan }
 import ./route { NoPath }
-import ./stretches { Course }
+import ./stretches { Course, written_out }
 
 // `is_clean` is false if a route needs the engineer's attention.
 pub data Report { text: Text, is_clean: Bool }
@@ -71,23 +71,23 @@ fn no_path_text(network: Network, problem: NoPath) -> Text {
 
 fn entry_count(count: Int) -> Text { count.with_noun("entry", "entries") }
 
+// The list that both commands use. This puts a refusal into words, and decides nothing itself.
 fn list_for(plan: Plan, course: Course) -> List<Segment> {
-  network = plan.network
-  first = network.routers[course.from]
-
-  // An entry covers fewer hops than there are routers, so a route with more steps than this can't
-  // fit. Its exact need isn't worked out.
-  if course.step_count > (first.limit + 1) * network.routers.size {
-    fail Refusal {
-      reason: "it needs more than the {entry_count(first.limit)} that {first.name} supports",
-    }
+  proved require course.is_sound(plan.stretches.courses)
+  spec steps = written_out(plan.stretches.courses, course.parts)
+  claim succeeds == fits(plan.network, course.from, steps)
+  claim if compile.compile(plan.network, plan.stretches, course) returns list {
+    succeeds and result == list
   }
 
-  compile.compile(network, course.from, course.steps(plan.stretches)) catch e {
+  first = plan.network.routers[course.from]
+  compile.compile(plan.network, plan.stretches, course) catch e {
     reason = match e {
-      NoPath(problem) => no_path_text(network, problem)
+      NoPath(problem) => no_path_text(plan.network, problem)
       TooManyEntries(problem) =>
         "it needs {entry_count(problem.needed)}, and {first.name} supports {problem.limit}"
+      TooManySteps(_) =>
+        "it needs more than the {entry_count(first.limit)} that {first.name} supports"
     }
 
     fail Refusal { reason }
@@ -96,7 +96,10 @@ fn list_for(plan: Plan, course: Course) -> List<Segment> {
 
 // Describes the list of each route, or says why it has none. Routes are compiled on all cores.
 fn report_each(plan: Plan, describe: concurrent fn([Segment]) -> Report) -> Report {
-  parts = cores.map(plan.requests, request => {
+  // Given just a request, the closure couldn't be proved to have one of the plan's checked ones.
+  indexes = List.filled_by(plan.requests.size, index => index)
+  parts = cores.map(indexes, index => {
+    request = plan.requests[index]
     part = describe(list_for(plan, request.course)) catch refusal {
       Report { text: "refused: {refusal.reason}\n", is_clean: false }
     }

@@ -279,3 +279,70 @@ proof fn hops_are_exact(
     cheapest_is_covered(network, paths, found, to, path.hops, to)
   }
 }
+
+proof fn path_splits(
+  network: Network,
+  closed: Closed,
+  from: RouterId,
+  hops: [Hop],
+  to: RouterId,
+  index: Int,
+) {
+  require is_path(network, closed, from, hops, to), 0 <= index < hops.size
+  decreases hops.size
+  claim is_path(network, closed, from, hops[..index + 1], hops[index].to)
+  claim is_path(network, closed, hops[index].to, hops[index + 1..], to)
+  claim hops[index].to < network.routers.size
+
+  if index < hops.size - 1 {
+    path_splits(network, closed, from, hops[..hops.size - 1], hops[hops.size - 1].from, index)
+  }
+}
+
+// A path that arrives at a router twice would be cheaper without the loop.
+proof fn cheapest_has_no_loop(
+  network: Network,
+  closed: Closed,
+  from: RouterId,
+  hops: [Hop],
+  to: RouterId,
+  first: Int,
+  second: Int,
+) {
+  require is_cheapest(network, closed, from, hops, to), 0 <= first < second < hops.size
+  claim hops[first].to != hops[second].to
+
+  if hops[first].to == hops[second].to {
+    spec start = hops[..first + 1]
+    spec rest = hops[second + 1..]
+    path_splits(network, closed, from, hops, to, first)
+    path_splits(network, closed, from, hops, to, second)
+    paths_join(network, closed, from, start, hops[first].to, rest, to)
+    cheapest_is_least(network, closed, from, hops, to, Path { hops: start + rest })
+    prove hops == start + hops[first + 1..second + 1] + rest
+    prove cost_of(hops) == cost_of(start) + cost_of(hops[first + 1..second + 1]) + cost_of(rest)
+  }
+}
+
+pub proof fn cheapest_is_short(
+  network: Network,
+  closed: Closed,
+  from: RouterId,
+  hops: [Hop],
+  to: RouterId,
+) {
+  require is_cheapest(network, closed, from, hops, to)
+  claim hops.size <= network.routers.size
+
+  prove every index in 0..hops.size { hops[index].to < network.routers.size } by {
+    path_splits(network, closed, from, hops, to, index)
+  }
+
+  prove every second in 0..hops.size {
+    every first in 0..second { hops[first].to != hops[second].to }
+  } by {
+    cheapest_has_no_loop(network, closed, from, hops, to, first, second)
+  }
+
+  pigeonhole_in_range(hops, hop => hop.to, 0, network.routers.size)
+}

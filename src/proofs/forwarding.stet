@@ -254,3 +254,24 @@ pub proof fn itinerary_goes_on(network: Network, route: Route, before: [Segment]
   prove last.entry.has_cost(network, Closed {}, last.from.router, last.to.spent - last.from.spent)
   prove every index in 0..=before.size { (before + [last])[..index] == before[..index] }
 }
+
+pub proof fn permitted_is_short(network: Network, from: RouterId, list: [Entry], hops: [Hop]) {
+  require is_permitted(network, from, list, hops)
+  decreases list.size
+  claim hops.size <= list.size * network.routers.size
+
+  if list.last() is some(last) {
+    spec before = list[..list.size - 1]
+    prove every cut in 0..=hops.size {
+      if is_permitted(network, from, before, hops[..cut])
+          and last.permits(network, end_of(from, before), hops[cut..]) {
+        hops.size <= list.size * network.routers.size
+      }
+    } by {
+      permitted_is_short(network, from, before, hops[..cut])
+      if last is :waypoint(router) {
+        cheapest.cheapest_is_short(network, Closed {}, end_of(from, before), hops[cut..], router)
+      }
+    }
+  }
+}

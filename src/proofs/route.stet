@@ -294,3 +294,27 @@ pub proof fn steps_join(
     steps_join(from, first, middle, before, end_of(middle, before))
   }
 }
+
+pub proof fn each_step_takes_a_hop(
+  network: Network,
+  from: RouterId,
+  steps: [Step],
+  to: RouterId,
+  hops: [Hop],
+) {
+  require are_joined(from, steps, to), follows(network, from, steps, hops)
+  decreases steps.size
+  claim steps.size <= hops.size
+
+  if steps.last() is some(last) {
+    spec before = steps[..steps.size - 1]
+    prove every cut in 0..=hops.size {
+      if follows(network, from, before, hops[..cut])
+          and last.accepts(network, end_of(from, before), hops[cut..]) {
+        steps.size <= hops.size
+      }
+    } by {
+      each_step_takes_a_hop(network, from, before, end_of(from, before), hops[..cut])
+    }
+  }
+}
