@@ -296,15 +296,18 @@ test "a mistake is placed on its own line, in any file and for either command" (
       for line in square.lines() { lines.push(line) }
       rng.shuffle(edit lines)
 
-      cut = rng.below(lines.size + 1)
-      line_end = if rng.below(2) == 0 { "\n" } else { "\r\n" }
-      write_file("one", lines[..cut].join(line_end))
-      write_file("two", lines[cut..].join(line_end))
+      var files = List.filled(3, List<Text>()), place = ""
+      for line in lines {
+        number = rng.below(files.size)
+        files[number].push(line)
+        if line == mistaken { place = "f{number}:{files[number].size}:" }
+      }
 
-      index = lines.find(mistaken) else panic("it was put there")
-      place = if index < cut { "one:{index + 1}:" } else { "two:{index - cut + 1}:" }
+      line_end = if rng.below(2) == 0 { "\n" } else { "\r\n" }
+      for number, file in files { write_file("f{number}", file.join(line_end)) }
+
       command = if rng.below(2) == 0 { "compile" } else { "fail ab" }
-      outcome = run_command("{command} one two")
+      outcome = run_command("{command} f0 f1 f2")
       expect outcome.exit_code == 2 and outcome.stdout == "" and outcome.stderr.starts_with(place)
     }
   })
