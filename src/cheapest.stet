@@ -152,6 +152,7 @@ fn CheapestPaths.one_path_to(self, network: Network, to: RouterId) -> List<Hop> 
 
   var path = List<Hop>(), at = to
   while at != @from {
+    // The hops so far lead on to `to`, and cost just what's left.
     invariant is_path(network, @closed, at, path.reversed(), to)
     invariant @least(at) is some(cost) and @least(to) == cost + cost_of(path.reversed())
 

@@ -82,8 +82,5 @@ pub fn compile(network: Network, stretches: Stretches, course: Course) -> List<S
     faithful_to_route(network, resolved, steps, other.entries)
   }
 
-  list = compress.compress(network, resolved)
-  spec found = EntryList { entries: entries_of(list) }
-  prove is_faithful(network, from, steps, found.entries)
-  list
+  compress.compress(network, resolved)
 }

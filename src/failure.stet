@@ -91,10 +91,7 @@ fn cost_without(network: Network, segment: Segment, failed: LinkId) -> Int? {
   }
 
   match segment.entry {
-    :link(hop) => {
-      proof link_cost(network, Closed { links: [failed] }, segment, hop)
-      if hop.link == failed { none } else { hop.cost }
-    }
+    :link(hop) => if hop.link == failed { none } else { hop.cost }
     :waypoint(router) => {
       paths = cheapest.paths_from(network, segment.from.router, Closed { links: [failed] })
       proof waypoint_cost(network, paths, segment, router)

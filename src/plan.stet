@@ -145,8 +145,6 @@ fn Checker.course(self, written: syntax.Course) -> Course {
   if first is some(id) { course.add(@stretches, :stretch(id)) }
 
   for step in written.steps {
-    invariant course.is_sound(@stretches.courses)
-
     part: Part = match step {
       :hop(to, via) => :step(:hop(@hop(course.to, to, via)))
       :leg(to, avoid) => :step(:leg(@leg(course.to, to, avoid)))

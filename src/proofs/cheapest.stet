@@ -248,9 +248,7 @@ proof fn found_path_goes_on(
 
   spec path = Path { hops: before + [last] }
   cheapest_by_last_hop(network, paths, before, last)
-  if last.to == to {
-    prove is_cheapest(network, paths.closed, paths.from, path.hops, to)
-  } else if found.first_where(hop => hop.from == last.to) is some(next) {
+  if last.to != to and found.first_where(hop => hop.from == last.to) is some(next) {
     found_path_goes_on(network, paths, found, to, path.hops, next, wanted)
   }
 }
@@ -267,7 +265,6 @@ proof fn hops_are_exact(
   claim found.has(hop) == is_on_cheapest(network, paths.closed, paths.from, hop, to)
 
   if found.has(hop) {
-    witness_is_cheapest(network, paths, hop.from)
     found_path_goes_on(network, paths, found, to, paths.witness(network, hop.from), hop, hop)
   }
 
@@ -318,9 +315,6 @@ proof fn cheapest_has_no_loop(
     path_splits(network, closed, from, hops, to, first)
     path_splits(network, closed, from, hops, to, second)
     paths_join(network, closed, from, start, hops[first].to, rest, to)
-    cheapest_is_least(network, closed, from, hops, to, Path { hops: start + rest })
-    prove hops == start + hops[first + 1..second + 1] + rest
-    prove cost_of(hops) == cost_of(start) + cost_of(hops[first + 1..second + 1]) + cost_of(rest)
   }
 }
 

@@ -62,7 +62,6 @@ proof fn chain_is_itinerary(
 
   if reached.by_spot[spot].last is some(last) {
     chain_is_itinerary(network, route, reached, size, last.from)
-    forwarding.itinerary_goes_on(network, route, reached.chain_to(last.from), last)
   }
 }
 

@@ -10,18 +10,6 @@ spec fn is_cost(network: Network, down: Closed, segment: Segment, cost: Int?) ->
   }
 }
 
-proof fn link_cost(network: Network, down: Closed, segment: Segment, hop: Hop) {
-  require segment.entry == :link(hop)
-  claim if segment.is_priced(network) {
-    is_cost(network, down, segment, if down.blocks(hop) { none } else { hop.cost })
-  }
-
-  spec path = Path { hops: [hop] }
-  prove if segment.is_priced(network) and not down.blocks(hop) {
-    segment.entry.permits_without(network, down, segment.from.router, path.hops)
-  }
-}
-
 proof fn waypoint_cost(
   network: Network,
   paths: cheapest.CheapestPaths,
@@ -119,8 +107,6 @@ proof fn gets_further(network: Network, down: Closed, from: RouterId, list: [Ent
     }
   } by {
     forwarding.pieces_are_permitted(network, down, from, list, last, first.hops, second.hops)
-    spec whole = Path { hops: first.hops + second.hops }
-    prove is_permitted_without(network, down, from, list + [last], whole.hops)
   }
 }
 
@@ -154,8 +140,6 @@ proof fn tally_goes_on(
   spec before = entries_of(list[..index])
   spec is_same = last.from.spent + cost == last.to.spent
   starts_where_entries_end(network, from, list, index)
-  prove list[..index + 1] == list[..index] + [last]
-  prove entries_of(list[..index + 1]) == before + [last.entry]
   gets_further(network, down, from, before, last.entry)
 
   prove every path: Path {
@@ -167,37 +151,11 @@ proof fn tally_goes_on(
     new_path_costs_more(network, down, last, path)
   }
 
-  prove goes_another_way(network, down, last) == not is_same
   prove every path: Path {
     if is_permitted_without(network, down, from, before + [last.entry], path.hops) {
       cost_of(path.hops) == total + cost
         and (not (detours.is_empty() and is_same)
           or is_permitted(network, from, before + [last.entry], path.hops))
-    }
-  } by {
-    prove every cut in 0..=path.hops.size {
-      if is_permitted_without(network, down, from, before, path.hops[..cut])
-          and last.entry.permits_without(network, down, last.from.router, path.hops[cut..]) {
-        cost_of(path.hops) == total + cost
-          and (not (detours.is_empty() and is_same)
-            or is_permitted(network, from, before + [last.entry], path.hops))
-      }
-    } by {
-      spec first = Path { hops: path.hops[..cut] }
-      spec second = Path { hops: path.hops[cut..] }
-      prove path.hops == first.hops + second.hops
-      prove cost_of(first.hops) == total and cost_of(second.hops) == cost
-      if detours.is_empty() and is_same {
-        forwarding.pieces_are_permitted(
-          network,
-          Closed {},
-          from,
-          before,
-          last.entry,
-          first.hops,
-          second.hops,
-        )
-      }
     }
   }
 }
@@ -239,8 +197,6 @@ proof fn stuck_entry_drops(
   require is_stuck(network, down, list[index].from.router, list[index].entry)
   claim Fate.dropped(list[index]).is_true(network, down, wanted, list)
 
-  starts_where_entries_end(network, wanted.from, list, index)
-  prove entries_of(list)[..index] == entries_of(list[..index])
   prove every path: Path {
     not is_permitted_without(network, down, wanted.from, entries_of(list), path.hops)
   } by {

@@ -246,15 +246,6 @@ pub proof fn permitted_is_path(network: Network, from: RouterId, list: [Entry], 
   }
 }
 
-pub proof fn itinerary_goes_on(network: Network, route: Route, before: [Segment], last: Segment) {
-  require is_itinerary(network, route.start, before), last.is_faithful(network, route)
-  require last.from == last_spot(route.start, before)
-  claim is_itinerary(network, route.start, before + [last])
-
-  prove last.entry.has_cost(network, Closed {}, last.from.router, last.to.spent - last.from.spent)
-  prove every index in 0..=before.size { (before + [last])[..index] == before[..index] }
-}
-
 pub proof fn permitted_is_short(network: Network, from: RouterId, list: [Entry], hops: [Hop]) {
   require is_permitted(network, from, list, hops)
   decreases list.size

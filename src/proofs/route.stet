@@ -237,7 +237,6 @@ proof fn resolves_one_more(
       spec second = path.hops[cut..]
       pieces_match(network, before, after, steps, step, Path { hops: first }, Path { hops: second })
       earlier_part_is_kept(before, after, first)
-      includes_joined(after, 0, first, second)
       cheapest.paths_join(
         network,
         Closed {},

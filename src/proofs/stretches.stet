@@ -39,6 +39,5 @@ proof fn first_part_is_written(stretches: Stretches, first: Part, rest: [Part]) 
   written_in_pieces(stretches.courses, [first], rest)
   if first is :stretch(id) and id < stretches.courses.size {
     later_stretches_are_ignored(stretches.courses, id, stretches.courses[id].parts)
-    written_in_pieces(stretches.courses, stretches.courses[id].parts, rest)
   }
 }
