@@ -161,9 +161,10 @@ fn Checker.course(self, written: syntax.Course) -> Course {
   course
 }
 
-fn stretches_used_by(written: syntax.Course, names: Names) -> List<StretchId> {
+// These are positions among the declarations, since no stretch has its id yet.
+fn stretches_used_by(written: syntax.Course, names: Names) -> List<Size> {
   start = names.meaning(written.from, [:router, :stretch])
-  var used: List<StretchId> = if start.kind == :stretch { [start.id] } else { [] }
+  var used: List<Size> = if start.kind == :stretch { [start.id] } else { [] }
   for step in written.steps {
     if step is :stretch(name) { used.push(names.id(name, :stretch)) }
   }
