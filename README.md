@@ -69,25 +69,41 @@ starts a comment. A name has ASCII letters, digits, `_`, `.` and `-`.
 
 ## What's proved and what's tested
 
-These are proved for every network and every series of hops and legs, whenever the compiler gives an
-answer. The claims are in src/compile.stet, src/route.stet, src/cheapest.stet and src/failure.stet.
+These are proved for every network and every route, whenever the compiler gives an answer. Each names
+the file in src/ that has its claims.
 
 - On the intact network, a list permits at least one path, and every path that it permits follows
-  the route to its end, even when costs tie.
-- No shorter list does that.
-- The cost that's worked out for a route is the cost of each path that follows it.
-- A list is never longer than its first router's limit, and the compiler only refuses a route if no
-  faithful list would fit.
-- A leg is a cheapest path among those that keep clear of what it avoids, and never touches those places.
-- The path that's found to show for a waypoint is a cheapest one, and the links that are found to tie
-  are exactly the others that a cheapest path can take.
-- When a link fails, a list holds, strays or is dropped just as `fail` works out.
+  the route to its end, even when costs tie. No shorter list does that. (compile.stet)
+- A list is never longer than its first router's limit, and a route is refused just if no faithful
+  list would fit. That includes the early refusal of a route with far too many steps. (compile.stet,
+  and `list_for` in report.stet)
+- The cost that's worked out for a route is the cost of each path that follows it. (compile.stet)
+- A stretch means the same as its steps, however it's nested. Every route that gets past the checks
+  joins up, and no stretch contains itself. (stretches.stet, plan.stet)
+- A leg is a cheapest path among those that keep clear of what it avoids, and never touches those
+  places. (route.stet)
+- The path that's found for a waypoint is a cheapest one, and the tied links that are found are
+  exactly the others that a cheapest path can take. (`summary` in cheapest.stet)
+- When a link fails, a list is found to hold just if its packets still arrive, and every path that it
+  permits follows the route. It's found to stray just if they arrive by paths that don't, and then
+  its new cost and the entries that go another way are exact. Otherwise it's found to be dropped, at
+  the router where the first entry that can't be followed starts. (failure.stet)
 
-The rest is only tested, much of it against a model that lists every path and tries every list on
-small random networks:
+The proofs start once names have been looked up, and stop before the answers are put into words. So
+these are only tested:
 
-- reading the files, reporting their mistakes, and printing the lists and their paths
-- writing out stretches, and refusing early a route that has far too many steps to fit
+- reading the files, looking up names, building the network from them, and reporting each mistake
+  with its line
+- the printed text and the exit code, including which entries and failed link a printed path is
+  found for
+- the reason that a refusal gives, and the number of entries that it says are needed
+- that waypoints are preferred to links
 - that the compiler always finishes with an answer
+
+On small random networks, every line that `compile` and `fail` print is compared with a model that
+lists every path and tries every list.
+
+A route that isn't refused early is written out in memory. So under a limit in the millions,
+stretches that stand for billions of steps can use up the memory, and then no list is printed.
 
 On four cores, 5,000 routes of two legs each over 2,000 routers take about 2 seconds.
