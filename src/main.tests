@@ -264,6 +264,20 @@ test "a mistake is reported with its file and line, and no list is printed" with
   })
 }
 
+test "an unfinished declaration is reported on its own line" with scenarios {
+  with_tool(() => {
+    expect compile("router x\n\n# The routes\nroute fine = a -> b\n") == CommandResult {
+      exit_code: 2,
+      stderr: "routes:1:9: expected 'limit', but found the next declaration\n",
+    }
+
+    expect compile("link x = a b\n") == CommandResult {
+      exit_code: 2,
+      stderr: "routes:1:13: expected 'cost', but found the end of the file\n",
+    }
+  })
+}
+
 // Each of these has one mistake, wherever it's put among the declarations of `square`.
 const mistaken_lines: List<Text> = [
   "router x limit many",
