@@ -282,11 +282,14 @@ test "an unfinished declaration is reported on its own line" with scenarios {
 const mistaken_lines: List<Text> = [
   "router x limit many",
   "router x, x limit 1",
+  "router x",
+  "link x = a b",
   "link x = a b cost 0",
   "link x = a b cost 1 back 0",
   "link x = a a cost 1",
   "link x = a nowhere cost 1",
   "route x = a",
+  "route x = a ->",
   "route x = a -> d",
   "route x = d -> e",
   "route x = d -> e via ab",

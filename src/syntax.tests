@@ -60,3 +60,29 @@ test "a stray word or sign is never skipped, wherever it's put" {
     expect parse("{before} {stray} {after}") fails Mistake { at, .. } and at.offset >= before.size
   }
 }
+
+const declarations_in_full: List<Text> = [
+  "router a , b limit 1",
+  "link l = a b cost 1 back 2",
+  "stretch s = a -> b via l + t",
+  "route r = s ~> b avoid l , m -> a",
+]
+
+test "a declaration that lacks any run of its words is never blamed on the lines around it" {
+  words = each(declarations_in_full).words().list()
+  before = each("", "route fine = a ~> b avoid c\n\n")
+  space = each("\n", "\r\n", " # why\n\n# more\n  ")
+  after = each([""] + declarations_in_full)
+  for start in 1..words.size {
+    for end in start + 1..=words.size {
+      line = (words[..start] + words[end..]).join(" ")
+      text = "{before}{line}{space}{after}"
+      if mistake_in(line) == "no mistake" {
+        expect mistake_in(text) == "no mistake"
+      } else {
+        expect parse(text) fails Mistake { at, .. }
+          and before.size <= at.offset <= before.size + line.size
+      }
+    }
+  }
+}
