@@ -28,7 +28,8 @@ const reserved_words: List<Text> = ["router", "link", "stretch", "route"]
 
 const word_bytes = ascii_set_where(c => c is 'a'..='z' | 'A'..='Z' | '0'..='9' | '_' | '.' | '-')
 
-type Parser { scanner: Scanner, file: Size }
+// `token_end` is the offset just after the last token that was consumed.
+type Parser { scanner: Scanner, file: Size, token_end: Size = 0 }
 
 // Skips any space and comments, and returns where the next token starts.
 fn Parser.position(edit self) -> Position {
@@ -44,19 +45,31 @@ fn Parser.peek_word(edit self) -> Text {
   if ahead.eat(">") { word.trim_suffix("-") } else { word }
 }
 
-fn Parser.eat_word(edit self, word: Str) -> Bool { @peek_word() == word and @scanner.eat(word) }
+fn Parser.eat(edit self, token: Str) -> Bool {
+  if not @scanner.eat_token(token) { return false }
+  @token_end = @scanner.offset()
+  true
+}
+
+fn Parser.eat_word(edit self, word: Str) -> Bool { @peek_word() == word and @eat(word) }
 
 fn Parser.expected(edit self, wanted: Str) -> Mistake {
   word = @peek_word()
-  found = match @scanner.peek() {
-    none => "the end of the file"
-    some(_) if not word.is_empty() => "'{word}'"
-    some(_) if @scanner.rest.starts_with("->") => "'->'"
-    some(_) if @scanner.rest.starts_with("~>") => "'~>'"
-    some(character) => "'{character}'"
+  next = @position()
+  is_on_later_line = @scanner.text_since(@token_end).has('\n')
+
+  // If the declaration just stops, the mistake is where it stops, and not at whatever comes next.
+  stop = Position { file: @file, offset: @token_end }
+  (at, found) = match @scanner.peek() {
+    none => (stop, "the end of the file")
+    some(_) if is_on_later_line and reserved_words.has(word) => (stop, "the next declaration")
+    some(_) if not word.is_empty() => (next, "'{word}'")
+    some(_) if @scanner.rest.starts_with("->") => (next, "'->'")
+    some(_) if @scanner.rest.starts_with("~>") => (next, "'~>'")
+    some(character) => (next, "'{character}'")
   }
 
-  Mistake { at: @position(), message: "expected {wanted}, but found {found}" }
+  Mistake { at, message: "expected {wanted}, but found {found}" }
 }
 
 fn Parser.name(edit self, wanted: Str) -> Name {
@@ -65,21 +78,19 @@ fn Parser.name(edit self, wanted: Str) -> Name {
     fail @expected(wanted)
   }
 
-  _ = @scanner.eat(name.text)
+  _ = @eat(name.text)
   name
 }
 
 fn Parser.names(edit self, wanted: Str) -> List<Name> {
   var names: List<Name> = [@name(wanted)]
-  while @scanner.eat_token(",") { names.push(@name(wanted)) }
+  while @eat(",") { names.push(@name(wanted)) }
   names
 }
 
 fn Parser.number(edit self, wanted: Str, low: Int, high: Int) -> Int {
   word = @peek_word()
-  if word.to_int() is some(number) and low <= number <= high and @scanner.eat(word) {
-    return number
-  }
+  if word.to_int() is some(number) and low <= number <= high and @eat(word) { return number }
 
   fail @expected("{wanted} from {low} to {high}")
 }
@@ -87,7 +98,7 @@ fn Parser.number(edit self, wanted: Str, low: Int, high: Int) -> Int {
 // The name that a declaration defines, with its equals sign.
 fn Parser.defined_name(edit self, wanted: Str) -> Name {
   name = @name(wanted)
-  if not @scanner.eat_token("=") { fail @expected("'='") }
+  if not @eat("=") { fail @expected("'='") }
   name
 }
 
@@ -112,17 +123,17 @@ fn Parser.link(edit self) -> Link {
 
 // -> ROUTER [via LINK], or ~> ROUTER [avoid PLACE, ...], or + STRETCH
 fn Parser.step(edit self) -> Step? {
-  if @scanner.eat_token("->") {
+  if @eat("->") {
     to = @name("a router")
     return :hop(to, if @eat_word("via") { @name("a link") } else { none })
   }
 
-  if @scanner.eat_token("~>") {
+  if @eat("~>") {
     to = @name("a router")
     return :leg(to, if @eat_word("avoid") { @names("a router or a link") } else { [] })
   }
 
-  if @scanner.eat_token("+") { return :stretch(@name("a stretch")) }
+  if @eat("+") { return :stretch(@name("a stretch")) }
 
   none
 }

@@ -38,7 +38,9 @@ test "a mistake says what was expected, and where" {
   expect mistake_in("router é limit 1") == "7: expected a name for the router, but found 'é'"
   expect mistake_in("link a b cost 1") == "7: expected '=', but found 'b'"
   expect mistake_in("link l = a -> b cost 1") == "11: expected a router, but found '->'"
-  expect mistake_in("route r = a ->\nroute s = a") == "15: expected a router, but found 'route'"
+  expect mistake_in("route r = a ->\nroute s = a")
+    == "14: expected a router, but found the next declaration"
+  expect mistake_in("router link limit 1") == "7: expected a name for the router, but found 'link'"
 }
 
 test "a place to avoid is never dropped for want of a comma, or after an explicit hop" {
