@@ -340,6 +340,15 @@ test "a comment can't hide what follows a lone carriage return" with scenarios {
   })
 }
 
+test "a comment can't hide what follows a Unicode line separator" with scenarios {
+  with_tool(() => {
+    expect compile("\nroute r = a ~> d # wést\u{2028}  avoid b\n") == CommandResult {
+      exit_code: 2,
+      stderr: "routes:2:24: a line has to end with LF or CR LF, but this one has U+2028\n",
+    }
+  })
+}
+
 test "a byte that isn't UTF-8 is reported with its line" with scenarios {
   with_tool(() => {
     write_file("routes", concat(["route r = a -> b\n# é, caf", [u8(0xe9)], "\n"]))
