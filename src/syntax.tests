@@ -1,3 +1,5 @@
+import extra/ucd/breaks
+
 fn parse(text: Str) -> Declarations {
   var declarations = Declarations {}
   declarations.read(0, text)
@@ -87,4 +89,24 @@ test "a declaration that lacks any run of its words is never blamed on the lines
       }
     }
   }
+}
+
+// Unicode's own tables say where an editor may start a new line.
+test "a comment hides all that's on its line, and nothing that may be shown on the next" {
+  for code in 0..=0xffff {
+    character = Char.of(u32(code)) else continue
+    first_piece = breaks.line_segments("a{character}b").first() else panic("the text isn't empty")
+    ends_line = first_piece.break_kind == :mandatory and not first_piece.text.ends_with("b")
+
+    text = "router a limit 1 # é{character}router b limit 1"
+    if ends_line and character != '\n' {
+      expect parse(text) fails Mistake { at, .. } and at.offset == "router a limit 1 # é".size
+    } else {
+      expect parse(text).routers.size == if ends_line { 2 } else { 1 }
+    }
+  }
+}
+
+test "a page break between declarations hides nothing, so it's just space" {
+  expect parse("router a limit 1 # one\n\u{c}\nrouter b limit 1").routers.size == 2
 }
