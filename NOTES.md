@@ -27,7 +27,9 @@
 - The first mistake that's found stops the command, and no list is printed. Every file's syntax is
   checked before any name is looked up, so that mistake may not be the earliest one.
 - A refused route doesn't stop the others. Routes are reported in the order that they were declared.
-- A file has to be UTF-8, and its lines end with LF or CR LF. A lone CR is a mistake.
+- A file has to be UTF-8, and its lines end with LF or CR LF. A lone CR is a mistake, and so is any
+  other line break in a comment, such as a form feed or U+2028.
+- A declaration that stops short is reported where it stops.
 - Every router has to state its limit, from 0 to 4294967295. Only the first router's limit counts.
 - Routers, links, stretches and routes share one set of names, in which case matters. A name can't
   start with `-`, or be `router`, `link`, `stretch` or `route`.

@@ -1,5 +1,6 @@
 // Reads the declarations in a file. Their names are looked up later, once every file has been read.
 import scan { Scanner }
+import unicode
 import ./network { Cost, max_cost }
 
 // A place in one of the input files, which are numbered from 0. `offset` counts bytes.
@@ -147,15 +148,26 @@ fn Parser.course(edit self, keyword: Str) -> Course {
   Course { name, from, steps }
 }
 
-// An editor may start a new line at a lone CR, where a comment would go on and hide that line.
+// An editor may start a new line at a lone CR, or at any of Unicode's other line breaks. A comment
+// would go on there, and hide that line.
 fn check_line_ends(file: Size, text: Str) {
-  for offset, byte in text.bytes {
-    if byte == '\r' and text.get(offset + 1) != '\n' {
-      fail Mistake {
-        at: Position { file, offset },
-        message: "a line has to end with LF or CR LF, but this one has only CR",
-      }
+  var is_in_comment = false
+  for (offset, character) in unicode.char_indices(text) {
+    match character {
+      '#' => is_in_comment = true
+      '\n' => is_in_comment = false
+      '\r' if text.get(offset + 1) != '\n' => fail wrong_line_end(file, offset, "only CR")
+      '\u{b}' | '\u{c}' | '\u{85}' | '\u{2028}' | '\u{2029}' if is_in_comment =>
+        fail wrong_line_end(file, offset, "U+{Int(character).hex(4).upper_ascii()}")
+      else => {}
     }
+  }
+}
+
+fn wrong_line_end(file: Size, offset: Size, found: Str) -> Mistake {
+  Mistake {
+    at: Position { file, offset },
+    message: "a line has to end with LF or CR LF, but this one has {found}",
   }
 }
 
