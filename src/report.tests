@@ -1,0 +1,37 @@
+import tasks
+import ./model { World }
+import ./syntax { Declarations }
+import ./texts
+
+// A square grid with equal costs, in which a leg has many tied paths.
+fn grid(side: Size) -> World {
+  var hops = List<Hop>()
+  for from in 0..side * side {
+    for to in [from + 1, from + side] {
+      if to >= side * side or (to == from + 1 and to % side == 0) { continue }
+      link = hops.size / 2
+      hops.extend([Hop { link, from, to, cost: 1 }, Hop { link, from: to, to: from, cost: 1 }])
+    }
+  }
+
+  World { router_count: side * side, hops }
+}
+
+// What `compile` prints for the routes. It fails if that takes more memory than this.
+fn lists_within(megabytes: Int, world: World, limit: Int, routes: Str) -> Text {
+  var declarations = Declarations {}
+  declarations.read(0, texts.network_text(world, List.filled(world.router_count, limit)) + routes)
+  checked = plan.check(declarations)
+  tasks.isolated(limits: tasks.Limits { memory: megabytes * 1_000_000 }, () => lists(checked).text)
+}
+
+test "a route of 4,096 wide legs is refused under an ordinary limit, and doesn't stop the others" {
+  var routes = "route huge = s11 route fine = r0 -> r1 stretch s0 = r0 ~> r399 ~> r0\n"
+  for level in 0..11 { routes.add("stretch s{level + 1} = s{level} + s{level}\n") }
+  expect lists_within(32, grid(20), 10, routes) == """
+    huge: refused: it needs more than the 10 entries that r0 supports
+    fine: r0 to r1, cost 1, 1 of 10 entries
+      waypoint r1  r0 -> r1
+
+    """
+}
