@@ -1,5 +1,7 @@
+import random
 import tasks
-import ./model { World }
+import ./model { Request, World }
+import ./route { Leg, Step }
 import ./syntax { Declarations }
 import ./texts
 
@@ -34,4 +36,32 @@ test "a route of 4,096 wide legs is refused under an ordinary limit, and doesn't
       waypoint r1  r0 -> r1
 
     """
+}
+
+// Goes to and fro between the grid's first and last rows, by legs and by hops.
+fn zigzag(edit rng: random.Rng, world: World, side: Size, step_count: Size) -> Request {
+  var steps = List<Step>(), at = 0
+  hops_first = rng.below(2) * rng.below(step_count / 10)
+  for done in 0..step_count {
+    step: Step = if done < hops_first or rng.below(4) == 0 {
+      :hop(rng.choice(world.hops.filter(hop => hop.from == at)) else panic("a router has links"))
+    } else {
+      to = rng.below(side) + if at < side { side * (side - 1) } else { 0 }
+      :leg(Leg { to, avoid: Closed { links: [rng.below(world.link_count())] } })
+    }
+
+    steps.push(step)
+    at = model.end_of(step)
+  }
+
+  Request { from: 0, steps }
+}
+
+test "refusing a route takes little memory, however far past its limit it goes" {
+  var rng = random.new(each(0..12))
+  world = grid(20)
+  limit = rng.below(17)
+  request = zigzag(edit rng, world, 20, 1000 + rng.below(5000))
+  routes = texts.course_text(edit rng, "route", "long", request)
+  expect lists_within(16, world, limit, routes).starts_with("long: refused: it needs ")
 }
