@@ -39,7 +39,8 @@
 - A route may visit a router or cross a link more than once. A stretch runs in one direction only.
 - A list has a link entry only where a waypoint for that link's far end wouldn't do the same. Which
   of several equally short lists is printed depends on the order of the declarations.
-- A refusal says how many entries are needed, unless the route has more steps than (limit + 1) times
-  the number of routers.
+- A refusal says how many entries are needed, with two exceptions, where it may only say that the
+  limit is too low: a route of over 100 steps, and one with more steps than (limit + 1) times the
+  number of routers.
 - A link fails in both directions. Fast reroute isn't modeled, so a link entry for it drops packets.
   A list that would stray and then be dropped is reported as dropped.

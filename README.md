@@ -103,7 +103,7 @@ these are only tested:
 On small random networks, every line that `compile` and `fail` print is compared with a model that
 lists every path and tries every list.
 
-A route that isn't refused early is written out in memory. So under a limit in the millions,
-stretches that stand for billions of steps can use up the memory, and then no list is printed.
+The memory that a route can take grows with its first router's limit. So under a limit in the
+millions, stretches that repeat each other can use up the memory, and then no list is printed.
 
 On four cores, 5,000 routes of two legs each over 2,000 routers take about 2 seconds.

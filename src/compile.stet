@@ -1,9 +1,9 @@
 // From a route's steps to its list. The claims here are the program's main promises.
 import ./cheapest { Path, cost_of, is_path }
-import ./compress
+import ./compress { TooManyEntries }
 import ./entries { Entry, Segment }
 import ./forwarding { EntryList, carries, entries_of, is_itinerary, is_permitted, last_spot }
-import ./network { Closed, Network, RouterId }
+import ./network { Closed, Hop, Network, RouterId }
 import ./route { Route, Spot, Step, follows }
 import ./stretches { Course, Stretches, written_out }
 
@@ -41,6 +41,61 @@ pub spec fn fits(network: Network, from: RouterId, steps: [Step]) -> Bool {
 // The route has so many steps that it can't fit, and its exact need isn't worked out.
 pub data TooManySteps {}
 
+// A route with no more steps than this is resolved in full, so that a refusal can say what it
+// needs.
+const short_route_steps = 100
+
+// Resolves a route, but gives up on a long one once a first part of it doesn't fit. Each leg can
+// add as many hops as the network has links, so the whole route might not fit in memory.
+fn resolve_if_it_may_fit(network: Network, from: RouterId, steps: [Step]) -> Route {
+  claim if succeeds {
+    result.start == Spot { router: from, spent: 0 } and result.is_resolved(network, steps)
+  }
+
+  claim if fails { not fits(network, from, steps) }
+
+  first_count = min(steps.size, short_route_steps)
+  prove every path: Path {
+    if follows(network, from, steps, path.hops) {
+      any start: Path { follows(network, from, steps[..first_count], start.hops) }
+    }
+  } by {
+    route.first_steps_are_followed(network, from, steps, path.hops, first_count)
+    prove every end in 0..=path.hops.size {
+      if follows(network, from, steps[..first_count], path.hops[..end]) {
+        any start: Path { follows(network, from, steps[..first_count], start.hops) }
+      }
+    } by {
+      spec piece = Path { hops: path.hops[..end] }
+      prove follows(network, from, steps[..first_count], piece.hops)
+    }
+  }
+
+  var resolved = route.resolve(network, from, steps[..first_count]), checked_size = 0
+  for done in first_count..steps.size {
+    invariant resolved.start == Spot { router: from, spent: 0 }
+    invariant resolved.is_tidy() and resolved.is_resolved(network, steps[..done])
+
+    // Trying again only when the size has doubled keeps the work in proportion to it.
+    if resolved.size() >= 2 * checked_size {
+      proof first_steps_fit(network, resolved, steps, done)
+      prove every other: EntryList {
+        is_faithful(network, from, steps[..done], other.entries)
+          == carries(network, resolved, other.entries, resolved.end)
+      } by {
+        faithful_to_route(network, resolved, steps[..done], other.entries)
+      }
+
+      _ = compress.compress(network, resolved) catch TooManyEntries(_) { fail TooManySteps {} }
+      checked_size = resolved.size()
+    }
+
+    resolved.add_step(network, steps, done)
+  }
+
+  resolved
+}
+
 pub fn compile(network: Network, stretches: Stretches, course: Course) -> List<Segment> {
   proved require course.is_sound(stretches.courses)
   spec from = course.from
@@ -74,7 +129,7 @@ pub fn compile(network: Network, stretches: Stretches, course: Course) -> List<S
     fail TooManySteps {}
   }
 
-  resolved = route.resolve(network, course.from, course.steps(stretches))
+  resolved = resolve_if_it_may_fit(network, course.from, course.steps(stretches))
   prove every other: EntryList {
     is_faithful(network, from, steps, other.entries)
       == carries(network, resolved, other.entries, resolved.end)

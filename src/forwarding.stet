@@ -4,7 +4,7 @@ import ./entries { Entry, Segment }
 import ./network { Closed, Hop, Network, RouterId }
 import ./route { Route, Spot, includes_joined }
 
-part proofs/forwarding
+part proofs/forwarding, proofs/shortening
 
 // A claim says `every list: EntryList` to speak of lists of any length.
 pub spec data EntryList { entries: List<Entry> }

@@ -109,6 +109,28 @@ test "a route with many steps is refused only if it doesn't fit" with scenarios 
   })
 }
 
+test "a route of over 100 steps is refused only if it doesn't fit, and a shorter one says its need"
+    with scenarios {
+  step_count = each(99, 100, 101, 102, 200, 201, 401)
+  hops = List.filled_by(step_count, done => if done % 2 == 0 { " -> a" } else { " -> hub" })
+  with_tool(() => {
+    text = "link spoke = hub a cost 1 route r = hub{hops.join("")} router hub limit"
+    outcome = compile("{text} {step_count}")
+    expect outcome.exit_code == 0 and outcome.stdout.lines().size == 1 + step_count
+    expect compile("{text} {step_count - 1}").stdout
+      == "r: refused: it needs {step_count} entries, and hub supports {step_count - 1}\n"
+
+    reason = if step_count <= 100 {
+      "{step_count} entries, and hub supports 60"
+    } else {
+      "more than the 60 entries that hub supports"
+    }
+
+    expect compile("{text} 60")
+      == CommandResult { exit_code: 1, stdout: "r: refused: it needs {reason}\n" }
+  })
+}
+
 test "a route that doubles itself 80 times is refused without being written out" with scenarios {
   var routes = "stretch s0 = a -> b -> a\nroute huge = s80\n"
   for level in 0..80 { routes.add("stretch s{level + 1} = s{level} + s{level}\n") }

@@ -81,6 +81,9 @@ pub type Route { pub readonly start: Spot, pub readonly end: Spot, moves: Set<Mo
 
 pub data NoPath { from: RouterId, leg: Leg }
 
+// The number of hops that it keeps, those of tied paths included.
+pub fn Route.size(self) -> Size { @moves.size }
+
 // Whether a packet that has spent this much on the route may take the hop next.
 pub fn Route.allows(self, spent: Int, hop: Hop) -> Bool {
   claim result == @has_move(spent, hop)
@@ -166,11 +169,45 @@ fn Route.add_leg(edit self, network: Network, leg: Leg) {
   proof leg_is_added(network, before, self, paths, hops, leg)
 }
 
+// Adds the step at `index`, to a route that has those before it.
+pub fn Route.add_step(edit self, network: Network, steps: [Step], index: Size) {
+  require index < steps.size
+  proved require @is_tidy(), @is_resolved(network, steps[..index])
+  claim if succeeds {
+    @start == old @start and @is_tidy() and @is_resolved(network, steps[..index + 1])
+  }
+
+  claim if fails {
+    every path: Path {
+      not follows(network, (old self).start.router, steps, path.hops)
+    }
+  }
+
+  spec before = self
+  step = steps[index]
+  prove every path: Path {
+    if follows(network, @start.router, steps, path.hops) {
+      any piece: Path { step.accepts(network, @end.router, piece.hops) }
+    }
+  } by {
+    each_step_has_a_piece(network, @start.router, steps, path.hops, index)
+  }
+
+  match step {
+    :hop(hop) => @add_hop(hop)
+    :leg(leg) => @add_leg(network, leg)
+  }
+
+  proof resolves_one_more(network, before, self, steps[..index], step)
+}
+
 // Each explicit hop has to start where the step before it ends.
 pub fn resolve(network: Network, from: RouterId, steps: [Step]) -> Route {
   // The route has exactly the paths that follow the steps, and it's only refused if there are none.
   claim if succeeds {
-    result.start == Spot { router: from, spent: 0 } and result.is_resolved(network, steps)
+    result.start == Spot { router: from, spent: 0 }
+      and result.is_tidy()
+      and result.is_resolved(network, steps)
   }
 
   claim if fails {
@@ -179,24 +216,10 @@ pub fn resolve(network: Network, from: RouterId, steps: [Step]) -> Route {
 
   start = Spot { router: from, spent: 0 }
   var route = Route { start, end: start, moves: Set() }
-  for done, step in steps {
+  for done in 0..steps.size {
     invariant route.start == start and route.is_tidy() and route.is_resolved(network, steps[..done])
 
-    spec before = route
-    prove every path: Path {
-      if follows(network, from, steps, path.hops) {
-        any piece: Path { step.accepts(network, route.end.router, piece.hops) }
-      }
-    } by {
-      each_step_has_a_piece(network, from, steps, path.hops, done)
-    }
-
-    match step {
-      :hop(hop) => route.add_hop(hop)
-      :leg(leg) => route.add_leg(network, leg)
-    }
-
-    proof resolves_one_more(network, before, route, steps[..done], step)
+    route.add_step(network, steps, done)
   }
 
   route

@@ -12,7 +12,7 @@ pub proof fn includes_joined(route: Route, spent: Int, first: [Hop], second: [Ho
 }
 
 // Whether no move goes past the end, and any that spends the whole cost arrives there.
-spec fn Route.is_tidy(self) -> Bool {
+pub spec fn Route.is_tidy(self) -> Bool {
   @start.spent == 0 and (@end.spent > 0 or @end == @start) and every move in @moves {
     move.spent + move.hop.cost < @end.spent
       or (move.spent + move.hop.cost == @end.spent and move.hop.to == @end.router)
@@ -314,6 +314,32 @@ pub proof fn each_step_takes_a_hop(
       }
     } by {
       each_step_takes_a_hop(network, from, before, end_of(from, before), hops[..cut])
+    }
+  }
+}
+
+// A path that follows the steps starts with one that follows the first of them.
+pub proof fn first_steps_are_followed(
+  network: Network,
+  from: RouterId,
+  steps: [Step],
+  hops: [Hop],
+  count: Int,
+) {
+  require follows(network, from, steps, hops), 0 <= count <= steps.size
+  decreases steps.size
+  claim any end in 0..=hops.size { follows(network, from, steps[..count], hops[..end]) }
+
+  if count == steps.size {
+    prove follows(network, from, steps[..count], hops[..hops.size])
+  } else {
+    spec earlier = steps[..steps.size - 1]
+    prove every cut in 0..=hops.size {
+      if follows(network, from, earlier, hops[..cut]) {
+        any end in 0..=hops.size { follows(network, from, steps[..count], hops[..end]) }
+      }
+    } by {
+      first_steps_are_followed(network, from, earlier, hops[..cut], count)
     }
   }
 }
