@@ -138,6 +138,11 @@ fn Checker.stretch(self, from: RouterId, name: Name) -> StretchId {
 fn Checker.course(self, written: syntax.Course) -> Course {
   claim if succeeds { result.is_sound(@stretches.courses) }
 
+  // No step is left out. A stretch that it starts with is one part more.
+  claim if succeeds and @names.meanings.get(written.from.text) is some(meaning) {
+    result.parts.size == written.steps.size + if meaning.kind == :stretch { 1 } else { 0 }
+  }
+
   start = @names.meaning(written.from, [:router, :stretch])
   first: StretchId? = if start.kind == :stretch { @stretch_ids[start.id] } else { none }
   var course =

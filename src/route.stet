@@ -39,6 +39,27 @@ pub proof fn leg_keeps_clear(network: Network, from: RouterId, leg: Leg, hops: [
   cheapest.path_is_open(network, leg.avoid, from, hops, leg.to)
 }
 
+// A leg is denied nothing else, so it's the cheapest of all the paths that keep clear.
+pub proof fn clear_path_is_open_to_leg(
+  network: Network,
+  from: RouterId,
+  leg: Leg,
+  hops: [Hop],
+  to: RouterId,
+) {
+  require is_path(network, Closed {}, from, hops, to)
+  require every hop in hops {
+    leg.avoid.routers.all(router => router != hop.from and router != hop.to)
+      and leg.avoid.links.all(link => link != hop.link)
+  }
+
+  claim is_path(network, leg.avoid, from, hops, to)
+
+  if hops.last() is some(last) {
+    clear_path_is_open_to_leg(network, from, leg, hops[..hops.size - 1], last.from)
+  }
+}
+
 spec fn end_of(from: RouterId, steps: [Step]) -> RouterId {
   if steps.last() is some(last) { last.end() } else { from }
 }

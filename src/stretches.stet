@@ -62,6 +62,7 @@ pub fn Course.starting_at(router: RouterId) -> Course {
 pub fn Course.add(edit self, stretches: Stretches, take part: Part) {
   proved require @is_sound(stretches.courses), part.can_start_at(stretches.courses, @to)
   claim @is_sound(stretches.courses)
+  claim @from == old @from and @parts == old @parts + [part]
 
   proof if part is :stretch(id) {
     route.steps_join(
