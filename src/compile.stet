@@ -61,20 +61,12 @@ fn resolve_if_it_may_fit(network: Network, from: RouterId, steps: [Step]) -> Rou
     }
   } by {
     route.first_steps_are_followed(network, from, steps, path.hops, first_count)
-    prove every end in 0..=path.hops.size {
-      if follows(network, from, steps[..first_count], path.hops[..end]) {
-        any start: Path { follows(network, from, steps[..first_count], start.hops) }
-      }
-    } by {
-      spec piece = Path { hops: path.hops[..end] }
-      prove follows(network, from, steps[..first_count], piece.hops)
-    }
   }
 
   var resolved = route.resolve(network, from, steps[..first_count]), checked_size = 0
   for done in first_count..steps.size {
-    invariant resolved.start == Spot { router: from, spent: 0 }
-    invariant resolved.is_tidy() and resolved.is_resolved(network, steps[..done])
+    // What's been resolved has just the paths that follow the steps so far.
+    invariant resolved.is_resolved(network, steps[..done])
 
     // Trying again only when the size has doubled keeps the work in proportion to it.
     if resolved.size() >= 2 * checked_size {

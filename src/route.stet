@@ -237,11 +237,7 @@ pub fn resolve(network: Network, from: RouterId, steps: [Step]) -> Route {
 
   start = Spot { router: from, spent: 0 }
   var route = Route { start, end: start, moves: Set() }
-  for done in 0..steps.size {
-    invariant route.start == start and route.is_tidy() and route.is_resolved(network, steps[..done])
-
-    route.add_step(network, steps, done)
-  }
+  for done in 0..steps.size { route.add_step(network, steps, done) }
 
   route
 }

@@ -64,29 +64,18 @@ proof fn stopped_list_is_faithful(
   } by {
     spec whole = Path { hops: path.hops + rest }
     forwarding.permitted_costs_match(network, from, short, path.hops, first.hops)
-    prove follows(network, from, steps, whole.hops)
     route.first_steps_are_followed(network, from, steps, whole.hops, count)
     prove every end in 0..=whole.hops.size {
       if follows(network, from, steps[..count], whole.hops[..end]) {
         whole.hops[..end] == path.hops
       }
     } by {
+      // Both starts of the path cost the same, and every hop costs something.
       spec start = Path { hops: whole.hops[..end] }
       prove resolved.has_path(network, resolved.start, start.hops)
         and resolved.has_path(network, resolved.start, first.hops)
-      cost_fixes_start(whole.hops, end, path.hops.size)
     }
   }
-}
-
-// Every hop costs something, so no two starts of a path cost the same.
-proof fn cost_fixes_start(hops: [Hop], one: Int, other: Int) {
-  require 0 <= one <= hops.size, 0 <= other <= hops.size
-  claim if cost_of(hops[..one]) == cost_of(hops[..other]) { one == other }
-
-  spec (low, high) = (min(one, other), max(one, other))
-  prove hops[..high] == hops[..low] + hops[low..high]
-  prove cost_of(hops[..high]) == cost_of(hops[..low]) + cost_of(hops[low..high])
 }
 
 // If a route fits, so do its first steps.

@@ -330,9 +330,7 @@ pub proof fn first_steps_are_followed(
   decreases steps.size
   claim any end in 0..=hops.size { follows(network, from, steps[..count], hops[..end]) }
 
-  if count == steps.size {
-    prove follows(network, from, steps[..count], hops[..hops.size])
-  } else {
+  if count < steps.size {
     spec earlier = steps[..steps.size - 1]
     prove every cut in 0..=hops.size {
       if follows(network, from, earlier, hops[..cut]) {

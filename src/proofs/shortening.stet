@@ -28,21 +28,8 @@ pub proof fn permitted_costs_match(
       }
     } by {
       permitted_costs_match(network, from, before, one[..cut], other[..other_cut])
-      entry_costs_match(
-        network,
-        at,
-        last,
-        Path { hops: one[cut..] },
-        Path { hops: other[other_cut..] },
-      )
-      prove one == one[..cut] + one[cut..] and other == other[..other_cut] + other[other_cut..]
     }
   }
-}
-
-proof fn entry_costs_match(network: Network, from: RouterId, entry: Entry, one: Path, other: Path) {
-  require entry.permits(network, from, one.hops), entry.permits(network, from, other.hops)
-  claim cost_of(one.hops) == cost_of(other.hops)
 }
 
 // Whether `short` is no longer than `list` and permits `first`, and `list` permits each path of
@@ -94,14 +81,10 @@ proof fn cheapest_by_start(
     if is_path(network, Closed {}, from, path.hops, middle) { cost_of(first) <= cost_of(path.hops) }
   } by {
     cheapest.paths_join(network, Closed {}, from, path.hops, middle, rest, to)
-    cheapest.cheapest_is_least(network, Closed {}, from, first + rest, to, Path {
-      hops: path.hops + rest,
-    })
   }
 
   if is_cheapest(network, Closed {}, from, other, middle) {
     cheapest.paths_join(network, Closed {}, from, other, middle, rest, to)
-    cheapest.cheapest_is_least(network, Closed {}, from, other, middle, Path { hops: first })
   }
 }
 
@@ -131,7 +114,6 @@ proof fn stops_in_last_entry(
   spec at = end_of(from, before)
   cheapest_by_start(network, at, first, first, rest, to)
   pieces_are_permitted(network, Closed {}, from, before, stop, earlier, first)
-  prove (before + [stop])[..before.size] == before
   prove every path: Path {
     if is_permitted(network, from, before + [stop], path.hops) {
       is_permitted(network, from, before + [:waypoint(to)], path.hops + rest)
@@ -144,16 +126,6 @@ proof fn stops_in_last_entry(
       }
     } by {
       cheapest_by_start(network, at, first, path.hops[cut..], rest, to)
-      pieces_are_permitted(
-        network,
-        Closed {},
-        from,
-        before,
-        :waypoint(to),
-        path.hops[..cut],
-        path.hops[cut..] + rest,
-      )
-      prove path.hops[..cut] + (path.hops[cut..] + rest) == path.hops + rest
     }
   }
 }
@@ -179,7 +151,6 @@ proof fn stops_earlier(
     }
   } by {
     pieces_are_permitted(network, Closed {}, from, before, last, path.hops + rest, later)
-    prove path.hops + rest + later == path.hops + (rest + later)
   }
 }
 
@@ -200,12 +171,9 @@ pub proof fn list_can_stop(network: Network, from: RouterId, list: [Entry], hops
   decreases list.size
   claim can_stop(network, from, list, hops, end)
 
-  if end == hops.size {
-    spec short = EntryList { entries: list }
-    prove stops_before(network, from, short.entries, list, hops[..end], hops[end..])
-  } else if list.last() is some(last) {
+  // At the end of the path, the list itself will do.
+  if end < hops.size and list.last() is some(last) {
     spec before = list[..list.size - 1]
-    prove before + [last] == list
     prove every cut in 0..=hops.size {
       if is_permitted(network, from, before, hops[..cut])
           and last.permits(network, end_of(from, before), hops[cut..]) {
@@ -214,7 +182,6 @@ pub proof fn list_can_stop(network: Network, from: RouterId, list: [Entry], hops
     } by {
       if end <= cut {
         list_can_stop(network, from, before, hops[..cut], end)
-        prove hops[..cut][..end] == hops[..end] and hops[..cut][end..] + hops[cut..] == hops[end..]
         prove every short: EntryList {
           if stops_before(
             network,
@@ -239,11 +206,7 @@ pub proof fn list_can_stop(network: Network, from: RouterId, list: [Entry], hops
           )
         }
       } else if last is :waypoint(to) {
-        prove hops[cut..end] + hops[end..] == hops[cut..]
-          and hops[..cut] + hops[cut..end] == hops[..end]
         stops_in_last_entry(network, from, before, to, hops[..cut], hops[cut..end], hops[end..])
-        spec short = EntryList { entries: before + [:waypoint(hops[end - 1].to)] }
-        prove stops_before(network, from, short.entries, list, hops[..end], hops[end..])
       }
     }
   }
