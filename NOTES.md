@@ -12,6 +12,14 @@
   room to spare, but no list is ever too long for one that doesn't.
 - **Is a route worked out again after a link fails?** Here it isn't. A list strays if it leaves the
   paths that its route had on the intact network, even if the detour is now the cheapest.
+- **Among equally short lists, should the one with the fewest link entries win?** Here the order of
+  the declarations decides. So a leg with tied paths may get a link entry, which drops packets if
+  that link fails, though a list of waypoints alone is as short. Choosing would take a longer search.
+- **How high may a router's limit be?** Here it may be 4294967295. Under a limit in the millions, a
+  few stretches that repeat each other can use up the memory, and then no route gets a list. A cap
+  such as 255 would rule that out, but would refuse files that use a huge limit to mean "no limit".
+- **Is it a mistake to give no routes?** Here it isn't. If the file of routes is left off the command
+  line, `fail` prints nothing and exits with 0, which a script would take to mean that all lists hold.
 
 ## Rules that must always hold
 1. On the intact network, every path that my list permits follows my route to its end, even when

@@ -45,7 +45,8 @@ have settled after a link's failure. Under a list that strays are the entries th
     scenic: refused: it needs 6 entries, and dub supports 3
 
 The exit code is 0 if all is well, 1 if a route is refused or a list doesn't hold, 2 for a mistake in
-the files or the command line, and 3 if the output couldn't be written.
+the files or the command line, and 3 if the output couldn't be written. If its reader goes away, as
+after `| head`, it's 141.
 
 ## Writing the files
 
@@ -75,11 +76,12 @@ the file in src/ that has its claims.
 - On the intact network, a list permits at least one path, and every path that it permits follows
   the route to its end, even when costs tie. No shorter list does that. (compile.stet)
 - A list is never longer than its first router's limit, and a route is refused just if no faithful
-  list would fit. That includes the early refusal of a route with far too many steps. (compile.stet,
-  and `list_for` in report.stet)
+  list would fit. That includes the early refusal of a long route. (compile.stet, and
+  `list_for` in report.stet)
 - The cost that's worked out for a route is the cost of each path that follows it. (compile.stet)
 - A stretch means the same as its steps, however it's nested. Every route that gets past the checks
-  joins up, and no stretch contains itself. (stretches.stet, plan.stet)
+  joins up and has as many steps as were written, and no stretch contains itself.
+  (stretches.stet, plan.stet)
 - A leg is a cheapest path among those that keep clear of what it avoids, and never touches those
   places. (route.stet)
 - The path that's found for a waypoint is a cheapest one, and the tied links that are found are
@@ -92,13 +94,14 @@ the file in src/ that has its claims.
 The proofs start once names have been looked up, and stop before the answers are put into words. So
 these are only tested:
 
-- reading the files, looking up names, building the network from them, and reporting each mistake
-  with its line
+- reading the files, looking up names, and reporting each mistake with its line
+- that the network has the links, costs and limits that were written, and each step the routers and
+  links that it names, including those to avoid
 - the printed text and the exit code, including which entries and failed link a printed path is
   found for
 - the reason that a refusal gives, and the number of entries that it says are needed
-- that waypoints are preferred to links
-- that the compiler always finishes with an answer
+- that a link entry is only used where a waypoint for its far end wouldn't do the same
+- that the compiler always finishes with an answer, and refuses a long route in little memory
 
 On small random networks, every line that `compile` and `fail` print is compared with a model that
 lists every path and tries every list.
