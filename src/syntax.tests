@@ -1,5 +1,3 @@
-import extra/ucd/breaks
-
 fn parse(text: Str) -> Declarations {
   var declarations = Declarations {}
   declarations.read(0, text)
@@ -91,13 +89,13 @@ test "a declaration that lacks any run of its words is never blamed on the lines
   }
 }
 
-// Unicode's own tables say where an editor may start a new line.
+// Where an editor may start a new line: the classes BK, CR, LF and NL in Unicode's annex 14.
+const mandatory_breaks: List<Int> = [0x0a, 0x0b, 0x0c, 0x0d, 0x85, 0x2028, 0x2029]
+
 test "a comment hides all that's on its line, and nothing that may be shown on the next" {
   for code in 0..=0xffff {
     character = Char.of(u32(code)) else continue
-    first_piece = breaks.line_segments("a{character}b").first() else panic("the text isn't empty")
-    ends_line = first_piece.break_kind == :mandatory and not first_piece.text.ends_with("b")
-
+    ends_line = mandatory_breaks.has(code)
     text = "router a limit 1 # é{character}router b limit 1"
     if ends_line and character != '\n' {
       expect parse(text) fails Mistake { at, .. } and at.offset == "router a limit 1 # é".size
