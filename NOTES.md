@@ -1,17 +1,6 @@
 # Notes
 
 ## Open questions
-- **What does a leg ask for when several cheapest paths tie?** Here it asks for any of them. A list
-  may then spread traffic over the tied paths, and spends no entry on choosing one. An engineer who
-  wants one path writes its hops. The other reading, that the command picks one of the tied paths,
-  would make lists longer and refuse routes that fit.
-- **Can a link entry be used from afar?** Here it can't. The packet has to be at one of the link's
-  ends already, as with a local adjacency segment.
-- **Which entries count against a router's limit?** Here all of them do, including the one that
-  reaches the destination, and a link that leaves the first router. Routers that omit those have
-  room to spare, but no list is ever too long for one that doesn't.
-- **Is a route worked out again after a link fails?** Here it isn't. A list strays if it leaves the
-  paths that its route had on the intact network, even if the detour is now the cheapest.
 - **Among equally short lists, should the one with the fewest link entries win?** Here the order of
   the declarations decides. So a leg with tied paths may get a link entry, which drops packets if
   that link fails, though a list of waypoints alone is as short. Choosing would take a longer search.
@@ -32,6 +21,13 @@
 6. A mistake in my files is reported with its line, and is never guessed at or skipped.
 
 ## Other rules
+- A leg whose cheapest paths tie may take any of them. A list may spread traffic over them, and spends
+  no entry on choosing one.
+- A link entry is only used from one of the link's ends.
+- Every entry counts against the limit, including the one that reaches the destination, and a link
+  that leaves the first router.
+- A route isn't worked out again after a failure. A list strays if it leaves the paths that its route
+  had on the intact network, even if the detour is now the cheapest.
 - The first mistake that's found stops the command, and no list is printed. Every file's syntax is
   checked before any name is looked up, so that mistake may not be the earliest one.
 - A refused route doesn't stop the others. Routes are reported in the order that they were declared.
