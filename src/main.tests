@@ -286,6 +286,28 @@ test "a mistake is reported with its file and line, and no list is printed" with
   })
 }
 
+const no_routes = CommandResult { exit_code: 2, stderr: "waypoints: the files declare no route\n" }
+
+test "leaving off the file of routes is a mistake, and a stretch isn't a route" with scenarios {
+  command = each("compile", "fail ab")
+  with_tool(() => {
+    expect run_command("{command} net") == no_routes
+    write_file("routes", "stretch s = a ~> d\n# route r = s\n")
+    expect run_command("{command} net routes") == no_routes
+  })
+}
+
+test "any other mistake is reported in place of the lack of routes" with scenarios {
+  with_tool(() => {
+    expect run_command("fail nowhere net")
+      == CommandResult { exit_code: 2, stderr: "waypoints: no link is named 'nowhere'\n" }
+    expect compile("stretch s = a -> x")
+      == CommandResult { exit_code: 2, stderr: "routes:1:18: no router is named 'x'\n" }
+    expect run_command("compile net x")
+      == CommandResult { exit_code: 2, stderr: "waypoints: \"x\": no such file or folder\n" }
+  })
+}
+
 test "an unfinished declaration is reported on its own line" with scenarios {
   with_tool(() => {
     expect compile("router x\n\n# The routes\nroute fine = a -> b\n") == CommandResult {
