@@ -41,6 +41,11 @@ fn read_plan(files: [cli.File]) -> Plan {
 }
 
 fn run(command: Command) -> report.Report {
+  // No command says that all is well unless the files have a route.
+  claim if succeeds and result.is_clean {
+    last read_plan returned checked and checked.requests.size > 0
+  }
+
   match command {
     :compile(files) => report.lists(read_plan(files))
     :failure(name, files) => {

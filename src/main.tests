@@ -297,6 +297,36 @@ test "leaving off the file of routes is a mistake, and a stretch isn't a route" 
   })
 }
 
+test "a command reports on every route, or else says that there are none" (seed: u64)
+    with scenarios {
+  var rng = random.new(seed), files: List<Text> = [square, "", ""], route_count = 0
+  for line in [
+    "route fine = a ~> d",
+    "route refused = a ~> island",
+    "stretch unused = a -> b",
+    "# route hidden = a -> b",
+    "router routes limit 1",
+  ] {
+    if rng.below(2) == 0 { continue }
+    files[rng.below(3)].add("\n{line}")
+    if line.starts_with("route ") { route_count += 1 }
+  }
+
+  rng.shuffle(edit files)
+  with_tool(() => {
+    for number, file in files { write_file("f{number}", file) }
+    for command in ["compile", "fail ab"] {
+      outcome = run_command("{command} f0 f1 f2")
+      if route_count == 0 {
+        expect outcome == no_routes
+      } else {
+        expect texts.blocks_in(outcome.stdout).size == route_count and outcome.stderr == ""
+        expect outcome.exit_code == if files.any(file => file.contains("refused")) { 1 } else { 0 }
+      }
+    }
+  })
+}
+
 test "any other mistake is reported in place of the lack of routes" with scenarios {
   with_tool(() => {
     expect run_command("fail nowhere net")

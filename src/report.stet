@@ -96,6 +96,17 @@ fn list_for(plan: Plan, course: Course) -> List<Segment> {
 
 // Describes the list of each route, or says why it has none. Routes are compiled on all cores.
 fn report_each(plan: Plan, describe: concurrent fn([Segment]) -> Report) -> Report {
+  // All is only well if there's a route, and each route has a list.
+  claim if succeeds and result.is_clean {
+    plan.requests.size > 0 and every request in plan.requests {
+      course = request.course
+      fits(plan.network, course.from, written_out(plan.stretches.courses, course.parts))
+    }
+  }
+
+  // A route counts even if it's refused.
+  claim if plan.requests.size > 0 { succeeds }
+
   // Given just a request, the closure couldn't be proved to have one of the plan's checked ones.
   indexes = List.filled_by(plan.requests.size, index => index)
   parts = cores.map(indexes, index => {
