@@ -7,8 +7,6 @@
 - **How high may a router's limit be?** Here it may be 4294967295. Under a limit in the millions, a
   few stretches that repeat each other can use up the memory, and then no route gets a list. A cap
   such as 255 would rule that out, but would refuse files that use a huge limit to mean "no limit".
-- **Is it a mistake to give no routes?** Here it isn't. If the file of routes is left off the command
-  line, `fail` prints nothing and exits with 0, which a script would take to mean that all lists hold.
 
 ## Rules that must always hold
 1. On the intact network, every path that my list permits follows my route to its end, even when
@@ -19,6 +17,7 @@
 4. A leg never touches a place that I told it to avoid, and is the cheapest that doesn't.
 5. When a link fails, I'm told of exactly those lists that would leave their routes or lose packets.
 6. A mistake in my files is reported with its line, and is never guessed at or skipped.
+7. `compile` and `fail` never tell me that all is well without having checked a route.
 
 ## Other rules
 - A leg whose cheapest paths tie may take any of them. A list may spread traffic over them, and spends
@@ -30,6 +29,8 @@
   had on the intact network, even if the detour is now the cheapest.
 - The first mistake that's found stops the command, and no list is printed. Every file's syntax is
   checked before any name is looked up, so that mistake may not be the earliest one.
+- A lack of routes is only reported if the files and the command line have no other mistake. A stretch
+  isn't a route, and a refused route is one.
 - A refused route doesn't stop the others. Routes are reported in the order that they were declared.
 - A file has to be UTF-8, and its lines end with LF or CR LF. A lone CR is a mistake, and so is any
   other line break in a comment, such as a form feed or U+2028.

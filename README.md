@@ -46,7 +46,7 @@ have settled after a link's failure. Under a list that strays are the entries th
 
 The exit code is 0 if all is well, 1 if a route is refused or a list doesn't hold, 2 for a mistake in
 the files or the command line, and 3 if the output couldn't be written. If its reader goes away, as
-after `| head`, it's 141.
+after `| head`, it's 141. It's a mistake if the files between them declare no route.
 
 ## Writing the files
 
@@ -90,6 +90,8 @@ the file in src/ that has its claims.
   permits follows the route. It's found to stray just if they arrive by paths that don't, and then
   its new cost and the entries that go another way are exact. Otherwise it's found to be dropped, at
   the router where the first entry that can't be followed starts. (failure.stet)
+- Neither command finds that all is well unless there's at least one route, and every route has a
+  faithful list that fits. (`report_each` in report.stet, and `run` in main.stet)
 
 The proofs start once names have been looked up, and stop before the answers are put into words. So
 these are only tested:

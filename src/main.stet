@@ -59,7 +59,13 @@ fn run(command: Command) -> report.Report {
 
 fn main() -> u8 {
   command = cli.read<Command>("waypoints") catch e { return cli.report(e) }
-  outcome = run(command) catch e { return io.report(bad_input, system.unquoted_line(e.message)) }
+  outcome = run(command) catch e {
+    return match e {
+      BadInput(problem) => io.report(bad_input, system.unquoted_line(problem.message))
+      report.NoRoutes(_) => io.report(bad_input, "waypoints: the files declare no route")
+    }
+  }
+
   io.with_stdout(print => print(outcome.text)) catch e {
     return io.report(lost_output, "waypoints: the output is incomplete: {e}")
   }

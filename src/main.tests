@@ -433,8 +433,11 @@ test "a byte that isn't UTF-8 is reported with its line" with scenarios {
 
 test "a file may be empty, or start with a byte-order mark" with scenarios {
   with_tool(() => {
-    expect compile("") == CommandResult {}
-    expect compile("\u{feff}route r = a -> b").exit_code == 0
+    outcome = compile("\u{feff}route r = a -> b")
+    expect outcome.exit_code == 0
+    write_file("empty", "")
+    expect run_command("compile net empty routes") == outcome
+    expect run_command("compile net empty") == no_routes
   })
 }
 

@@ -14,6 +14,8 @@ import ./stretches { Course, written_out }
 // `is_clean` is false if a route needs the engineer's attention.
 pub data Report { text: Text, is_clean: Bool }
 
+pub data NoRoutes {}
+
 data Refusal { reason: Text }
 
 // Writes a path as a route would be written, so that it can be pasted into one.
@@ -106,6 +108,8 @@ fn report_each(plan: Plan, describe: concurrent fn([Segment]) -> Report) -> Repo
 
   // A route counts even if it's refused.
   claim if plan.requests.size > 0 { succeeds }
+
+  if plan.requests.is_empty() { fail NoRoutes {} }
 
   // Given just a request, the closure couldn't be proved to have one of the plan's checked ones.
   indexes = List.filled_by(plan.requests.size, index => index)
