@@ -213,6 +213,48 @@ test "a failed link is reported for each list" with scenarios {
   })
 }
 
+test "a list has no link entry that an equally short one does without" with scenarios {
+  with_tool(() => {
+    write_file(
+      "net",
+      """
+        router a, b, c, d limit 3
+        link ab = a b cost 1
+        link bd = b d cost 1
+        link spare = b d cost 2
+        link bc = b c cost 1
+        link cd = c d cost 1
+        """,
+    )
+    routes = """
+      route r = a ~> d avoid bd
+      route home = d ~> a avoid bd
+      route short = b ~> d avoid bd
+      route pinned = a ~> d avoid bd -> b via spare
+      """
+    expect compile(routes) == CommandResult {
+      stdout: """
+        r: a to d, cost 3, 2 of 3 entries
+          waypoint c  a -> b -> c
+          waypoint d  c -> d
+        home: d to a, cost 3, 2 of 3 entries
+          waypoint c  d -> c
+          waypoint a  c -> b -> a
+        short: b to d, cost 2, 1 of 3 entries
+          link spare  b -> d via spare
+        pinned: a to b, cost 5, 3 of 3 entries
+          waypoint c  a -> b -> c
+          waypoint d  c -> d
+          link spare  d -> b via spare
+
+        """,
+    }
+
+    write_file("routes", "route r = a ~> d avoid bd")
+    expect run_command("fail spare net routes") == CommandResult { stdout: "r: holds\n" }
+  })
+}
+
 test "a failure can cut a waypoint off, and a refused route stays refused" with scenarios {
   with_tool(() => {
     write_file(
