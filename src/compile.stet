@@ -2,7 +2,9 @@
 import ./cheapest { Path, cost_of, is_path }
 import ./compress { TooManyEntries }
 import ./entries { Entry, Segment }
-import ./forwarding { EntryList, carries, entries_of, is_itinerary, is_permitted, last_spot }
+import ./forwarding {
+  EntryList, carries, entries_of, is_itinerary, is_permitted, last_spot, link_count,
+}
 import ./network { Closed, Hop, Network, RouterId }
 import ./route { Route, Spot, Step, follows }
 import ./stretches { Course, Stretches, written_out }
@@ -102,6 +104,15 @@ pub fn compile(network: Network, stretches: Stretches, course: Course) -> List<S
   claim every other: EntryList {
     if succeeds and is_faithful(network, from, steps, other.entries) {
       result.size <= other.entries.size
+    }
+  }
+
+  // None that's as short has fewer link entries.
+  claim every other: EntryList {
+    if succeeds
+        and is_faithful(network, from, steps, other.entries)
+        and other.entries.size == result.size {
+      link_count(entries_of(result)) <= link_count(other.entries)
     }
   }
 

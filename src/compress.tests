@@ -11,14 +11,14 @@ test "a list is faithful, is as short as any, and is refused just if it's too lo
     request = world.random_request(edit rng)
     wanted = world.wanted_paths(request)
     if wanted.is_empty() { continue }
-    fewest = world.fewest_entries(request.from, wanted)
+    fewest = world.fewest(request.from, wanted)
     route = resolve(world.network(), request.from, request.steps)
 
-    list = compress(world.network(limit: fewest), route).map(segment => segment.entry)
+    list = compress(world.network(limit: fewest.entries), route).map(segment => segment.entry)
     permitted = world.permitted_paths(request.from, list)
-    expect list.size == fewest
+    expect model.counts_of(list) == fewest
     expect not permitted.is_empty() and permitted.all(path => wanted.has(path))
-    expect compress(world.network(limit: fewest - 1), route) fails TooManyEntries { .. }
+    expect compress(world.network(limit: fewest.entries - 1), route) fails TooManyEntries { .. }
 
     // A link entry is only used where a waypoint wouldn't do the same.
     for entry in list {
@@ -40,6 +40,45 @@ fn world_of(router_count: Size, links: [(Int, Int, Int)]) -> World {
 fn list_for(world: World, steps: [Step]) -> List<Entry> {
   network = world.network()
   compress(network, resolve(network, 0, steps)).map(segment => segment.entry)
+}
+
+// Routers along a line, where a link costs the distance that it spans, so all forward paths tie.
+// Some links have a twin, which is returned as closed, so that only a link entry can cross them.
+fn tied_world(edit rng: random.Rng) -> (World, Closed) {
+  router_count = 4 + rng.below(4)
+  var links = List<(Int, Int, Int)>(), twins = Closed {}
+  for from in 0..router_count {
+    for to in from + 1..min(from + 4, router_count) {
+      if to == from + 1 or rng.below(3) == 0 { links.push((from, to, to - from)) }
+    }
+  }
+
+  rng.shuffle(edit links)
+  for link in copy links {
+    if rng.below(3) > 0 { continue }
+    twins.links.push(links.size)
+    links.push(link)
+  }
+
+  (world_of(router_count, links), twins)
+}
+
+// In a wholly random network, the shortest lists seldom differ in their link entries.
+test "no list that's as short has fewer link entries, where many paths tie" (seed: u64) {
+  var rng = random.new(seed)
+  for _ in 0..3 {
+    (world, avoid) = tied_world(edit rng)
+    var steps: List<Step> = [:leg(Leg { to: world.router_count - 1, avoid })]
+    if rng.below(2) == 0 {
+      steps.push(:leg(Leg { to: rng.below(world.router_count - 1), avoid }))
+    }
+
+    wanted = world.wanted_paths(model.Request { from: 0, steps })
+    list = list_for(world, steps)
+    permitted = world.permitted_paths(0, list)
+    expect not permitted.is_empty() and permitted.all(path => wanted.has(path))
+    expect model.counts_of(list) == world.fewest(0, wanted)
+  }
 }
 
 fn square() -> World { world_of(4, [(0, 1, 1), (1, 3, 1), (0, 2, 1), (2, 3, 1)]) }

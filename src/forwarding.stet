@@ -11,6 +11,8 @@ pub spec data EntryList { entries: List<Entry> }
 
 pub spec fn entries_of(segments: [Segment]) -> [Entry] { segments.map(segment => segment.entry) }
 
+pub spec fn link_count(list: [Entry]) -> Int { list.count(entry => entry is :link(_)) }
+
 pub spec fn end_of(from: RouterId, list: [Entry]) -> RouterId {
   if list.last() is some(last) { last.end() } else { from }
 }

@@ -151,26 +151,36 @@ pub fn World.permitted_paths(self, from: Size, list: [Entry]) -> List<List<Hop>>
 
 fn starts_with(path: [Hop], start: [Hop]) -> Bool { path.first_items(start.size) == start }
 
-// Tries every list of each size in turn, apart from those whose first entries have already strayed.
-pub fn World.fewest_entries(self, from: Size, wanted: [List<Hop>]) -> Int {
+pub data Counts { entries: Int, links: Int }
+
+pub fn counts_of(list: [Entry]) -> Counts {
+  Counts { entries: list.size, links: list.count(entry => entry is :link(_)) }
+}
+
+// The size of the shortest faithful lists, and the fewest link entries that one of those has. It
+// tries every list of each size in turn, apart from those whose first entries have already strayed.
+pub fn World.fewest(self, from: Size, wanted: [List<Hop>]) -> Counts {
   var every_entry = @hops.map(hop => Entry.link(hop))
   for router in 0..@router_count { every_entry.push(:waypoint(router)) }
 
-  // Lists that permit the same paths can be continued in the same ways, so one of them will do.
-  var lists: List<List<Entry>> = [[]], tried = Set<List<List<Hop>>>()
+  // Lists that permit the same paths can be continued in the same ways. So if they have as many
+  // link entries too, one of them will do.
+  var lists: List<List<Entry>> = [[]], tried = Set<(List<List<Hop>>, Int)>()
   loop {
-    var longer_lists = List<List<Entry>>()
+    var longer_lists = List<List<Entry>>(), faithful = List<Counts>()
     for list in lists {
       for entry in every_entry {
         paths = @permitted_paths(from, list + [entry])
-        if paths.is_empty() or not tried.add(paths) { continue }
-        if paths.all(path => wanted.has(path)) { return list.size + 1 }
+        counts = counts_of(list + [entry])
+        if paths.is_empty() or not tried.add((paths, counts.links)) { continue }
+        if paths.all(path => wanted.has(path)) { faithful.push(counts) }
         if paths.all(path => wanted.any(whole => starts_with(whole, path))) {
           longer_lists.push(list + [entry])
         }
       }
     }
 
+    if faithful.min_by(counts => counts.links) is some(best) { return best }
     lists = longer_lists
   }
 }

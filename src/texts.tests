@@ -143,7 +143,7 @@ pub fn refusal_for(world: World, request: Request, limit: Int) -> Text? {
     at = model.end_of(step)
   }
 
-  fewest = world.fewest_entries(request.from, world.wanted_paths(request))
+  fewest = world.fewest(request.from, world.wanted_paths(request)).entries
   if fewest <= limit { return none }
   "it needs {entry_count(fewest)}, and {first} supports {limit}"
 }
@@ -152,9 +152,10 @@ pub fn refusal_for(world: World, request: Request, limit: Int) -> Text? {
 pub fn expect_list(world: World, name: Str, request: Request, limit: Int, block: Block) {
   wanted = world.wanted_paths(request)
   turns = turns_in(world, request.from, block.rows)
-  permitted = world.permitted_paths(request.from, turns.map(turn => turn.entry))
+  list = turns.map(turn => turn.entry)
+  permitted = world.permitted_paths(request.from, list)
   expect not permitted.is_empty() and permitted.all(path => wanted.has(path))
-  expect turns.size == world.fewest_entries(request.from, wanted)
+  expect model.counts_of(list) == world.fewest(request.from, wanted)
 
   ends = "r{request.from} to r{model.end_of(request.steps[request.steps.size - 1])}"
   cost = model.total_cost(wanted[0])
