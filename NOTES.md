@@ -1,9 +1,6 @@
 # Notes
 
 ## Open questions
-- **Among equally short lists, should the one with the fewest link entries win?** Here the order of
-  the declarations decides. So a leg with tied paths may get a link entry, which drops packets if
-  that link fails, though a list of waypoints alone is as short. Choosing would take a longer search.
 - **How high may a router's limit be?** Here it may be 4294967295. Under a limit in the millions, a
   few stretches that repeat each other can use up the memory, and then no route gets a list. A cap
   such as 255 would rule that out, but would refuse files that use a huge limit to mean "no limit".
@@ -11,7 +8,7 @@
 ## Rules that must always hold
 1. On the intact network, every path that my list permits follows my route to its end, even when
    costs tie.
-2. No shorter list would do that.
+2. No faithful list is shorter than mine, and none that's as short has fewer link entries.
 3. If my route needs more entries than its first router supports, it's refused and never cut short.
    If it fits, it isn't refused.
 4. A leg never touches a place that I told it to avoid, and is the cheapest that doesn't.
@@ -42,8 +39,8 @@
   starts or avoids one of its own ends, and a stretch that contains itself. An unused stretch is
   checked for mistakes too, but its legs' paths are only looked for when a route uses it.
 - A route may visit a router or cross a link more than once. A stretch runs in one direction only.
-- A list has a link entry only where a waypoint for that link's far end wouldn't do the same. Which
-  of several equally short lists is printed depends on the order of the declarations.
+- Where lists tie in both length and link entries, the order of the declarations decides. The same
+  files always give the same list, and `fail` judges the one that `compile` prints.
 - A refusal says how many entries are needed, with two exceptions, where it may only say that the
   limit is too low: a route of over 100 steps, and one with more steps than (limit + 1) times the
   number of routers.

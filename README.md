@@ -32,7 +32,8 @@ The files in examples/ describe a small backbone, and these routes over it:
     scenic: refused: it needs 6 entries, and dub supports 3
 
 A `waypoint` sends the packet to that router by any of the cheapest paths. A `link` sends it across
-that link, from the router where it is.
+that link, from the router where it is, and drops it if the link fails. So among a route's shortest
+lists, you get one with the fewest link entries.
 
 `fail` says whether each of those lists holds, strays or has its packets dropped once the routers
 have settled after a link's failure. Under a list that strays are the entries that go another way:
@@ -74,7 +75,8 @@ These are proved for every network and every route, whenever the compiler gives 
 the file in src/ that has its claims.
 
 - On the intact network, a list permits at least one path, and every path that it permits follows
-  the route to its end, even when costs tie. No shorter list does that. (compile.stet)
+  the route to its end, even when costs tie. No shorter list does that, and none that's as short has
+  fewer link entries. (compile.stet)
 - A list is never longer than its first router's limit, and a route is refused just if no faithful
   list would fit. That includes the early refusal of a long route. (compile.stet, and
   `list_for` in report.stet)
@@ -102,7 +104,6 @@ these are only tested:
 - the printed text and the exit code, including which entries and failed link a printed path is
   found for
 - the reason that a refusal gives, and the number of entries that it says are needed
-- that a link entry is only used where a waypoint for its far end wouldn't do the same
 - that the compiler always finishes with an answer, and refuses a long route in little memory
 
 On small random networks, every line that `compile` and `fail` print is compared with a model that

@@ -1,10 +1,11 @@
-// Compresses a route into the shortest list of entries that forwarding follows faithfully.
+// Compresses a route into the shortest list of entries that forwarding follows faithfully. Among
+// such lists it takes one with the fewest link entries, which drop packets if their link fails.
 //
 // Taking the longest entry each time isn't enough where a route has tied paths, since the entries
 // may lead onto different ones. So this is a breadth-first search, which adds an entry each round.
 import ./cheapest { Path }
 import ./entries { Entry, Segment }
-import ./forwarding { EntryList, carries, is_itinerary, last_spot }
+import ./forwarding { EntryList, carries, is_itinerary, last_spot, link_count }
 import ./network { Hop, Network }
 import ./route { Route, Spot }
 
@@ -12,21 +13,64 @@ part proofs/compress
 
 pub data TooManyEntries { needed: Size, limit: Size }
 
-// The size of a shortest list that reaches a spot, and its last segment. The route's start has
-// none.
-data Arrival { size: Size, last: Segment? }
+// The best list so far that reaches a spot: its size, how many of its entries are links, and its
+// last segment. The route's start has none.
+data Arrival { size: Size, links: Size, last: Segment? }
 
 type Reached { by_spot: Map<Spot, Arrival> }
 
-// Whether the route goes on from this spot to one that hasn't been reached. The search can skip the
-// others, since an entry from one of them works just as well from the next spot on its way.
-fn Reached.is_on_edge(self, network: Network, route: Route, spot: Spot) -> Bool {
-  claim result or @has_next_spots(network, route, spot)
+// Whether the spot has a list that's shorter than `size`, or as short and with no more links.
+fn Reached.has_as_good(self, spot: Spot, size: Size, links: Size) -> Bool {
+  claim result == @is_within(spot, size, links)
 
-  entries.links_from(network, route, spot).any(segment => not @by_spot.has(segment.to))
+  @by_spot.get(spot) is some(known) and (known.size, known.links) <= (size, links)
 }
 
-// Adds the spots that are one entry from the edge, and returns them. It stops at the route's end.
+// Whether the route goes on from this spot to one that hasn't been reached by as good a list. The
+// search can skip the others, since an entry from one of them works just as well from the next spot
+// on its way.
+fn Reached.is_on_edge(self, network: Network, route: Route, spot: Spot) -> Bool {
+  claim result or @has_next_spots(network, route, spot, @by_spot[spot])
+
+  here = @by_spot[spot]
+  entries.links_from(network, route, spot)
+    .any(segment => not @has_as_good(segment.to, here.size, here.links))
+}
+
+// Tries every entry from a spot, and keeps those that make a better list. It returns the spots that
+// hadn't been reached.
+fn Reached.extend_from(
+  edit self,
+  network: Network,
+  route: Route,
+  spot: Spot,
+  here: Arrival,
+) -> List<Spot> {
+  proved require @by_spot.get(spot) == here, @is_sound(network, route, here.size + 1)
+  claim @is_sound(network, route, here.size + 1) and @improves(old self, here.size + 1, result)
+  claim @has_all_from(network, route, spot, here)
+
+  var added = List<Spot>()
+  segments = entries.segments_from(network, route, spot)
+  for done, segment in segments {
+    invariant @by_spot.get(spot) == here
+    invariant @is_sound(network, route, here.size + 1)
+    invariant @improves(old self, here.size + 1, added)
+    invariant every each in segments[..done] {
+      @is_within(each.to, here.size + 1, here.links + link_count([each.entry]))
+    }
+
+    links = if segment.entry is :link(_) { here.links + 1 } else { here.links }
+    prove links == here.links + link_count([segment.entry])
+    if @has_as_good(segment.to, here.size + 1, links) { continue }
+    if not @by_spot.has(segment.to) { added.push(segment.to) }
+    @by_spot[segment.to] = Arrival { size: here.size + 1, links, last: segment }
+  }
+
+  added
+}
+
+// Adds the spots that are one entry from the edge, and returns them. Their lists have this size.
 fn Reached.extend(
   edit self,
   network: Network,
@@ -35,41 +79,27 @@ fn Reached.extend(
   size: Size,
 ) -> List<Spot> {
   proved require @is_sound(network, route, size)
-  proved require every spot in edge { @by_spot.get(spot) is some(arrival) and arrival.size < size }
-  claim @is_sound(network, route, size)
-  claim every spot: Spot {
-    @by_spot.has(spot) == ((old self).by_spot.has(spot) or result.has(spot))
-  }
-
-  claim @by_spot.has(route.end) or every spot in edge { @has_all_from(network, route, spot) }
+  proved require every spot in edge { @by_spot.get(spot) is some(here) and here.size + 1 == size }
+  claim @is_sound(network, route, size) and @improves(old self, size, result)
+  claim every spot in edge { @is_settled(network, route, spot) }
 
   var added = List<Spot>()
   for done, spot in edge {
     invariant @is_sound(network, route, size)
-    invariant every each in edge { @by_spot.get(each) is some(arrival) and arrival.size < size }
-    invariant every each: Spot {
-      @by_spot.has(each) == ((old self).by_spot.has(each) or added.has(each))
+    invariant @improves(old self, size, added)
+    invariant every each in edge { @by_spot.get(each) is some(here) and here.size + 1 == size }
+    invariant every each in edge[..done] { @is_settled(network, route, each) }
+
+    // Once the route's end is reached, only a spot with fewer links can lead to a better list.
+    here = @by_spot[spot]
+    if @has_as_good(route.end, size, here.links) { continue }
+    spec before = self
+    found = @extend_from(network, route, spot, here)
+    prove every each in edge[..done] { @is_settled(network, route, each) } by {
+      stays_settled(network, route, before, self, size, found, each)
     }
 
-    invariant every each in edge[..done] { @has_all_from(network, route, each) }
-
-    segments = entries.segments_from(network, route, spot)
-    for index, segment in segments {
-      invariant @is_sound(network, route, size)
-      invariant every each in edge { @by_spot.get(each) is some(arrival) and arrival.size < size }
-      invariant every each: Spot {
-        @by_spot.has(each) == ((old self).by_spot.has(each) or added.has(each))
-      }
-
-      invariant every each in edge[..done] { @has_all_from(network, route, each) }
-      invariant every each in segments[..index] { @by_spot.has(each.to) }
-
-      if @by_spot.has(segment.to) { continue }
-      @by_spot[segment.to] = Arrival { size: @by_spot[spot].size + 1, last: segment }
-      added.push(segment.to)
-    }
-
-    if @by_spot.has(route.end) { break }
+    added.append(found)
   }
 
   added
@@ -90,36 +120,40 @@ fn Reached.list_to(self, spot: Spot) -> List<Segment> {
   list
 }
 
-fn shortest_list(network: Network, route: Route) -> List<Segment> {
+fn best_list(network: Network, route: Route) -> List<Segment> {
   claim carries(network, route, forwarding.entries_of(result), route.end)
   claim is_itinerary(network, route.start, result) and last_spot(route.start, result) == route.end
   claim every other: EntryList {
-    if carries(network, route, other.entries, route.end) { result.size <= other.entries.size }
+    if carries(network, route, other.entries, route.end) {
+      (result.size, link_count(forwarding.entries_of(result)))
+        <= (other.entries.size, link_count(other.entries))
+    }
   }
 
   var reached = Reached { by_spot: Map() }, newest: List<Spot> = [route.start], size = 0
-  reached.by_spot[route.start] = Arrival { size: 0, last: none }
-  proof starts_complete(network, route, reached)
+  reached.by_spot[route.start] = Arrival { size: 0, links: 0, last: none }
   while not reached.by_spot.has(route.end) {
     invariant size >= 0 and reached.is_sound(network, route, size)
-    invariant every spot in newest { reached.by_spot.has(spot) }
-    invariant needs_at_least(network, route, size)
-    invariant reached.by_spot.has(route.end) or reached.is_complete(network, route, size)
-    invariant reached.by_spot.has(route.end) or every spot: Spot {
-      if reached.by_spot.has(spot) {
-        newest.has(spot) or reached.has_next_spots(network, route, spot)
-      }
-    }
+    invariant reached.is_within(route.start, 0, 0)
+    invariant reached.are_newest(newest, size)
+    invariant reached.is_settled_below(network, route, size)
 
-    spec before = reached
+    spec (before, last_newest) = (reached, newest)
     edge = newest.filter(spot => reached.is_on_edge(network, route, spot))
     if edge.is_empty() { panic("a route leads to its end") }
     newest = reached.extend(network, route, edge, size + 1)
-    proof if not reached.by_spot.has(route.end) {
-      round_is_complete(network, route, before, reached, size)
-    }
-
+    proof round_settles(network, route, before, reached, size, last_newest, edge, newest)
     size += 1
+  }
+
+  prove every other: EntryList {
+    if carries(network, route, other.entries, route.end) {
+      reached.is_within(route.end, other.entries.size, link_count(other.entries))
+    }
+  } by {
+    if other.entries.size <= size {
+      no_list_is_better(network, route, reached, size, other.entries, route.end)
+    }
   }
 
   proof chain_carries(network, route, reached, size, route.end)
@@ -127,7 +161,7 @@ fn shortest_list(network: Network, route: Route) -> List<Segment> {
   reached.list_to(route.end)
 }
 
-// Returns the route's shortest list, or fails if its first router can't hold that many entries.
+// Returns the route's best list, or fails if its first router can't hold that many entries.
 pub fn compress(network: Network, route: Route) -> List<Segment> {
   // Every path that the list permits follows the whole route, and the first router can hold it.
   claim if succeeds {
@@ -148,7 +182,16 @@ pub fn compress(network: Network, route: Route) -> List<Segment> {
     }
   }
 
-  list = shortest_list(network, route)
+  // None that's as short has fewer link entries.
+  claim every other: EntryList {
+    if succeeds
+        and carries(network, route, other.entries, route.end)
+        and other.entries.size == result.size {
+      link_count(forwarding.entries_of(result)) <= link_count(other.entries)
+    }
+  }
+
+  list = best_list(network, route)
   limit = network.routers[route.start.router].limit
   if list.size > limit { fail TooManyEntries { needed: list.size, limit } }
   list

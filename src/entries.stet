@@ -190,8 +190,7 @@ pub fn links_from(network: Network, route: Route, from: Spot) -> List<Segment> {
   segments
 }
 
-// Every entry that keeps a packet at this spot on the route. Waypoints come first, so that the
-// search prefers them: a waypoint can still be reached after a link fails.
+// Every entry that keeps a packet at this spot on the route.
 pub fn segments_from(network: Network, route: Route, from: Spot) -> List<Segment> {
   claim every segment in result { segment.from == from and segment.is_faithful(network, route) }
   claim every segment: Segment {

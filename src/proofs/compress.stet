@@ -1,5 +1,5 @@
-// Why the search's list is faithful, and why after n rounds it has reached every spot that any list
-// of n entries could.
+// Why the search's list is faithful, and why after n rounds no list of up to n entries is better
+// than those that it has found.
 part of compress
 
 // Whether each spot's last segment ends there, and starts at a spot that took one entry fewer.
@@ -9,6 +9,7 @@ spec fn Reached.is_linked(self) -> Bool {
       last.to == spot
         and @by_spot.get(last.from) is some(before)
         and before.size + 1 == arrival.size
+        and before.links + link_count([last.entry]) == arrival.links
     }
   }
 }
@@ -18,7 +19,7 @@ spec fn Reached.is_sound(self, network: Network, route: Route, max_size: Int) ->
     if @by_spot.get(spot) is some(arrival) {
       arrival.size <= max_size and match arrival.last {
         some(last) => last.is_faithful(network, route)
-        none => spot == route.start and arrival.size == 0
+        none => spot == route.start and arrival.size == 0 and arrival.links == 0
       }
     }
   }
@@ -37,6 +38,7 @@ proof fn chain_carries(network: Network, route: Route, reached: Reached, size: I
   require reached.is_sound(network, route, size), reached.by_spot.has(spot)
   decreases reached.by_spot[spot].size
   claim reached.chain_to(spot).size == reached.by_spot[spot].size
+  claim link_count(forwarding.entries_of(reached.chain_to(spot))) == reached.by_spot[spot].links
   claim carries(network, route, forwarding.entries_of(reached.chain_to(spot)), spot)
 
   if reached.by_spot[spot].last is some(last) {
@@ -65,128 +67,188 @@ proof fn chain_is_itinerary(
   }
 }
 
-spec fn Reached.has_next_spots(self, network: Network, route: Route, spot: Spot) -> Bool {
+spec fn Reached.is_within(self, spot: Spot, size: Int, links: Int) -> Bool {
+  @by_spot.get(spot) is some(known)
+    and (known.size < size or (known.size == size and known.links <= links))
+}
+
+spec fn Reached.has_next_spots(
+  self,
+  network: Network,
+  route: Route,
+  spot: Spot,
+  here: Arrival,
+) -> Bool {
   every segment: Segment {
     if segment.from == spot and segment.entry is :link(_) and segment.is_faithful(network, route) {
-      @by_spot.has(segment.to)
+      @is_within(segment.to, here.size, here.links)
     }
   }
 }
 
-spec fn Reached.has_all_from(self, network: Network, route: Route, spot: Spot) -> Bool {
+spec fn Reached.has_all_from(
+  self,
+  network: Network,
+  route: Route,
+  spot: Spot,
+  here: Arrival,
+) -> Bool {
   every segment: Segment {
-    if segment.from == spot and segment.is_faithful(network, route) { @by_spot.has(segment.to) }
-  }
-}
-
-spec fn Reached.is_complete(self, network: Network, route: Route, size: Int) -> Bool {
-  every list: EntryList {
-    every spot: Spot {
-      if list.entries.size <= size and carries(network, route, list.entries, spot) {
-        @by_spot.has(spot)
-      }
+    if segment.from == spot and segment.is_faithful(network, route) {
+      @is_within(segment.to, here.size + 1, here.links + link_count([segment.entry]))
     }
   }
 }
 
-spec fn needs_at_least(network: Network, route: Route, size: Int) -> Bool {
-  every list: EntryList {
-    if carries(network, route, list.entries, route.end) { list.entries.size >= size }
-  }
+// Whether every entry from the spot has been tried, or there's a reason to skip it.
+spec fn Reached.is_settled(self, network: Network, route: Route, spot: Spot) -> Bool {
+  here = @by_spot.get(spot) else return false
+  @has_all_from(network, route, spot, here)
+    or @has_next_spots(network, route, spot, here)
+    or @is_within(route.end, here.size + 1, here.links)
 }
 
-proof fn starts_complete(network: Network, route: Route, reached: Reached) {
-  require reached.by_spot.has(route.start)
-  claim reached.is_complete(network, route, 0)
-}
-
-// Whether a round kept the spots that it started with, and tried every entry from their edge.
-spec fn is_round(network: Network, route: Route, before: Reached, after: Reached) -> Bool {
+spec fn Reached.is_settled_below(self, network: Network, route: Route, size: Int) -> Bool {
   every spot: Spot {
-    if before.by_spot.has(spot) {
-      after.by_spot.has(spot)
-        and (before.has_next_spots(network, route, spot)
-          or after.has_all_from(network, route, spot))
+    if @by_spot.get(spot) is some(here) and here.size < size { @is_settled(network, route, spot) }
+  }
+}
+
+spec fn Reached.are_newest(self, spots: [Spot], size: Int) -> Bool {
+  every spot: Spot {
+    spots.has(spot) == (@by_spot.get(spot) is some(here) and here.size == size)
+  }
+}
+
+// Whether only lists of this size are new. They reach the added spots, or replace lists of the same
+// size that had more links.
+spec fn Reached.improves(self, before: Reached, size: Int, added: [Spot]) -> Bool {
+  every spot: Spot {
+    if @by_spot.get(spot) is some(now) {
+      if before.by_spot.get(spot) is some(was) {
+        not added.has(spot)
+          and (now == was or (now.size == size and was.size == size and now.links < was.links))
+      } else {
+        added.has(spot) and now.size == size
+      }
+    } else {
+      not before.by_spot.has(spot) and not added.has(spot)
     }
   }
+}
+
+proof fn stays_settled(
+  network: Network,
+  route: Route,
+  before: Reached,
+  after: Reached,
+  size: Int,
+  added: [Spot],
+  spot: Spot,
+) {
+  require after.improves(before, size, added), before.is_settled(network, route, spot)
+  require before.by_spot[spot].size < size
+  claim after.is_settled(network, route, spot)
+}
+
+proof fn round_settles(
+  network: Network,
+  route: Route,
+  before: Reached,
+  after: Reached,
+  size: Int,
+  newest: [Spot],
+  edge: [Spot],
+  added: [Spot],
+) {
+  require before.is_settled_below(network, route, size), before.are_newest(newest, size)
+  require every spot in newest { edge.has(spot) or before.is_settled(network, route, spot) }
+  require after.improves(before, size + 1, added)
+  require every spot in edge { after.is_settled(network, route, spot) }
+  claim after.is_settled_below(network, route, size + 1)
+
+  prove every spot: Spot {
+    if after.by_spot.get(spot) is some(here) and here.size <= size {
+      after.is_settled(network, route, spot)
+    }
+  } by {
+    if not edge.has(spot) {
+      stays_settled(network, route, before, after, size + 1, added, spot)
+    }
+  }
+}
+
+// Whether a list with these counts that reaches the spot would be of no use.
+spec fn Reached.rules_out(self, route: Route, spot: Spot, size: Int, links: Int) -> Bool {
+  @is_within(spot, size, links) or @is_within(route.end, size, links)
 }
 
 // Follows one of the segment's paths until it comes to the edge.
 proof fn edge_is_enough(
   network: Network,
   route: Route,
-  before: Reached,
-  after: Reached,
+  reached: Reached,
+  rounds: Int,
+  size: Int,
+  links: Int,
   segment: Segment,
   hops: [Hop],
 ) {
-  require is_round(network, route, before, after), before.by_spot.has(segment.from)
+  require reached.is_settled_below(network, route, rounds), size < rounds
+  require reached.is_within(segment.from, size, links)
   require segment.is_faithful(network, route),
     segment.entry.permits(network, segment.from.router, hops)
   decreases hops.size
-  claim after.by_spot.has(segment.to)
+  claim reached.rules_out(route, segment.to, size + 1, links + link_count([segment.entry]))
+
+  prove reached.is_settled(network, route, segment.from)
 
   if segment.entry is :waypoint(_)
-      and before.has_next_spots(network, route, segment.from)
+      and reached.has_next_spots(network, route, segment.from, reached.by_spot[segment.from])
       and hops.first() is some(first) {
     forwarding.waypoint_splits(network, route, segment, first, hops[1..])
     spec next = Spot { router: first.to, spent: segment.from.spent + first.cost }
-    edge_is_enough(network, route, before, after, Segment { ..segment, from: next }, hops[1..])
+    spec rest = Segment { ..segment, from: next }
+    edge_is_enough(network, route, reached, rounds, size, links, rest, hops[1..])
   }
 }
 
-proof fn one_more_entry(
+proof fn no_list_is_better(
   network: Network,
   route: Route,
-  before: Reached,
-  after: Reached,
-  size: Int,
-  shorter: EntryList,
-  last: Entry,
+  reached: Reached,
+  rounds: Int,
+  list: [Entry],
   spot: Spot,
 ) {
-  require is_round(network, route, before, after), before.is_complete(network, route, size)
-  require shorter.entries.size <= size, carries(network, route, shorter.entries + [last], spot)
-  claim after.by_spot.has(spot)
+  require reached.is_settled_below(network, route, rounds), reached.is_within(route.start, 0, 0)
+  require list.size <= rounds, carries(network, route, list, spot)
+  decreases list.size
+  claim reached.rules_out(route, spot, list.size, link_count(list))
 
-  forwarding.last_segment_is_faithful(network, route, shorter.entries, last, spot)
-  prove every segment: Segment {
-    if segment.is_faithful(network, route) and before.by_spot.has(segment.from) {
-      after.by_spot.has(segment.to)
-    }
-  } by {
-    prove every path: Path {
-      if segment.entry.permits(network, segment.from.router, path.hops) {
-        after.by_spot.has(segment.to)
+  if list.last() is some(last) {
+    spec shorter = list[..list.size - 1]
+    spec links = link_count(shorter)
+    prove list == shorter + [last]
+    prove link_count(list) == links + link_count([last])
+    forwarding.last_segment_is_faithful(network, route, shorter, last, spot)
+    prove every segment: Segment {
+      every path: Path {
+        if segment.to == spot
+            and segment.entry == last
+            and segment.is_faithful(network, route)
+            and carries(network, route, shorter, segment.from)
+            and segment.entry.permits(network, segment.from.router, path.hops) {
+          reached.rules_out(route, spot, list.size, link_count(list))
+        }
       }
     } by {
-      edge_is_enough(network, route, before, after, segment, path.hops)
-    }
-  }
-}
-
-proof fn round_is_complete(
-  network: Network,
-  route: Route,
-  before: Reached,
-  after: Reached,
-  size: Int,
-) {
-  require size >= 0,
-    is_round(network, route, before, after),
-    before.is_complete(network, route, size)
-  claim after.is_complete(network, route, size + 1)
-
-  prove every list: EntryList {
-    every spot: Spot {
-      if list.entries.size <= size + 1 and carries(network, route, list.entries, spot) {
-        after.by_spot.has(spot)
+      no_list_is_better(network, route, reached, rounds, shorter, segment.from)
+      if reached.is_within(segment.from, shorter.size, links) {
+        edge_is_enough(network, route, reached, rounds, shorter.size, links, segment, path.hops)
       }
     }
-  } by {
-    if list.entries.last() is some(last) {
-      spec shorter = EntryList { entries: list.entries[..list.entries.size - 1] }
-      one_more_entry(network, route, before, after, size, shorter, last, spot)
-    }
+  } else {
+    forwarding.empty_list_carries(network, route, spot)
   }
 }
