@@ -84,6 +84,16 @@ test "only the first router's limit counts" with scenarios {
   })
 }
 
+test "a limit above 255 is a mistake, even for a router that starts no route" with scenarios {
+  with_tool(() => {
+    write_file("net", "router a limit 3\nrouter b limit 256\nlink ab = a b cost 1\n")
+    expect compile("route r = a ~> b") == CommandResult {
+      exit_code: 2,
+      stderr: "net:2:16: expected a limit from 0 to 255, but found '256'\n",
+    }
+  })
+}
+
 // Each pass along the line takes one entry, and as many steps as one entry can cover.
 test "a route with many steps is refused only if it doesn't fit" with scenarios {
   limit = each(1, 2, 3, 8)

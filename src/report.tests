@@ -2,7 +2,7 @@ import random
 import tasks
 import ./model { Request, World }
 import ./route { Leg, Step }
-import ./syntax { Declarations }
+import ./syntax { Declarations, Mistake }
 import ./texts
 
 // A square grid with equal costs, in which a leg has many tied paths.
@@ -36,6 +36,14 @@ test "a route of 4,096 wide legs is refused under an ordinary limit, and doesn't
       waypoint r1  r0 -> r1
 
     """
+}
+
+test "no limit lets a stretch that's doubled 20 times use up the memory" {
+  var routes = "route big = s20 stretch s0 = r0 -> r1 -> r0\n"
+  for level in 0..20 { routes.add("stretch s{level + 1} = s{level} + s{level}\n") }
+  expect lists_within(16, grid(2), 255, routes)
+    == "big: refused: it needs more than the 255 entries that r0 supports\n"
+  expect lists_within(16, grid(2), 4_294_967_295, routes) fails Mistake { .. }
 }
 
 // Goes to and fro between the grid's first and last rows, by legs and by hops.
