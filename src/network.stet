@@ -8,8 +8,13 @@ pub const max_cost = 4_294_967_295
 
 pub type Cost = Int where 1 <= it <= max_cost
 
-// `limit` is the number of entries that the router can put on a packet.
-pub data Router { name: Text, limit: Size }
+// Routers advertise their limit in one byte. It also bounds the work that a route can ask for.
+pub const max_limit = 255
+
+// The number of entries that a router can put on a packet.
+pub type Limit = Int where 0 <= it <= max_limit
+
+pub data Router { name: Text, limit: Limit }
 
 // One direction of a link.
 pub data Hop { link: LinkId, from: RouterId, to: RouterId, cost: Cost }

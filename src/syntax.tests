@@ -31,6 +31,17 @@ test "a cost has to be a whole number in range" {
   expect mistake_in("link l = a b cost 4294967295 back 1") == "no mistake"
 }
 
+test "a limit is accepted just if it fits in a byte" (large: u64) {
+  for limit in List.filled_by(300, small => u64(small)) + [large] {
+    text = "router a limit {limit}"
+    if limit <= 255 {
+      expect parse(text).routers[0].limit == Int(limit)
+    } else {
+      expect mistake_in(text) == "15: expected a limit from 0 to 255, but found '{limit}'"
+    }
+  }
+}
+
 test "a mistake says what was expected, and where" {
   expect mistake_in("router a") == "8: expected 'limit', but found the end of the file"
   expect mistake_in("router a limit -1")
