@@ -1,9 +1,7 @@
 # Notes
 
 ## Open questions
-- **How high may a router's limit be?** Here it may be 4294967295. Under a limit in the millions, a
-  few stretches that repeat each other can use up the memory, and then no route gets a list. A cap
-  such as 255 would rule that out, but would refuse files that use a huge limit to mean "no limit".
+There are none.
 
 ## Rules that must always hold
 1. On the intact network, every path that my list permits follows my route to its end, even when
@@ -32,7 +30,8 @@
 - A file has to be UTF-8, and its lines end with LF or CR LF. A lone CR is a mistake, and so is any
   other line break in a comment, such as a form feed or U+2028.
 - A declaration that stops short is reported where it stops.
-- Every router has to state its limit, from 0 to 4294967295. Only the first router's limit counts.
+- Every router has to state its limit, from 0 to 255, even if it starts no route. Only the first
+  router's limit counts against a list.
 - Routers, links, stretches and routes share one set of names, in which case matters. A name can't
   start with `-`, or be `router`, `link`, `stretch` or `route`.
 - These are mistakes: a link from a router to itself, a route with no steps, a leg that ends where it

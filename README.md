@@ -53,7 +53,7 @@ after `| head`, it's 141. It's a mistake if the files between them declare no ro
 
 | Write | To mean |
 |-|-|
-| `router a, b limit 4` | Routers that can each put 4 entries on a packet. |
+| `router a, b limit 4` | Routers that can each put 4 entries on a packet. Limits run from 0 to 255. |
 | `link ab = a b cost 10` | A link that costs 10 each way. Costs run from 1 to 4294967295. |
 | `link ab = a b cost 10 back 15` | The same, but it costs 15 from b to a. |
 | `route NAME = START STEP...` | A route to compile. START is a router or a stretch. |
@@ -108,8 +108,5 @@ these are only tested:
 
 On small random networks, every line that `compile` and `fail` print is compared with a model that
 lists every path and tries every list.
-
-The memory that a route can take grows with its first router's limit. So under a limit in the
-millions, stretches that repeat each other can use up the memory, and then no list is printed.
 
 On four cores, 5,000 routes of two legs each over 2,000 routers take about 2 seconds.

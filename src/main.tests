@@ -121,7 +121,7 @@ test "a route with many steps is refused only if it doesn't fit" with scenarios 
 
 test "a route of over 100 steps is refused only if it doesn't fit, and a shorter one says its need"
     with scenarios {
-  step_count = each(99, 100, 101, 102, 200, 201, 401)
+  step_count = each(99, 100, 101, 102, 200, 201, 255)
   hops = List.filled_by(step_count, done => if done % 2 == 0 { " -> a" } else { " -> hub" })
   with_tool(() => {
     text = "link spoke = hub a cost 1 route r = hub{hops.join("")} router hub limit"
@@ -141,6 +141,19 @@ test "a route of over 100 steps is refused only if it doesn't fit, and a shorter
   })
 }
 
+test "a route of over 400 steps may use all of the highest limit" with scenarios {
+  passes = List.filled_by(255, done => if done % 2 == 0 { " -> a -> b" } else { " -> a -> hub" })
+  with_tool(() => {
+    text = "router hub limit 255 link spoke = hub a cost 1 route r = hub{passes.join("")}"
+    outcome = compile(text)
+    expect outcome.exit_code == 0 and outcome.stdout.lines().size == 1 + 255
+    expect compile("{text} -> a") == CommandResult {
+      exit_code: 1,
+      stdout: "r: refused: it needs 256 entries, and hub supports 255\n",
+    }
+  })
+}
+
 test "a route that doubles itself 80 times is refused without being written out" with scenarios {
   var routes = "stretch s0 = a -> b -> a\nroute huge = s80\n"
   for level in 0..80 { routes.add("stretch s{level + 1} = s{level} + s{level}\n") }
@@ -154,14 +167,14 @@ test "a route that doubles itself 80 times is refused without being written out"
 
 test "such a route is refused even under the highest limit, and doesn't stop the others"
     with scenarios {
-  var routes = "router big limit 4294967295\nlink l = big a cost 1\nstretch s0 = big -> a -> big\n"
+  var routes = "router big limit 255\nlink l = big a cost 1\nstretch s0 = big -> a -> big\n"
   for level in 0..80 { routes.add("stretch s{level + 1} = s{level} + s{level}\n") }
   with_tool(() => {
-    expect compile(routes + "route huge = {each("s40", "s80")} route fine = a -> b")
+    expect compile(routes + "route huge = {each("s20", "s30", "s40", "s80")} route fine = a -> b")
       == CommandResult {
         exit_code: 1,
         stdout: """
-          huge: refused: it needs more than the 4,294,967,295 entries that big supports
+          huge: refused: it needs more than the 255 entries that big supports
           fine: a to b, cost 1, 1 of 2 entries
             waypoint b  a -> b
 

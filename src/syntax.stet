@@ -1,7 +1,7 @@
 // Reads the declarations in a file. Their names are looked up later, once every file has been read.
 import scan { Scanner }
 import unicode
-import ./network { Cost, max_cost }
+import ./network { Cost, Limit, max_cost, max_limit }
 
 // A place in one of the input files, which are numbered from 0. `offset` counts bytes.
 pub data Position { file: Size, offset: Size }
@@ -9,7 +9,7 @@ pub data Position { file: Size, offset: Size }
 pub data Mistake { at: Position, message: Text }
 
 pub data Name { text: Text, at: Position }
-pub data Router { name: Name, limit: Size }
+pub data Router { name: Name, limit: Limit }
 pub data Link { name: Name, from: Name, to: Name, cost: Cost, back: Cost }
 
 // A route or a stretch. It starts from a router, or with a stretch.
@@ -107,7 +107,7 @@ fn Parser.defined_name(edit self, wanted: Str) -> Name {
 fn Parser.routers(edit self) -> List<Router> {
   names = @names("a name for the router")
   if not @eat_word("limit") { fail @expected("'limit'") }
-  limit = @number("a limit", 0, Int(u32.max_value()))
+  limit = @number("a limit", 0, max_limit)
   names.map(name => Router { name, limit })
 }
 
