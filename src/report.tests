@@ -46,6 +46,14 @@ test "no limit lets a stretch that's doubled 20 times use up the memory" {
   expect lists_within(16, grid(2), 4_294_967_295, routes) fails Mistake { .. }
 }
 
+test "a doubled stretch that avoids 200 routers is refused in little memory" {
+  places = List.filled_by(200, index => "r{index + 2}").join(", ")
+  var routes = "route big = s15 stretch s0 = r0 ~> r1 avoid {places} -> r0\n"
+  for level in 0..15 { routes.add("stretch s{level + 1} = s{level} + s{level}\n") }
+  expect lists_within(16, grid(20), 255, routes)
+    == "big: refused: it needs more than the 255 entries that r0 supports\n"
+}
+
 // Goes to and fro between the grid's first and last rows, by legs and by hops.
 fn zigzag(edit rng: random.Rng, world: World, side: Size, step_count: Size) -> Request {
   var steps = List<Step>(), at = 0
