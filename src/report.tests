@@ -81,3 +81,33 @@ test "refusing a route takes little memory, however far past its limit it goes" 
   routes = texts.course_text(edit rng, "route", "long", request)
   expect lists_within(16, world, limit, routes).starts_with("long: refused: it needs ")
 }
+
+test "refusing a repeated stretch takes little memory, whatever its steps hold" {
+  var rng = random.new(each(0..8))
+  world = grid(20)
+  limit = 255 - rng.below(128)
+  var routes = "stretch s0 = r0", step_count = 0
+  for _ in 0..1 + rng.below(3) {
+    places = List.filled_by(1 + rng.below(400), _ => {
+      if rng.below(2) == 0 {
+        "r{2 + rng.below(398)}"
+      } else {
+        "l{1 + rng.below(world.link_count() - 1)}"
+      }
+    })
+
+    routes.add(" ~> r1 avoid {places.join(", ")} -> r0")
+    step_count += 2
+  }
+
+  // One level more, and the route would be refused by its count of steps alone.
+  var level = 0
+  while 2 * step_count <= (limit + 1) * world.router_count {
+    routes.add("\nstretch s{level + 1} = s{level} + s{level}")
+    level += 1
+    step_count *= 2
+  }
+
+  expect lists_within(16, world, limit, "{routes}\nroute long = s{level}")
+    == "long: refused: it needs more than the {limit} entries that r0 supports\n"
+}
