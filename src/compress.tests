@@ -44,7 +44,7 @@ fn list_for(world: World, steps: [Step]) -> List<Entry> {
 
 // Routers along a line, where a link costs the distance that it spans, so all forward paths tie.
 // Some links have a twin, which is returned as closed, so that only a link entry can cross them.
-fn tied_world(edit rng: random.Rng) -> (World, Closed) {
+fn tied_world(edit rng: random.Rng) -> (World, Frozen<Closed>) {
   router_count = 4 + rng.below(4)
   var links = List<(Int, Int, Int)>(), twins = Closed {}
   for from in 0..router_count {
@@ -60,7 +60,7 @@ fn tied_world(edit rng: random.Rng) -> (World, Closed) {
     links.push(link)
   }
 
-  (world_of(router_count, links), twins)
+  (world_of(router_count, links), Frozen.of(twins))
 }
 
 // In a wholly random network, the shortest lists seldom differ in their link entries.
@@ -89,7 +89,7 @@ test "a tied path that leaves the route costs an entry" {
 }
 
 test "tied paths that all follow the route cost nothing" {
-  expect list_for(square(), [:leg(Leg { to: 3, avoid: Closed {} })]) == [:waypoint(3)]
+  expect list_for(square(), [:leg(Leg { to: 3, avoid: Frozen.of(Closed {}) })]) == [:waypoint(3)]
 }
 
 test "only a link entry can choose between equal parallel links, or take a dear link" {
@@ -110,6 +110,6 @@ test "the entry that gets furthest isn't always the best" {
   // Around router 4, the paths 0 1 2 5 and 0 3 5 tie. One entry gets as far as 1, but two more are
   // needed from there, because the way from 1 to 2 through 4 is as cheap as the direct one.
   world = world_of(6, [(0, 1, 5), (1, 2, 2), (2, 5, 2), (1, 4, 1), (4, 2, 1), (0, 3, 1), (3, 5, 8)])
-  leg = Leg { to: 5, avoid: Closed { routers: [4] } }
+  leg = Leg { to: 5, avoid: Frozen.of(Closed { routers: [4] }) }
   expect list_for(world, [:leg(leg)]) == [:waypoint(3), :waypoint(5)]
 }

@@ -97,7 +97,7 @@ pub fn World.random_request(self, edit rng: random.Rng) -> Request {
       at = hop.to
     } else {
       to = (at + 1 + rng.below(@router_count - 1)) % @router_count
-      steps.push(:leg(Leg { to, avoid: @random_closed(edit rng, at, to) }))
+      steps.push(:leg(Leg { to, avoid: Frozen.of(@random_closed(edit rng, at, to)) }))
       at = to
     }
   }

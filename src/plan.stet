@@ -108,20 +108,21 @@ fn Checker.hop(self, from: RouterId, to: Name, via: Name?) -> Hop {
 fn Checker.leg(self, from: RouterId, to: Name, avoid: [Name]) -> Leg {
   claim if succeeds { result.to != from }
 
-  var leg = Leg { to: @names.id(to, :router), avoid: Closed {} }
-  if leg.to == from { fail mistake(to, "this leg starts and ends at {to.text}") }
+  end = @names.id(to, :router)
+  if end == from { fail mistake(to, "this leg starts and ends at {to.text}") }
+  var closed = Closed {}
   for name in avoid {
     place = @names.meaning(name, [:router, :link])
     if place.kind == :link {
-      leg.avoid.links.push(place.id)
-    } else if place.id == from or place.id == leg.to {
+      closed.links.push(place.id)
+    } else if place.id == from or place.id == end {
       fail mistake(name, "this leg can't avoid {name.text}, which is one of its ends")
     } else {
-      leg.avoid.routers.push(place.id)
+      closed.routers.push(place.id)
     }
   }
 
-  leg
+  Leg { to: end, avoid: Frozen.of(closed) }
 }
 
 fn Checker.stretch(self, from: RouterId, name: Name) -> StretchId {

@@ -27,7 +27,7 @@ fn steps_of_first_route(text: Str) -> List<Step> {
 test "a route's names become hops and legs" {
   expected: List<Step> = [
     :hop(Hop { link: 0, from: 1, to: 0, cost: 2 }),
-    :leg(Leg { to: 2, avoid: Closed { routers: [3], links: [1] } }),
+    :leg(Leg { to: 2, avoid: Frozen.of(Closed { routers: [3], links: [1] }) }),
     :hop(Hop { link: 2, from: 2, to: 1, cost: 4 }),
   ]
 

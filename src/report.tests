@@ -63,7 +63,7 @@ fn zigzag(edit rng: random.Rng, world: World, side: Size, step_count: Size) -> R
       :hop(rng.choice(world.hops.filter(hop => hop.from == at)) else panic("a router has links"))
     } else {
       to = rng.below(side) + if at < side { side * (side - 1) } else { 0 }
-      :leg(Leg { to, avoid: Closed { links: [rng.below(world.link_count())] } })
+      :leg(Leg { to, avoid: Frozen.of(Closed { links: [rng.below(world.link_count())] }) })
     }
 
     steps.push(step)

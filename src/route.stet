@@ -8,8 +8,9 @@ import ./network { Closed, Hop, Network, RouterId }
 
 part proofs/route
 
-// The cheapest way to a router that keeps clear of some places.
-pub data Leg { to: RouterId, avoid: Closed }
+// The cheapest way to a router that keeps clear of some places. Those are shared, since stretches
+// can repeat a leg millions of times.
+pub data Leg { to: RouterId, avoid: Frozen<Closed> }
 
 pub type Step = hop(Hop) | leg(Leg)
 
