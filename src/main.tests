@@ -488,6 +488,20 @@ test "a comment can't hide what follows a Unicode line separator" with scenarios
   })
 }
 
+test "a character that can't be seen is reported with its code point" with scenarios {
+  with_tool(() => {
+    expect compile("router x,\u{a0}y limit 3") == CommandResult {
+      exit_code: 2,
+      stderr: "routes:1:10: expected a name for the router, but found '\u{a0}' (U+00A0)\n",
+    }
+
+    expect compile("route r = a ~> \u{200b}b").stderr.ends_with("' (U+200B)\n")
+    outcome = compile("\n\u{feff}route r = a ~> b")
+    expect outcome.exit_code == 2 and outcome.stdout == ""
+    expect outcome.stderr.starts_with("routes:2:1: ") and outcome.stderr.ends_with("' (U+FEFF)\n")
+  })
+}
+
 test "a byte that isn't UTF-8 is reported with its line" with scenarios {
   with_tool(() => {
     write_file("routes", concat(["route r = a -> b\n# é, caf", [u8(0xe9)], "\n"]))
