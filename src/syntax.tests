@@ -53,6 +53,19 @@ test "a mistake says what was expected, and where" {
   expect mistake_in("router link limit 1") == "7: expected a name for the router, but found 'link'"
 }
 
+test "every character outside ASCII that's found is given with its code point" {
+  places = ["", "router a,", "router a", "router a limit ", "link l ", "route r = a ~> b avoid "]
+  for code in List.filled_by(0x10000 - 0x80, index => 0x80 + index) + [0x10000, 0x1f600, 0x10ffff] {
+    character = Char.of(u32(code)) else continue
+    digits = code.to_radix(16, 4).upper_ascii()
+    expect mistake_in("{places[code % places.size]} {character}x")
+      .ends_with("but found '{character}' (U+{digits})")
+  }
+
+  expect mistake_in("router ?").ends_with("but found '?'")
+  expect mistake_in("router \u{7f}").ends_with("but found '\u{7f}'")
+}
+
 test "a place to avoid is never dropped for want of a comma, or after an explicit hop" {
   expect mistake_in("route r = a ~> b avoid x y").ends_with("but found 'y'")
   expect mistake_in("route r = a -> b avoid x").ends_with("but found 'avoid'")
