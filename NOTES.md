@@ -29,6 +29,7 @@ There are none.
 - A refused route doesn't stop the others. Routes are reported in the order that they were declared.
 - A file has to be UTF-8, and its lines end with LF or CR LF. A lone CR is a mistake, and so is any
   other line break in a comment, such as a form feed or U+2028.
+- A message that says it found a character outside ASCII adds its code point, as in `'ü' (U+00FC)`.
 - A declaration that stops short is reported where it stops.
 - Every router has to state its limit, from 0 to 255, even if it starts no route. Only the first
   router's limit counts against a list.

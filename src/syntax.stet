@@ -54,6 +54,8 @@ fn Parser.eat(edit self, token: Str) -> Bool {
 
 fn Parser.eat_word(edit self, word: Str) -> Bool { @peek_word() == word and @eat(word) }
 
+fn code_point(character: Char) -> Text { "U+{Int(character).hex(4).upper_ascii()}" }
+
 fn Parser.expected(edit self, wanted: Str) -> Mistake {
   word = @peek_word()
   next = @position()
@@ -67,6 +69,7 @@ fn Parser.expected(edit self, wanted: Str) -> Mistake {
     some(_) if not word.is_empty() => (next, "'{word}'")
     some(_) if @scanner.rest.starts_with("->") => (next, "'->'")
     some(_) if @scanner.rest.starts_with("~>") => (next, "'~>'")
+    some(character) if Int(character) > 0x7f => (next, "'{character}' ({code_point(character)})")
     some(character) => (next, "'{character}'")
   }
 
@@ -158,7 +161,7 @@ fn check_line_ends(file: Size, text: Str) {
       '\n' => is_in_comment = false
       '\r' if text.get(offset + 1) != '\n' => fail wrong_line_end(file, offset, "only CR")
       '\u{b}' | '\u{c}' | '\u{85}' | '\u{2028}' | '\u{2029}' if is_in_comment =>
-        fail wrong_line_end(file, offset, "U+{Int(character).hex(4).upper_ascii()}")
+        fail wrong_line_end(file, offset, code_point(character))
       else => {}
     }
   }

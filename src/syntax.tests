@@ -45,7 +45,8 @@ test "a limit is accepted just if it fits in a byte" (large: u64) {
 test "a mistake says what was expected, and where" {
   expect mistake_in("router a") == "8: expected 'limit', but found the end of the file"
   expect mistake_in("router a limit -1") == "15: expected a limit from 0 to 255, but found '-1'"
-  expect mistake_in("router é limit 1") == "7: expected a name for the router, but found 'é'"
+  expect mistake_in("router é limit 1")
+    == "7: expected a name for the router, but found 'é' (U+00E9)"
   expect mistake_in("link a b cost 1") == "7: expected '=', but found 'b'"
   expect mistake_in("link l = a -> b cost 1") == "11: expected a router, but found '->'"
   expect mistake_in("route r = a ->\nroute s = a")
