@@ -39,3 +39,19 @@ awk 'BEGIN {
 }' > chain
 "$PROGRAM" compile chain > out
 grep -qx 'long: r0 to r100000, cost 429496729500000, 1 of 1 entry' out
+
+# The highest limit, with a route that uses all of it, and the longest doubled stretch that isn't
+# refused by its count of steps alone.
+sed 's/limit 10$/limit 255/' grid > roomy
+awk 'BEGIN {
+  print "stretch s0 = r0 ~> r1 avoid r100 -> r0"
+  for (i = 0; i < 20; i++) print "stretch s" i + 1 " = s" i " + s" i
+  print "route big = s20"
+  print "route full = s6 + s5 + s4 + s3 + s2 + s1 + s0 -> r1"
+}' > routes
+
+code=0
+"$PROGRAM" compile roomy routes > out || code=$?
+[ "$code" = 1 ]
+grep -qx 'big: refused: it needs more than the 255 entries that r0 supports' out
+grep -qx 'full: r0 to r1, cost 255, 255 of 255 entries' out
