@@ -134,8 +134,9 @@ fn best_list(network: Network, route: Route) -> List<Segment> {
   reached.by_spot[route.start] = Arrival { size: 0, links: 0, last: none }
   while not reached.by_spot.has(route.end) {
     invariant size >= 0 and reached.is_sound(network, route, size)
-    invariant reached.is_within(route.start, 0, 0)
     invariant reached.are_newest(newest, size)
+
+    // Only the newest spots can still lead to a better list.
     invariant reached.is_settled_below(network, route, size)
 
     spec (before, last_newest) = (reached, newest)

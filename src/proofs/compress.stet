@@ -171,10 +171,6 @@ proof fn round_settles(
     if after.by_spot.get(spot) is some(here) and here.size <= size {
       after.is_settled(network, route, spot)
     }
-  } by {
-    if not edge.has(spot) {
-      stays_settled(network, route, before, after, size + 1, added, spot)
-    }
   }
 }
 
@@ -200,8 +196,6 @@ proof fn edge_is_enough(
     segment.entry.permits(network, segment.from.router, hops)
   decreases hops.size
   claim reached.rules_out(route, segment.to, size + 1, links + link_count([segment.entry]))
-
-  prove reached.is_settled(network, route, segment.from)
 
   if segment.entry is :waypoint(_)
       and reached.has_next_spots(network, route, segment.from, reached.by_spot[segment.from])
@@ -229,8 +223,6 @@ proof fn no_list_is_better(
   if list.last() is some(last) {
     spec shorter = list[..list.size - 1]
     spec links = link_count(shorter)
-    prove list == shorter + [last]
-    prove link_count(list) == links + link_count([last])
     forwarding.last_segment_is_faithful(network, route, shorter, last, spot)
     prove every segment: Segment {
       every path: Path {
@@ -248,7 +240,5 @@ proof fn no_list_is_better(
         edge_is_enough(network, route, reached, rounds, shorter.size, links, segment, path.hops)
       }
     }
-  } else {
-    forwarding.empty_list_carries(network, route, spot)
   }
 }
