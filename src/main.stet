@@ -41,9 +41,9 @@ fn read_plan(files: [cli.File]) -> Plan {
 }
 
 fn run(command: Command) -> report.Report {
-  // No command says that all is well unless the files have a route.
+  // No command says that all is well without having checked a route.
   claim if succeeds and result.is_clean {
-    last read_plan returned checked and checked.requests.size > 0
+    last read_plan returned checked and report.has_routes_that_all_fit(checked)
   }
 
   match command {

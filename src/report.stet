@@ -96,15 +96,17 @@ fn list_for(plan: Plan, course: Course) -> List<Segment> {
   }
 }
 
+// All is only well if there's a route, and each route has a list.
+pub spec fn has_routes_that_all_fit(plan: Plan) -> Bool {
+  plan.requests.size > 0 and every request in plan.requests {
+    course = request.course
+    fits(plan.network, course.from, written_out(plan.stretches.courses, course.parts))
+  }
+}
+
 // Describes the list of each route, or says why it has none. Routes are compiled on all cores.
 fn report_each(plan: Plan, describe: concurrent fn([Segment]) -> Report) -> Report {
-  // All is only well if there's a route, and each route has a list.
-  claim if succeeds and result.is_clean {
-    plan.requests.size > 0 and every request in plan.requests {
-      course = request.course
-      fits(plan.network, course.from, written_out(plan.stretches.courses, course.parts))
-    }
-  }
+  claim if succeeds and result.is_clean { has_routes_that_all_fit(plan) }
 
   // A route counts even if it's refused.
   claim if plan.requests.size > 0 { succeeds }
