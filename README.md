@@ -104,9 +104,13 @@ these are only tested:
 - the printed text and the exit code, including which entries and failed link a printed path is
   found for
 - the reason that a refusal gives, and the number of entries that it says are needed
-- that the compiler always finishes with an answer, and refuses a long route in little memory
+- that `fail` judges the same list that `compile` prints
+- that the compiler always finishes with an answer, and the memory that it takes to refuse a long route
 
 On small random networks, every line that `compile` and `fail` print is compared with a model that
 lists every path and tries every list.
+
+A route's memory grows with its limit and with the tied hops of its legs. Under a limit of 255,
+refusing an endless run of legs from corner to corner of a grid of 10,000 routers takes 1 GB.
 
 On four cores, 5,000 routes of two legs each over 2,000 routers take about 2 seconds.
