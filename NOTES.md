@@ -9,10 +9,15 @@ There are none.
 2. No faithful list is shorter than mine, and none that's as short has fewer link entries.
 3. If my route needs more entries than its first router supports, it's refused and never cut short.
    If it fits, it isn't refused.
-4. A leg never touches a place that I told it to avoid, and is the cheapest that doesn't.
-5. When a link fails, I'm told of exactly those lists that would leave their routes or lose packets.
+4. A leg never touches a place that I told it to avoid, or a member of a group that it avoids, and is
+   the cheapest that doesn't.
+5. When a router, a link or a group fails, I'm told of exactly those lists that would leave their
+   routes or lose packets.
 6. A mistake in my files is reported with its line, and is never guessed at or skipped.
-7. `compile` and `fail` never tell me that all is well without having checked a route.
+7. No command tells me that all is well without having checked a route.
+8. The audit shows every failure that would make a list stray or lose packets, except those of its
+   route's own ends, and no other. It always agrees with `fail`.
+9. I'm told of exactly the avoided places that a stray enters.
 
 ## Other rules
 - A leg whose cheapest paths tie may take any of them. A list may spread traffic over them, and spends
@@ -33,16 +38,27 @@ There are none.
 - A declaration that stops short is reported where it stops.
 - Every router has to state its limit, from 0 to 255, even if it starts no route. Only the first
   router's limit counts against a list.
-- Routers, links, stretches and routes share one set of names, in which case matters. A name can't
-  start with `-`, or be `router`, `link`, `stretch` or `route`.
+- Routers, links, groups, stretches and routes share one set of names, in which case matters. A name
+  can't start with `-`, or be `router`, `link`, `group`, `stretch` or `route`.
+- A group has one or more routers and links. A place may be in several groups, or twice in one. Any
+  other member, including another group, is a mistake, even in an unused group.
+- After `avoid`, a group means just what its members would, written in its place. So a refusal names
+  the members, routers first and each as often as it's written. If a member is one of the leg's own
+  ends, the mistake names that member, and is reported at the group's name in the leg.
 - These are mistakes: a link from a router to itself, a route with no steps, a leg that ends where it
   starts or avoids one of its own ends, and a stretch that contains itself. An unused stretch is
   checked for mistakes too, but its legs' paths are only looked for when a route uses it.
 - A route may visit a router or cross a link more than once. A stretch runs in one direction only.
 - Where lists tie in both length and link entries, the order of the declarations decides. The same
-  files always give the same list, and `fail` judges the one that `compile` prints.
+  files always give the same list, and `fail` and `audit` judge the one that `compile` prints.
 - A refusal says how many entries are needed, with two exceptions, where it may only say that the
   limit is too low: a route of over 100 steps, and one with more steps than (limit + 1) times the
   number of routers.
 - A link fails in both directions. Fast reroute isn't modeled, so a link entry for it drops packets.
   A list that would stray and then be dropped is reported as dropped.
+- A failed router acts as if all its links had failed, so a waypoint there is unreachable, and a link
+  entry to or from it is down. A group's members all fail at once.
+- The places that a stray enters are named once each, in ASCII order, and never by their group.
+- The audit leaves out a failure only if the route's first or last router is itself down. It still
+  tries a group that holds all of that router's links.
+- Auditing 5,000 two-leg routes over 2,000 routers and 5,000 links takes a minute at most.
