@@ -14,3 +14,6 @@ link fra-prg = fra prg cost 5
 link ber-prg = ber prg cost 4
 link ber-waw = ber waw cost 7
 link prg-waw = prg waw cost 8
+
+group sea  = sea-1, sea-2
+group east = ber, fra-ber

@@ -342,8 +342,11 @@ test "every entry that goes another way is shown, and a drop is placed where it 
 
 test "a mistake is reported with its file and line, and no list is printed" with scenarios {
   with_tool(() => {
-    expect compile("route fine = a -> b\nroute r = a ~> d avoid x")
-      == CommandResult { exit_code: 2, stderr: "routes:2:24: no router or link is named 'x'\n" }
+    expect compile("route fine = a -> b\nroute r = a ~> d avoid x") == CommandResult {
+      exit_code: 2,
+      stderr: "routes:2:24: no router, link or group is named 'x'\n",
+    }
+
     expect run_command("compile x")
       == CommandResult { exit_code: 2, stderr: "waypoints: \"x\": no such file or folder\n" }
     expect run_command("compile").exit_code == 2
@@ -427,6 +430,9 @@ const mistaken_lines: List<Text> = [
   "link x = a b cost 1 back 0",
   "link x = a a cost 1",
   "link x = a nowhere cost 1",
+  "group x =",
+  "group x = a, nowhere",
+  "group x = a, x",
   "route x = a",
   "route x = a ->",
   "route x = a -> d",
@@ -543,6 +549,41 @@ test "a reader that goes away ends the tool with 141" with scenarios {
   })
 }
 
+fn write_backbone(routes: Str) {
+  write_file("net", europe_net)
+  write_file("routes", routes)
+}
+
+test "a leg keeps clear of a group's members, and a refusal names them" with scenarios {
+  with_tool(() => {
+    write_backbone("""
+      route dry = lon ~> ams avoid sea
+      route south = dub -> lon -> par ~> waw avoid east
+      route stuck = lon ~> fra avoid sea, par
+      """)
+    expect run_command("compile net routes") == CommandResult {
+      exit_code: 1,
+      stdout: """
+        dry: lon to ams, cost 17, 3 of 5 entries
+          waypoint par  lon -> par
+          waypoint fra  par -> fra
+          waypoint ams  fra -> ams
+        south: dub to waw, cost 30, 3 of 3 entries
+          waypoint par  dub -> lon -> par
+          waypoint prg  par -> fra -> prg
+          waypoint waw  prg -> waw
+        stuck: refused: no path from lon to fra avoids par, sea-1, sea-2
+
+        """,
+    }
+
+    expect compile("group site = ber, fra\nroute r = dub ~> fra avoid site") == CommandResult {
+      exit_code: 2,
+      stderr: "routes:2:28: this leg can't avoid fra, which is one of its ends\n",
+    }
+  })
+}
+
 // A random network, and some routes over it. The route at index 0 is named t0.
 data Trial { world: World, limits: List<Int>, requests: List<Request> }
 
@@ -555,7 +596,7 @@ fn write_trial(seed: u64) -> Trial {
 
   var text = texts.network_text(world, limits)
   for index, request in requests {
-    text.add(texts.course_text(edit rng, "route", "t{index}", request))
+    text.add(texts.course_text(edit rng, world, "route", "t{index}", request))
   }
 
   write_file("trial", text)

@@ -5,10 +5,11 @@ import ./entries { Entry }
 import ./network { Closed, Hop, Network, Router }
 import ./route { Leg, Step }
 
-pub data World { router_count: Size, hops: List<Hop> }
+pub data World { router_count: Size, hops: List<Hop>, groups: List<Closed> = [] }
 
 // A small network. Its costs are low, so that many paths tie. It may have parallel links, links
-// whose directions cost different amounts, and routers that are cut off.
+// whose directions cost different amounts, and routers that are cut off. Its groups may overlap,
+// and may have a member twice.
 pub fn random_world(edit rng: random.Rng) -> World {
   router_count = 2 + rng.below(6)
   highest_cost = 1 + rng.below(4)
@@ -22,7 +23,18 @@ pub fn random_world(edit rng: random.Rng) -> World {
     hops.push(Hop { link, from: to, to: from, cost: back })
   }
 
-  World { router_count, hops }
+  var groups = List.filled(rng.below(4), Closed {})
+  for edit group in groups {
+    for _ in 0..1 + rng.below(3) {
+      if rng.below(3) == 0 {
+        group.routers.push(rng.below(router_count))
+      } else {
+        group.links.push(rng.below(hops.size / 2))
+      }
+    }
+  }
+
+  World { router_count, hops, groups }
 }
 
 pub fn World.link_count(self) -> Size { @hops.size / 2 }
@@ -37,8 +49,11 @@ pub fn World.network(self, limit: Size = 99) -> Network {
   network
 }
 
-// Closes a few places, but never `from` or `to`.
+// Closes a group or a few places, but never `from` or `to`.
 pub fn World.random_closed(self, edit rng: random.Rng, from: Size, to: Size) -> Closed {
+  groups = @groups.filter(group => not group.routers.has(from) and not group.routers.has(to))
+  if rng.below(4) == 0 and rng.choice(groups) is some(group) { return group }
+
   var closed = Closed {}
   for _ in 0..rng.below(3) {
     router = rng.below(@router_count)

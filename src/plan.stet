@@ -6,6 +6,7 @@ import ./route { Leg }
 import ./stretches { Course, Part, StretchId, Stretches }
 import ./syntax { Declarations, Mistake, Name }
 
+pub data Group { name: Text, members: Closed }
 pub data Request { name: Text, course: Course }
 
 pub type Plan {
@@ -16,7 +17,7 @@ pub type Plan {
   // Every route joins up, so none that doesn't is ever compiled.
   claim every request in @requests { request.course.is_sound(@stretches.courses) }
 
-type Kind = router | link | stretch | route
+type Kind = router | link | group | stretch | route
 
 // What a name stands for. `id` is its position among the declarations of its kind.
 data Meaning { kind: Kind, id: Size }
@@ -38,6 +39,7 @@ fn Names.of(declarations: Declarations) -> Names {
   var names = Names { meanings: Map() }
   for id, router in declarations.routers { names.define(router.name, :router, id) }
   for id, link in declarations.links { names.define(link.name, :link, id) }
+  for id, group in declarations.groups { names.define(group.name, :group, id) }
   for id, stretch in declarations.stretches { names.define(stretch.name, :stretch, id) }
   for id, route in declarations.routes { names.define(route.name, :route, id) }
   names
@@ -48,7 +50,9 @@ fn Names.meaning(self, name: Name, kinds: [Kind]) -> Meaning {
   found = @meanings.get(name.text)
   if found is some(meaning) and kinds.has(meaning.kind) { return meaning }
 
-  wanted = kinds.map(kind => kind.name).join(" or ")
+  words = kinds.map(kind => kind.name)
+  last = words[words.size - 1]
+  wanted = if words.size == 1 { last } else { "{words[..words.size - 1].join(", ")} or {last}" }
   other = found else fail mistake(name, "no {wanted} is named '{name.text}'")
   fail mistake(name, "'{name.text}' is a {other.kind.name}, not a {wanted}")
 }
@@ -74,9 +78,20 @@ fn build_network(declarations: Declarations, names: Names) -> Network {
   network
 }
 
+fn build_group(written: syntax.Group, names: Names) -> Group {
+  var members = Closed {}
+  for name in written.members {
+    place = names.meaning(name, [:router, :link])
+    if place.kind == :link { members.links.push(place.id) } else { members.routers.push(place.id) }
+  }
+
+  Group { name: written.name.text, members }
+}
+
 // Checks steps against the network, and against the stretches that have been checked so far.
 type Checker {
   network: Network,
+  groups: List<Group>,
   names: Names,
   stretches: Stretches = Stretches.new(),
   stretch_ids: Map<Size, StretchId> = Map(),  // The key is a position among the declarations.
@@ -105,6 +120,16 @@ fn Checker.hop(self, from: RouterId, to: Name, via: Name?) -> Hop {
   hops[0]
 }
 
+// The places that a name after `avoid` stands for.
+fn Checker.places(self, name: Name) -> Closed {
+  meaning = @names.meaning(name, [:router, :link, :group])
+  match meaning.kind {
+    :router => Closed { routers: [meaning.id] }
+    :link => Closed { links: [meaning.id] }
+    else => @groups[meaning.id].members
+  }
+}
+
 fn Checker.leg(self, from: RouterId, to: Name, avoid: [Name]) -> Leg {
   claim if succeeds { result.to != from }
 
@@ -112,14 +137,14 @@ fn Checker.leg(self, from: RouterId, to: Name, avoid: [Name]) -> Leg {
   if end == from { fail mistake(to, "this leg starts and ends at {to.text}") }
   var closed = Closed {}
   for name in avoid {
-    place = @names.meaning(name, [:router, :link])
-    if place.kind == :link {
-      closed.links.push(place.id)
-    } else if place.id == from or place.id == end {
-      fail mistake(name, "this leg can't avoid {name.text}, which is one of its ends")
-    } else {
-      closed.routers.push(place.id)
+    places = @places(name)
+    if places.routers.first_where(router => router == from or router == end) is some(router) {
+      own = @network.routers[router].name
+      fail mistake(name, "this leg can't avoid {own}, which is one of its ends")
     }
+
+    closed.routers.extend(places.routers)
+    closed.links.extend(places.links)
   }
 
   Leg { to: end, avoid: Frozen.of(closed) }
@@ -191,7 +216,9 @@ fn checking_order(stretches: [syntax.Course], names: Names) -> List<u32> {
 pub fn check(declarations: Declarations) -> Plan {
   names = Names.of(declarations)
   order = checking_order(declarations.stretches, names)
-  var checker = Checker { network: build_network(declarations, names), names }
+  network = build_network(declarations, names)
+  groups = declarations.groups.map(group => build_group(group, names))
+  var checker = Checker { network, groups, names }
   for position in order {
     course = checker.course(declarations.stretches[position])
     checker.stretch_ids[position] = checker.stretches.add(course)

@@ -60,8 +60,8 @@ test "a name has to be declared once, and be of the right kind" {
   expect mistake_in("route a = a -> b") == "6: 'a' is also the name of a router"
   expect mistake_in("router x, x limit 1") == "10: 'x' is also the name of a router"
   expect mistake_in("link l = a x cost 1") == "11: no router is named 'x'"
-  expect mistake_in("route r = a ~> c avoid B") == "23: no router or link is named 'B'"
-  expect mistake_in("route r = a ~> c avoid r") == "23: 'r' is a route, not a router or link"
+  expect mistake_in("route r = a ~> c avoid B") == "23: no router, link or group is named 'B'"
+  expect mistake_in("route r = a ~> c avoid r") == "23: 'r' is a route, not a router, link or group"
   expect mistake_in("route r = a -> ab") == "15: 'ab' is a link, not a router"
 }
 
@@ -81,4 +81,27 @@ test "links, legs and routes have to go somewhere" {
   end = each("a", "c")
   expect mistake_in("route r = a ~> c avoid {end}")
     == "23: this leg can't avoid {end}, which is one of its ends"
+}
+
+test "avoiding a group is the same as writing its members in its place" {
+  groups = "group g = bc2, d, ab, bc2 group h = d"
+  expect steps_of_first_route("route r = a ~> c avoid bc1, g, b, h {groups}")
+    == steps_of_first_route("route r = a ~> c avoid bc1, bc2, d, ab, bc2, b, d")
+}
+
+test "a group holds only routers and links, even if it's unused, and is only for avoiding" {
+  expect mistake_in("group g = a, x") == "13: no router or link is named 'x'"
+  expect mistake_in("group g = a, g") == "13: 'g' is a group, not a router or link"
+  expect mistake_in("group g = h group h = a") == "10: 'h' is a group, not a router or link"
+  expect mistake_in("group g = r route r = a -> b") == "10: 'r' is a route, not a router or link"
+  expect mistake_in("group ab = a") == "6: 'ab' is also the name of a link"
+  expect mistake_in("route g = a -> b group g = a") == "6: 'g' is also the name of a group"
+  expect mistake_in("route r = a ~> g group g = b") == "15: 'g' is a group, not a router"
+  expect mistake_in("route r = a -> b via g group g = ab") == "21: 'g' is a group, not a link"
+}
+
+test "a group that holds one of a leg's ends is reported where the leg names it" {
+  end = each("a", "c")
+  expect mistake_in("stretch s = a ~> c avoid d, g group g = ab, b, {end}")
+    == "28: this leg can't avoid {end}, which is one of its ends"
 }

@@ -78,7 +78,7 @@ test "refusing a route takes little memory, however far past its limit it goes" 
   world = grid(20)
   limit = rng.below(17)
   request = zigzag(edit rng, world, 20, 1000 + rng.below(5000))
-  routes = texts.course_text(edit rng, "route", "long", request)
+  routes = texts.course_text(edit rng, world, "route", "long", request)
   expect lists_within(16, world, limit, routes).starts_with("long: refused: it needs ")
 }
 

@@ -11,6 +11,7 @@ pub data Mistake { at: Position, message: Text }
 pub data Name { text: Text, at: Position }
 pub data Router { name: Name, limit: Limit }
 pub data Link { name: Name, from: Name, to: Name, cost: Cost, back: Cost }
+pub data Group { name: Name, members: List<Name> }
 
 // A route or a stretch. It starts from a router, or with a stretch.
 pub data Course { name: Name, from: Name, steps: List<Step> }
@@ -20,12 +21,13 @@ pub type Step = hop(to: Name, via: Name?) | leg(to: Name, avoid: List<Name>) | s
 pub data Declarations {
   routers: List<Router> = [],
   links: List<Link> = [],
+  groups: List<Group> = [],
   stretches: List<Course> = [],
   routes: List<Course> = [],
 }
 
 // No name may be one of these, so that an unfinished declaration can't swallow the next one.
-const reserved_words: List<Text> = ["router", "link", "stretch", "route"]
+const reserved_words: List<Text> = ["router", "link", "group", "stretch", "route"]
 
 const word_bytes = ascii_set_where(c => c is 'a'..='z' | 'A'..='Z' | '0'..='9' | '_' | '.' | '-')
 
@@ -125,6 +127,12 @@ fn Parser.link(edit self) -> Link {
   Link { name, from, to, cost, back }
 }
 
+// group NAME = PLACE, ...
+fn Parser.group(edit self) -> Group {
+  name = @defined_name("a name for the group")
+  Group { name, members: @names("a router or a link") }
+}
+
 // -> ROUTER [via LINK], or ~> ROUTER [avoid PLACE, ...], or + STRETCH
 fn Parser.step(edit self) -> Step? {
   if @eat("->") {
@@ -134,7 +142,7 @@ fn Parser.step(edit self) -> Step? {
 
   if @eat("~>") {
     to = @name("a router")
-    return :leg(to, if @eat_word("avoid") { @names("a router or a link") } else { [] })
+    return :leg(to, if @eat_word("avoid") { @names("a router, a link or a group") } else { [] })
   }
 
   if @eat("+") { return :stretch(@name("a stretch")) }
@@ -188,12 +196,14 @@ pub fn Declarations.read(edit self, file: Size, contents: [u8]) {
       @routers.append(parser.routers())
     } else if parser.eat_word("link") {
       @links.push(parser.link())
+    } else if parser.eat_word("group") {
+      @groups.push(parser.group())
     } else if parser.eat_word("stretch") {
       @stretches.push(parser.course("stretch"))
     } else if parser.eat_word("route") {
       @routes.push(parser.course("route"))
     } else {
-      fail parser.expected("'router', 'link', 'stretch' or 'route'")
+      fail parser.expected("'router', 'link', 'group', 'stretch' or 'route'")
     }
   }
 }

@@ -24,6 +24,15 @@ test "a route needs no spaces around its arrows, and may run over several lines"
   expect route.steps[2] is :leg(_, avoid) and avoid.map(name => name.text) == ["x", "y"]
 }
 
+test "a group has one or more members, and its keyword can't be a name" {
+  group = parse("group sea = one,\n two, one").groups[0]
+  expect group.name.text == "sea" and group.members.map(name => name.text) == ["one", "two", "one"]
+  expect mistake_in("group g =\ngroup h = a")
+    == "9: expected a router or a link, but found the next declaration"
+  expect mistake_in("router group limit 1")
+    == "7: expected a name for the router, but found 'group'"
+}
+
 test "a cost has to be a whole number in range" {
   cost = each("0", "-1", "1.5", "4294967296", "99999999999999999999", "5km")
   expect mistake_in("link l = a b cost {cost}")
@@ -74,7 +83,7 @@ test "a place to avoid is never dropped for want of a comma, or after an explici
 
 test "a stray word or sign is never skipped, wherever it's put" {
   text = """
-    router a , b limit 1 link l = a b cost 1 back 2 link m = a b cost 1
+    router a , b limit 1 link l = a b cost 1 back 2 link m = a b cost 1 group g = a , l
     stretch s = a -> b via l -> a route r = s ~> b avoid l , m ~> a + s
     """
   expect mistake_in(text) == "no mistake"
@@ -90,6 +99,7 @@ test "a stray word or sign is never skipped, wherever it's put" {
 const declarations_in_full: List<Text> = [
   "router a , b limit 1",
   "link l = a b cost 1 back 2",
+  "group g = a , l",
   "stretch s = a -> b via l + t",
   "route r = s ~> b avoid l , m -> a",
 ]

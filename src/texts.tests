@@ -1,5 +1,5 @@
 // The model's side of the comparisons from text to text. It writes input files, and says what the
-// command may print for them. Router 3 is named r3, and link 3 is named l3.
+// command may print for them. Router 3 is named r3, link 3 is l3, and group 3 is g3.
 import random
 import ./entries { Entry }
 import ./model { Request, World }
@@ -14,18 +14,22 @@ pub fn network_text(world: World, limits: [Int]) -> Text {
     text.add("link l{hop.link} = r{hop.from} r{hop.to} cost {hop.cost} back {pair[1].cost}\n")
   }
 
+  for id, group in world.groups { text.add("group g{id} = {names_of(group).join(", ")}\n") }
   text
 }
 
-fn avoided_text(leg: Leg) -> Text {
-  (leg.avoid.routers.map(id => "r{id}") + leg.avoid.links.map(id => "l{id}")).join(", ")
+fn names_of(places: Closed) -> List<Text> {
+  places.routers.map(id => "r{id}") + places.links.map(id => "l{id}")
 }
 
-fn step_text(step: Step) -> Text {
+fn avoided_text(leg: Leg) -> Text { names_of(leg.avoid).join(", ") }
+
+// If a leg avoids just the members of one of the world's groups, it names that group.
+fn step_text(world: World, step: Step) -> Text {
   match step {
     :hop(hop) => " -> r{hop.to} via l{hop.link}"
     :leg(leg) => {
-      places = avoided_text(leg)
+      places = if world.groups.find(leg.avoid) is some(id) { "g{id}" } else { avoided_text(leg) }
       if places.is_empty() { " ~> r{leg.to}" } else { " ~> r{leg.to} avoid {places}" }
     }
   }
@@ -33,16 +37,23 @@ fn step_text(step: Step) -> Text {
 
 // Declares a route or a stretch. Some runs of its steps become stretches, which may have stretches
 // of their own, and are declared before or after it.
-pub fn course_text(edit rng: random.Rng, keyword: Str, name: Str, request: Request) -> Text {
+pub fn course_text(
+  edit rng: random.Rng,
+  world: World,
+  keyword: Str,
+  name: Str,
+  request: Request,
+) -> Text {
   var parts = "", before = "", after = "", at = request.from, done = 0
   while done < request.steps.size {
     run = request.steps[done..].first_items(1 + rng.below(request.steps.size))
     if rng.below(2) == 0 {
       parts.add(if done == 0 { " r{at}" } else { "" })
-      for step in run { parts.add(step_text(step)) }
+      for step in run { parts.add(step_text(world, step)) }
     } else {
       parts.add(if done == 0 { " {name}.{done}" } else { " + {name}.{done}" })
-      stretch = course_text(edit rng, "stretch", "{name}.{done}", Request { from: at, steps: run })
+      stretch =
+        course_text(edit rng, world, "stretch", "{name}.{done}", Request { from: at, steps: run })
       if rng.below(2) == 0 { before.add(stretch) } else { after.add(stretch) }
     }
 
