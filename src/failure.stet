@@ -1,5 +1,5 @@
-// What becomes of a list once a link has failed, and the routers have found their new cheapest
-// paths.
+// What becomes of a list once some places have failed, and the routers have found their new
+// cheapest paths.
 //
 // Each entry still starts at the same router. If its cost is unchanged, the paths that it permits
 // are some of those that it permitted before, so they follow the route. If its cost has risen, none
@@ -10,7 +10,7 @@ import ./entries { Entry, Segment }
 import ./forwarding {
   end_of, entries_of, is_itinerary, is_permitted, is_permitted_without, last_spot,
 }
-import ./network { Closed, Hop, LinkId, Network, RouterId }
+import ./network { Closed, Hop, Network, RouterId }
 import ./route { Spot, Step, follows }
 
 part proofs/failure
@@ -85,24 +85,20 @@ pub spec fn Fate.is_true(
 }
 
 // What it costs to follow the segment's entry, or none if that can't be done.
-fn cost_without(network: Network, segment: Segment, failed: LinkId) -> Int? {
-  claim if segment.is_priced(network) {
-    is_cost(network, Closed { links: [failed] }, segment, result)
-  }
+fn cost_without(network: Network, segment: Segment, down: Closed) -> Int? {
+  claim if segment.is_priced(network) { is_cost(network, down, segment, result) }
 
   match segment.entry {
-    :link(hop) => if hop.link == failed { none } else { hop.cost }
+    :link(hop) => if down.blocks(hop) { none } else { hop.cost }
     :waypoint(router) => {
-      paths = cheapest.paths_from(network, segment.from.router, Closed { links: [failed] })
+      paths = cheapest.paths_from(network, segment.from.router, down)
       proof waypoint_cost(network, paths, segment, router)
       paths.costs[router]
     }
   }
 }
 
-pub fn fate(network: Network, list: [Segment], failed: LinkId) -> Fate {
-  spec down = Closed { links: [failed] }
-
+pub fn fate(network: Network, list: [Segment], down: Closed) -> Fate {
   // The answer is true of any list that `compile` gives for a route.
   claim every wanted: Wanted {
     if is_list_for(network, wanted.from, wanted.steps, list) {
@@ -129,7 +125,7 @@ pub fn fate(network: Network, list: [Segment], failed: LinkId) -> Fate {
       }
     }
 
-    cost = cost_without(network, segment, failed) else {
+    cost = cost_without(network, segment, down) else {
       prove every wanted: Wanted {
         if is_list_for(network, wanted.from, wanted.steps, list) {
           Fate.dropped(segment).is_true(network, down, wanted, list)

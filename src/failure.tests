@@ -3,7 +3,7 @@ import ./compress { compress }
 import ./model
 import ./route { resolve }
 
-test "each link's failure has the effect that it has in the model" (seed: u64) {
+test "each failure has the effect that it has in the model" (seed: u64) {
   var rng = random.new(seed)
   world = model.random_world(edit rng)
   network = world.network()
@@ -13,10 +13,10 @@ test "each link's failure has the effect that it has in the model" (seed: u64) {
     if wanted.is_empty() { continue }
     list = compress(network, resolve(network, request.from, request.steps))
 
-    for failed in 0..world.link_count() {
-      broken = world.without(Closed { links: [failed] })
+    for (_, down) in world.failures() {
+      broken = world.without(down)
       permitted = broken.permitted_paths(request.from, list.map(segment => segment.entry))
-      match fate(network, list, failed) {
+      match fate(network, list, down) {
         :holds => expect not permitted.is_empty() and permitted.all(path => wanted.has(path))
         :strays(detours, cost) => {
           expect detours == list.filter(each => {

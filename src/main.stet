@@ -10,7 +10,7 @@ import ./syntax { Declarations }
 // Turns backbone routes into the shortest lists of waypoints that forwarding follows faithfully.
 type Command =
   | compile(files: Files)              // print each route's list
-  | failure(link: Text, files: Files)  // show which lists would stray if this link failed
+  | failure(name: Text, files: Files)  // show which lists stray if a router, link or group fails
 
 type Files = List<cli.File> where it.size > 0, "name at least one file"
 
@@ -50,9 +50,10 @@ fn run(command: Command) -> report.Report {
     :compile(files) => report.lists(read_plan(files))
     :failure(name, files) => {
       plan = read_plan(files)
-      link = plan.network.link_names.find(name)
-        else fail BadInput { message: "waypoints: no link is named '{name}'" }
-      report.fates(plan, link)
+      failures = plan.failures()
+      named = failures.first_where(each => each.name == name)
+        else fail BadInput { message: "waypoints: no router, link or group is named '{name}'" }
+      report.fates(plan, named.down)
     }
   }
 }

@@ -231,8 +231,10 @@ test "a failed link is reported for each list" with scenarios {
       stdout: "any: holds\nexact: holds\ncable: dropped at d, because link de2 is down\n",
     }
 
-    expect run_command("fail a net routes")
-      == CommandResult { exit_code: 2, stderr: "waypoints: no link is named 'a'\n" }
+    expect run_command("fail any net routes") == CommandResult {
+      exit_code: 2,
+      stderr: "waypoints: no router, link or group is named 'any'\n",
+    }
   })
 }
 
@@ -397,8 +399,11 @@ test "a command reports on every route, or else says that there are none" (seed:
 
 test "any other mistake is reported in place of the lack of routes" with scenarios {
   with_tool(() => {
-    expect run_command("fail nowhere net")
-      == CommandResult { exit_code: 2, stderr: "waypoints: no link is named 'nowhere'\n" }
+    expect run_command("fail nowhere net") == CommandResult {
+      exit_code: 2,
+      stderr: "waypoints: no router, link or group is named 'nowhere'\n",
+    }
+
     expect compile("stretch s = a -> x")
       == CommandResult { exit_code: 2, stderr: "routes:1:18: no router is named 'x'\n" }
     expect run_command("compile net x")
@@ -584,6 +589,40 @@ test "a leg keeps clear of a group's members, and a refusal names them" with sce
   })
 }
 
+test "a failed router takes its links down, and a group's members fail at once" with scenarios {
+  with_tool(() => {
+    write_backbone("""
+      route plain = dub ~> fra
+      route cable = dub -> lon -> ams via sea-2 ~> waw
+      route free = lon ~> ams
+      route home = ams ~> dub
+      """)
+    expect run_command("fail sea net routes") == CommandResult {
+      exit_code: 1,
+      stdout: """
+        plain: holds
+        cable: dropped at lon, because link sea-2 is down
+        free: strays, and its cost goes from 5 to 17
+          waypoint ams  lon -> par -> fra -> ams
+        home: strays, and its cost goes from 11 to 23
+          waypoint dub  ams -> fra -> par -> lon -> dub
+
+        """,
+    }
+
+    expect run_command("fail ams net routes") == CommandResult {
+      exit_code: 1,
+      stdout: """
+        plain: holds
+        cable: dropped at lon, because link sea-2 is down
+        free: dropped at lon, because waypoint ams is unreachable
+        home: dropped at ams, because waypoint dub is unreachable
+
+        """,
+    }
+  })
+}
+
 // A random network, and some routes over it. The route at index 0 is named t0.
 data Trial { world: World, limits: List<Int>, requests: List<Request> }
 
@@ -630,8 +669,8 @@ test "all that fail prints is right in the model, from text to text" (seed: u64)
     Trial { world, limits, requests } = write_trial(seed)
     lists = texts.blocks_in(run_command("compile trial").stdout)
     refusals = requests.map(request => texts.refusal_for(world, request, limits[request.from]))
-    for failed in 0..world.link_count() {
-      outcome = run_command("fail l{failed} trial")
+    for (name, down) in world.failures() {
+      outcome = run_command("fail {name} trial")
       blocks = texts.blocks_in(outcome.stdout)
       expect blocks.size == requests.size and outcome.stderr == ""
 
@@ -642,7 +681,7 @@ test "all that fail prints is right in the model, from text to text" (seed: u64)
           is_clean = false
         } else {
           turns = texts.turns_in(world, request.from, lists[index].rows)
-          holds = texts.expect_fate(world, "t{index}", request, turns, failed, blocks[index])
+          holds = texts.expect_fate(world, "t{index}", request, turns, down, blocks[index])
           is_clean = is_clean and holds
         }
       }

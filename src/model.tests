@@ -67,6 +67,15 @@ pub fn World.random_closed(self, edit rng: random.Rng, from: Size, to: Size) -> 
   closed
 }
 
+// Each router, link and group by its name, with the places that fail with it.
+pub fn World.failures(self) -> List<(Text, Closed)> {
+  var failures = List<(Text, Closed)>()
+  for id in 0..@router_count { failures.push(("r{id}", Closed { routers: [id] })) }
+  for id in 0..@link_count() { failures.push(("l{id}", Closed { links: [id] })) }
+  for id, group in @groups { failures.push(("g{id}", group)) }
+  failures
+}
+
 pub fn World.without(self, closed: Closed) -> World {
   hops = @hops.filter(hop => {
     not closed.links.has(hop.link)

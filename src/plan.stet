@@ -6,16 +6,34 @@ import ./route { Leg }
 import ./stretches { Course, Part, StretchId, Stretches }
 import ./syntax { Declarations, Mistake, Name }
 
-pub data Group { name: Text, members: Closed }
+// A router, a link or a group, and the places that fail with it.
+pub data Failure { name: Text, down: Closed }
+
 pub data Request { name: Text, course: Course }
 
 pub type Plan {
   pub readonly network: Network,
+  pub readonly groups: List<Failure>,
   pub readonly stretches: Stretches,
   pub readonly requests: List<Request>,
 }
   // Every route joins up, so none that doesn't is ever compiled.
   claim every request in @requests { request.course.is_sound(@stretches.courses) }
+
+// All that can fail.
+pub fn Plan.failures(self) -> List<Failure> {
+  routers = List.filled_by(@network.routers.size, id => Failure {
+    name: @network.routers[id].name,
+    down: Closed { routers: [id] },
+  })
+
+  links = List.filled_by(@network.link_names.size, id => Failure {
+    name: @network.link_names[id],
+    down: Closed { links: [id] },
+  })
+
+  routers + links + @groups
+}
 
 type Kind = router | link | group | stretch | route
 
@@ -78,20 +96,20 @@ fn build_network(declarations: Declarations, names: Names) -> Network {
   network
 }
 
-fn build_group(written: syntax.Group, names: Names) -> Group {
+fn build_group(written: syntax.Group, names: Names) -> Failure {
   var members = Closed {}
   for name in written.members {
     place = names.meaning(name, [:router, :link])
     if place.kind == :link { members.links.push(place.id) } else { members.routers.push(place.id) }
   }
 
-  Group { name: written.name.text, members }
+  Failure { name: written.name.text, down: members }
 }
 
 // Checks steps against the network, and against the stretches that have been checked so far.
 type Checker {
   network: Network,
-  groups: List<Group>,
+  groups: List<Failure>,
   names: Names,
   stretches: Stretches = Stretches.new(),
   stretch_ids: Map<Size, StretchId> = Map(),  // The key is a position among the declarations.
@@ -126,7 +144,7 @@ fn Checker.places(self, name: Name) -> Closed {
   match meaning.kind {
     :router => Closed { routers: [meaning.id] }
     :link => Closed { links: [meaning.id] }
-    else => @groups[meaning.id].members
+    else => @groups[meaning.id].down
   }
 }
 
@@ -229,5 +247,5 @@ pub fn check(declarations: Declarations) -> Plan {
     course: checker.course(route),
   })
 
-  Plan { network: checker.network, stretches: checker.stretches, requests }
+  Plan { network: checker.network, groups: checker.groups, stretches: checker.stretches, requests }
 }

@@ -6,7 +6,7 @@ import ./compile { TooManySteps, fits }
 import ./compress { TooManyEntries }
 import ./entries { Entry, Segment }
 import ./failure
-import ./network { Closed, Hop, LinkId, Network, RouterId }
+import ./network { Closed, Hop, Network, RouterId }
 import ./plan { Plan }
 import ./route { NoPath }
 import ./stretches { Course, written_out }
@@ -137,12 +137,12 @@ fn describe_list(network: Network, list: [Segment]) -> Report {
 
 pub fn lists(plan: Plan) -> Report { report_each(plan, list => describe_list(plan.network, list)) }
 
-fn describe_fate(network: Network, list: [Segment], failed: LinkId) -> Report {
-  fate = failure.fate(network, list, failed)
+fn describe_fate(network: Network, list: [Segment], down: Closed) -> Report {
+  fate = failure.fate(network, list, down)
   text = match fate {
     :holds => "holds\n"
     :strays(detours, cost) => {
-      lines = segments_text(network, detours, Closed { links: [failed] })
+      lines = segments_text(network, detours, down)
       "strays, and its cost goes from {list[list.size - 1].to.spent} to {cost}\n{lines}"
     }
     :dropped(segment) => {
@@ -155,6 +155,6 @@ fn describe_fate(network: Network, list: [Segment], failed: LinkId) -> Report {
   Report { text, is_clean: fate is :holds }
 }
 
-pub fn fates(plan: Plan, failed: LinkId) -> Report {
-  report_each(plan, list => describe_fate(plan.network, list, failed))
+pub fn fates(plan: Plan, down: Closed) -> Report {
+  report_each(plan, list => describe_fate(plan.network, list, down))
 }

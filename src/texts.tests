@@ -180,10 +180,10 @@ pub fn expect_fate(
   name: Str,
   request: Request,
   turns: [Turn],
-  failed: Size,
+  down: Closed,
   block: Block,
 ) -> Bool {
-  working = world.without(Closed { links: [failed] })
+  working = world.without(down)
   stuck = turns.first_where(turn => working.permitted_paths(turn.at, [turn.entry]).is_empty())
   if stuck is some(turn) {
     problem = if turn.entry is :link(_) { "is down" } else { "is unreachable" }
