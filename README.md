@@ -40,7 +40,7 @@ have settled after a link's failure. Under a list that strays are the entries th
 
     $ out/waypoints fail fra-prg examples/europe.net examples/europe.routes
     plain: holds
-    south: strays, and its cost goes from 30 to 35
+    south: strays into ber, and its cost goes from 30 to 35
       waypoint prg  par -> fra -> ber -> prg
     cable: holds
     scenic: refused: it needs 6 entries, and dub supports 3

@@ -6,7 +6,7 @@ import ./forwarding {
   EntryList, carries, entries_of, is_itinerary, is_permitted, last_spot, link_count,
 }
 import ./network { Closed, Hop, Network, RouterId }
-import ./route { Route, Spot, Step, follows }
+import ./route { Route, Spot, Stage, Step, follows }
 import ./stretches { Course, Stretches, written_out }
 
 part proofs/compile
@@ -90,20 +90,24 @@ fn resolve_if_it_may_fit(network: Network, from: RouterId, steps: [Step]) -> Rou
   resolved
 }
 
-pub fn compile(network: Network, stretches: Stretches, course: Course) -> List<Segment> {
+// A route's list, and where each of its steps lies along it.
+pub data Compiled { list: List<Segment>, stages: List<Stage> }
+
+pub fn compile(network: Network, stretches: Stretches, course: Course) -> Compiled {
   proved require course.is_sound(stretches.courses)
   spec from = course.from
   spec steps = written_out(stretches.courses, course.parts)
 
   // The list is faithful, and the first router can hold it.
   claim if succeeds {
-    is_list_for(network, from, steps, result) and result.size <= network.routers[from].limit
+    is_list_for(network, from, steps, result.list)
+      and result.list.size <= network.routers[from].limit
   }
 
   // No faithful list is shorter.
   claim every other: EntryList {
     if succeeds and is_faithful(network, from, steps, other.entries) {
-      result.size <= other.entries.size
+      result.list.size <= other.entries.size
     }
   }
 
@@ -111,8 +115,8 @@ pub fn compile(network: Network, stretches: Stretches, course: Course) -> List<S
   claim every other: EntryList {
     if succeeds
         and is_faithful(network, from, steps, other.entries)
-        and other.entries.size == result.size {
-      link_count(entries_of(result)) <= link_count(other.entries)
+        and other.entries.size == result.list.size {
+      link_count(entries_of(result.list)) <= link_count(other.entries)
     }
   }
 
@@ -140,5 +144,5 @@ pub fn compile(network: Network, stretches: Stretches, course: Course) -> List<S
     faithful_to_route(network, resolved, steps, other.entries)
   }
 
-  compress.compress(network, resolved)
+  Compiled { list: compress.compress(network, resolved), stages: resolved.stages }
 }

@@ -4,21 +4,22 @@
 // Each entry still starts at the same router. If its cost is unchanged, the paths that it permits
 // are some of those that it permitted before, so they follow the route. If its cost has risen, none
 // of them does.
+import ./avoided
 import ./cheapest { Path, cost_of, is_cheapest, is_path }
-import ./compile { is_list_for }
+import ./compile { Compiled, is_list_for }
 import ./entries { Entry, Segment }
 import ./forwarding {
   end_of, entries_of, is_itinerary, is_permitted, is_permitted_without, last_spot,
 }
-import ./network { Closed, Hop, Network, RouterId }
+import ./network { Closed, Hop, Network, Place, RouterId }
 import ./route { Spot, Step, follows }
 
 part proofs/failure
 
 pub type Fate =
   | holds
-  // These entries go another way. The cost is the total.
-  | strays(detours: List<Segment>, cost: Int)
+  // These entries go another way. The cost is the total, and the places are avoided ones.
+  | strays(detours: List<Segment>, cost: Int, entered: Set<Place>)
   | dropped(Segment)  // This is the first entry that can't be followed.
 
 // A claim says `every wanted: Wanted` to speak of routes of any length.
@@ -67,7 +68,7 @@ pub spec fn Fate.is_true(
   from = wanted.from
   match self {
     :holds => survives(network, down, from, wanted.steps, entries_of(list))
-    :strays(detours, cost) => gets_through(network, down, from, entries_of(list))
+    :strays(detours, cost, _) => gets_through(network, down, from, entries_of(list))
       and detours == list.filter(segment => goes_another_way(network, down, segment))
       and every path: Path {
         if is_permitted_without(network, down, from, entries_of(list), path.hops) {
@@ -98,7 +99,17 @@ fn cost_without(network: Network, segment: Segment, down: Closed) -> Int? {
   }
 }
 
-pub fn fate(network: Network, list: [Segment], down: Closed) -> Fate {
+// The avoided places that an entry enters as it goes another way.
+fn entered_by(network: Network, compiled: Compiled, segment: Segment, down: Closed) -> Set<Place> {
+  (from, to) = (segment.from.router, segment.to.router)
+  usual = cheapest.paths_from(network, from, Closed {}).hops_to(network, to)
+  now = cheapest.paths_from(network, from, down).hops_to(network, to)
+  avoided.touched(avoided.off_limits(compiled.stages, segment, usual), now)
+}
+
+pub fn fate(network: Network, compiled: Compiled, down: Closed) -> Fate {
+  spec list = compiled.list
+
   // The answer is true of any list that `compile` gives for a route.
   claim every wanted: Wanted {
     if is_list_for(network, wanted.from, wanted.steps, list) {
@@ -117,8 +128,8 @@ pub fn fate(network: Network, list: [Segment], down: Closed) -> Fate {
     tally_starts(network, down, wanted.from)
   }
 
-  var detours = List<Segment>(), total = 0
-  for done, segment in list {
+  var detours = List<Segment>(), total = 0, entered = Set<Place>()
+  for done, segment in compiled.list {
     invariant every wanted: Wanted {
       if is_list_for(network, wanted.from, wanted.steps, list) {
         is_tally(network, down, wanted.from, list[..done], detours, total)
@@ -138,7 +149,11 @@ pub fn fate(network: Network, list: [Segment], down: Closed) -> Fate {
     }
 
     spec (detours_before, total_before) = (detours, total)
-    if segment.from.spent + cost != segment.to.spent { detours.push(segment) }
+    if segment.from.spent + cost != segment.to.spent {
+      detours.push(segment)
+      entered.add_all(entered_by(network, compiled, segment, down))
+    }
+
     total += cost
     prove every wanted: Wanted {
       if is_list_for(network, wanted.from, wanted.steps, list) {
@@ -149,5 +164,5 @@ pub fn fate(network: Network, list: [Segment], down: Closed) -> Fate {
     }
   }
 
-  if detours.is_empty() { :holds } else { :strays(detours, total) }
+  if detours.is_empty() { :holds } else { :strays(detours, total, entered) }
 }

@@ -11,14 +11,17 @@ test "each failure has the effect that it has in the model" (seed: u64) {
     request = world.random_request(edit rng)
     wanted = world.wanted_paths(request)
     if wanted.is_empty() { continue }
-    list = compress(network, resolve(network, request.from, request.steps))
+    resolved = resolve(network, request.from, request.steps)
+    list = compress(network, resolved)
+    compiled = Compiled { list, stages: resolved.stages }
 
     for (_, down) in world.failures() {
       broken = world.without(down)
       permitted = broken.permitted_paths(request.from, list.map(segment => segment.entry))
-      match fate(network, list, down) {
+      match fate(network, compiled, down) {
         :holds => expect not permitted.is_empty() and permitted.all(path => wanted.has(path))
-        :strays(detours, cost) => {
+        :strays(detours, cost, entered) => {
+          expect entered == world.entered(request, list.map(segment => segment.entry), down)
           expect detours == list.filter(each => {
             usual = world.permitted_paths(each.from.router, [each.entry])
             broken.permitted_paths(each.from.router, [each.entry]).any(path => not usual.has(path))

@@ -623,6 +623,77 @@ test "a failed router takes its links down, and a group's members fail at once" 
   })
 }
 
+test "a stray names the places that it enters, if a leg that its entry covers avoids them"
+    with scenarios {
+  with_tool(() => {
+    write_backbone("""
+      stretch tail = par ~> waw avoid east
+      route south = dub -> lon -> par + tail
+      route later = par ~> prg ~> waw avoid ber
+      route earlier = par ~> fra avoid ber ~> prg
+      """)
+    expect run_command("fail fra-prg net routes") == CommandResult {
+      exit_code: 1,
+      stdout: """
+        south: strays into ber, fra-ber, and its cost goes from 30 to 35
+          waypoint prg  par -> fra -> ber -> prg
+        later: strays, and its cost goes from 19 to 24
+          waypoint prg  par -> fra -> ber -> prg
+        earlier: strays into ber, and its cost goes from 11 to 16
+          waypoint prg  par -> fra -> ber -> prg
+
+        """,
+    }
+
+    write_backbone("route north = dub ~> ams avoid par")
+    expect run_command("fail sea net routes").stdout == """
+      north: strays into par, and its cost goes from 11 to 23
+        waypoint ams  dub -> lon -> par -> fra -> ams
+
+      """
+  })
+}
+
+// Three ways from a to d, by b, c and e, each dearer than the last.
+const three_ways = """
+  router a, b, c, d, e limit 3
+  link ab = a b cost 1
+  link bd = b d cost 1
+  link ac = a c cost 2
+  link cd = c d cost 2
+  link ae = a e cost 3
+  link ed = e d cost 3
+  """
+
+test "a router's failure can send a list into an avoided place" with scenarios {
+  with_tool(() => {
+    write_file("net", three_ways)
+    write_file(
+      "routes",
+      """
+        route plain = a ~> d
+        route shy = a ~> d avoid c
+        route low = a ~> d avoid b
+        route back = a -> b -> a
+        route first = b ~> d
+        """,
+    )
+    expect run_command("fail b net routes") == CommandResult {
+      exit_code: 1,
+      stdout: """
+        plain: strays, and its cost goes from 2 to 4
+          waypoint d  a -> c -> d
+        shy: strays into c, and its cost goes from 2 to 4
+          waypoint d  a -> c -> d
+        low: holds
+        back: dropped at a, because waypoint b is unreachable
+        first: dropped at b, because waypoint d is unreachable
+
+        """,
+    }
+  })
+}
+
 // A random network, and some routes over it. The route at index 0 is named t0.
 data Trial { world: World, limits: List<Int>, requests: List<Request> }
 

@@ -2,7 +2,7 @@
 // records with the program, and calls none of its code except to build a Network.
 import random
 import ./entries { Entry }
-import ./network { Closed, Hop, Network, Router }
+import ./network { Closed, Hop, Network, Place, Router }
 import ./route { Leg, Step }
 
 pub data World { router_count: Size, hops: List<Hop>, groups: List<Closed> = [] }
@@ -171,6 +171,52 @@ pub fn World.permitted_paths(self, from: Size, list: [Entry]) -> List<List<Hop>>
   }
 
   paths
+}
+
+fn places_on(paths: [List<Hop>]) -> Set<Place> {
+  var places = Set<Place>()
+  for hop in paths.flat_map(path => path) {
+    places.extend([:router(hop.from), :router(hop.to), :link(hop.link)])
+  }
+
+  places
+}
+
+// For each hop of a path that follows the request, the step that takes it.
+fn step_of_each_hop(request: Request, path: [Hop]) -> List<Step> {
+  var steps = List<Step>(), done = 0
+  for hop in path {
+    steps.push(request.steps[done])
+    if hop.to == end_of(request.steps[done]) { done += 1 }
+  }
+
+  steps
+}
+
+// The avoided places that the entries of a faithful list enter, once the places in `down` fail.
+pub fn World.entered(self, request: Request, list: [Entry], down: Closed) -> Set<Place> {
+  steps = step_of_each_hop(request, @permitted_paths(request.from, list)[0])
+  var entered = Set<Place>(), at = request.from, hop_count = 0
+  for entry in list {
+    usual = @permitted_paths(at, [entry])
+    now = @without(down).permitted_paths(at, [entry])
+    for place in places_on(now).difference(places_on(usual)) {
+      for step in steps[hop_count..hop_count + usual[0].size] {
+        :leg(leg) = step else continue
+        is_avoided = match place {
+          :router(router) => leg.avoid.routers.has(router)
+          :link(link) => leg.avoid.links.has(link)
+        }
+
+        if is_avoided { entered.add(place) }
+      }
+    }
+
+    hop_count += usual[0].size
+    at = usual[0][usual[0].size - 1].to
+  }
+
+  entered
 }
 
 fn starts_with(path: [Hop], start: [Hop]) -> Bool { path.first_items(start.size) == start }

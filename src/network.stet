@@ -19,6 +19,11 @@ pub data Router { name: Text, limit: Limit }
 // One direction of a link.
 pub data Hop { link: LinkId, from: RouterId, to: RouterId, cost: Cost }
 
+pub type Place = router(RouterId) | link(LinkId)
+
+// The places that a packet touches as it takes the hop.
+pub fn Hop.places(self) -> [Place; 3] { [:router(@from), :link(@link), :router(@to)] }
+
 pub type Network {
   pub readonly routers: List<Router> = [],
   pub readonly link_names: List<Text> = [],
@@ -78,9 +83,20 @@ pub fn Network.hops_between(self, from: RouterId, to: RouterId) -> List<Hop> {
   @leaving[from].filter(hop => hop.to == to)
 }
 
+pub fn Network.name_of(self, place: Place) -> Str {
+  match place {
+    :router(router) => @routers[router].name
+    :link(link) => @link_names[link]
+  }
+}
+
 // Places that a path may not use, because a leg avoids them or because they've failed.
 pub data Closed { routers: List<RouterId> = [], links: List<LinkId> = [] }
 
 pub fn Closed.blocks(self, hop: Hop) -> Bool {
   @links.has(hop.link) or @routers.has(hop.from) or @routers.has(hop.to)
+}
+
+pub fn Closed.places(self) -> List<Place> {
+  @routers.map(router => Place.router(router)) + @links.map(link => Place.link(link))
 }

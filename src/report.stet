@@ -2,7 +2,7 @@
 import cores
 import unicode
 import ./cheapest
-import ./compile { TooManySteps, fits }
+import ./compile { Compiled, TooManySteps, fits }
 import ./compress { TooManyEntries }
 import ./entries { Entry, Segment }
 import ./failure
@@ -74,12 +74,12 @@ fn no_path_text(network: Network, problem: NoPath) -> Text {
 fn entry_count(count: Int) -> Text { count.with_noun("entry", "entries") }
 
 // The list that both commands use. This puts a refusal into words, and decides nothing itself.
-fn list_for(plan: Plan, course: Course) -> List<Segment> {
+fn list_for(plan: Plan, course: Course) -> Compiled {
   proved require course.is_sound(plan.stretches.courses)
   spec steps = written_out(plan.stretches.courses, course.parts)
   claim succeeds == fits(plan.network, course.from, steps)
-  claim if compile.compile(plan.network, plan.stretches, course) returns list {
-    succeeds and result == list
+  claim if compile.compile(plan.network, plan.stretches, course) returns compiled {
+    succeeds and result == compiled
   }
 
   first = plan.network.routers[course.from]
@@ -105,7 +105,7 @@ pub spec fn has_routes_that_all_fit(plan: Plan) -> Bool {
 }
 
 // Describes the list of each route, or says why it has none. Routes are compiled on all cores.
-fn report_each(plan: Plan, describe: concurrent fn([Segment]) -> Report) -> Report {
+fn report_each(plan: Plan, describe: concurrent fn(Compiled) -> Report) -> Report {
   claim if succeeds and result.is_clean { has_routes_that_all_fit(plan) }
 
   // A route counts even if it's refused.
@@ -135,15 +135,20 @@ fn describe_list(network: Network, list: [Segment]) -> Report {
   Report { text: "{heading}, {usage}\n{segments_text(network, list, Closed {})}", is_clean: true }
 }
 
-pub fn lists(plan: Plan) -> Report { report_each(plan, list => describe_list(plan.network, list)) }
+pub fn lists(plan: Plan) -> Report {
+  report_each(plan, compiled => describe_list(plan.network, compiled.list))
+}
 
-fn describe_fate(network: Network, list: [Segment], down: Closed) -> Report {
-  fate = failure.fate(network, list, down)
+fn describe_fate(network: Network, compiled: Compiled, down: Closed) -> Report {
+  fate = failure.fate(network, compiled, down)
   text = match fate {
     :holds => "holds\n"
-    :strays(detours, cost) => {
+    :strays(detours, cost, entered) => {
       lines = segments_text(network, detours, down)
-      "strays, and its cost goes from {list[list.size - 1].to.spent} to {cost}\n{lines}"
+      names = entered.map(place => network.name_of(place)).sorted()
+      into = if names.is_empty() { "" } else { " into {names.join(", ")}" }
+      usual = compiled.list[compiled.list.size - 1].to.spent
+      "strays{into}, and its cost goes from {usual} to {cost}\n{lines}"
     }
     :dropped(segment) => {
       problem = if segment.entry is :link(_) { "is down" } else { "is unreachable" }
@@ -156,5 +161,5 @@ fn describe_fate(network: Network, list: [Segment], down: Closed) -> Report {
 }
 
 pub fn fates(plan: Plan, down: Closed) -> Report {
-  report_each(plan, list => describe_fate(plan.network, list, down))
+  report_each(plan, compiled => describe_fate(plan.network, compiled, down))
 }

@@ -99,7 +99,15 @@ pub fn Spot.after(self, hop: Hop) -> Spot { Spot { router: hop.to, spent: @spent
 
 data Move { spent: Int, hop: Hop }
 
-pub type Route { pub readonly start: Spot, pub readonly end: Spot, moves: Set<Move> }
+// A step, with what a packet has spent on the route at its start and at its end.
+pub data Stage { step: Step, from: Int, to: Int }
+
+pub type Route {
+  pub readonly start: Spot,
+  pub readonly end: Spot,
+  pub readonly stages: List<Stage>,
+  moves: Set<Move>,
+}
 
 pub data NoPath { from: RouterId, leg: Leg }
 
@@ -151,6 +159,7 @@ fn Route.add_hop(edit self, hop: Hop) {
   claim every network: Network { @adds_step(network, old self, :hop(hop)) }
 
   @moves.add(Move { spent: @end.spent, hop })
+  @stages.push(Stage { step: :hop(hop), from: @end.spent, to: @end.spent + hop.cost })
   @end = @end.after(hop)
 }
 
@@ -187,6 +196,7 @@ fn Route.add_leg(edit self, network: Network, leg: Leg) {
     @moves.add(Move { spent: @end.spent + paths.cost_to(hop.from), hop })
   }
 
+  @stages.push(Stage { step: :leg(leg), from: @end.spent, to: @end.spent + cost })
   @end = Spot { router: leg.to, spent: @end.spent + cost }
   proof leg_is_added(network, before, self, paths, hops, leg)
 }
@@ -237,7 +247,7 @@ pub fn resolve(network: Network, from: RouterId, steps: [Step]) -> Route {
   }
 
   start = Spot { router: from, spent: 0 }
-  var route = Route { start, end: start, moves: Set() }
+  var route = Route { start, end: start, stages: [], moves: Set() }
   for done in 0..steps.size { route.add_step(network, steps, done) }
 
   route

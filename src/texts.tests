@@ -200,7 +200,13 @@ pub fn expect_fate(
   }
 
   (before, after) = (model.total_cost(wanted[0]), model.total_cost(permitted[0]))
-  expect block.heading == "{name}: strays, and its cost goes from {before} to {after}"
+  places = world.entered(request, turns.map(turn => turn.entry), down).map(place => match place {
+    :router(id) => "r{id}"
+    :link(id) => "l{id}"
+  })
+
+  into = if places.is_empty() { "" } else { " into {places.sorted().join(", ")}" }
+  expect block.heading == "{name}: strays{into}, and its cost goes from {before} to {after}"
   detours = turns.filter(turn => {
     usual = world.permitted_paths(turn.at, [turn.entry])
     working.permitted_paths(turn.at, [turn.entry]).any(path => not usual.has(path))
