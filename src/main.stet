@@ -9,8 +9,9 @@ import ./syntax { Declarations }
 
 // Turns backbone routes into the shortest lists of waypoints that forwarding follows faithfully.
 type Command =
-  | compile(files: Files)              // print each route's list
+  | compile(files: Files)  // print each route's list
   | failure(name: Text, files: Files)  // show which lists stray if a router, link or group fails
+  | audit(files: Files)  // try every failure, and show those in which a list doesn't hold
 
 type Files = List<cli.File> where it.size > 0, "name at least one file"
 
@@ -55,6 +56,7 @@ fn run(command: Command) -> report.Report {
         else fail BadInput { message: "waypoints: no router, link or group is named '{name}'" }
       report.fates(plan, named.down)
     }
+    :audit(files) => report.audits(read_plan(files))
   }
 }
 

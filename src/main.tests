@@ -2,7 +2,7 @@
 import random
 import server/scenarios { CommandResult, run_command, start_command, write_file }
 import ./model { Request, World }
-import ./texts { Block }
+import ./texts { Block, Verdict }
 
 // A square whose two sides tie, then two parallel links, and a router that's cut off.
 const square = """
@@ -359,7 +359,7 @@ test "a mistake is reported with its file and line, and no list is printed" with
 const no_routes = CommandResult { exit_code: 2, stderr: "waypoints: the files declare no route\n" }
 
 test "leaving off the file of routes is a mistake, and a stretch isn't a route" with scenarios {
-  command = each("compile", "fail ab")
+  command = each("compile", "fail ab", "audit")
   with_tool(() => {
     expect run_command("{command} net") == no_routes
     write_file("routes", "stretch s = a ~> d\n# route r = s\n")
@@ -385,7 +385,7 @@ test "a command reports on every route, or else says that there are none" (seed:
   rng.shuffle(edit files)
   with_tool(() => {
     for number, file in files { write_file("f{number}", file) }
-    for command in ["compile", "fail ab"] {
+    for command in ["compile", "fail ab", "audit"] {
       outcome = run_command("{command} f0 f1 f2")
       if route_count == 0 {
         expect outcome == no_routes
@@ -454,7 +454,7 @@ const mistaken_lines: List<Text> = [
   "stray",
 ]
 
-test "a mistake is placed on its own line, in any file and for either command" (seed: u64)
+test "a mistake is placed on its own line, in any file and for any command" (seed: u64)
     with scenarios {
   var rng = random.new(seed)
   with_tool(() => {
@@ -473,7 +473,7 @@ test "a mistake is placed on its own line, in any file and for either command" (
       line_end = if rng.below(2) == 0 { "\n" } else { "\r\n" }
       for number, file in files { write_file("f{number}", file.join(line_end)) }
 
-      command = if rng.below(2) == 0 { "compile" } else { "fail ab" }
+      command = ["compile", "fail ab", "audit"][rng.below(3)]
       outcome = run_command("{command} f0 f1 f2")
       expect outcome.exit_code == 2 and outcome.stdout == "" and outcome.stderr.starts_with(place)
     }
@@ -548,7 +548,7 @@ test "damaged input is compiled or reported, and never crashes" (position: u16, 
 test "a reader that goes away ends the tool with 141" with scenarios {
   with_tool(() => {
     write_file("routes", "route r = a -> b")
-    process = start_command("compile net routes")
+    process = start_command("{each("compile", "audit")} net routes")
     process.close_output()
     expect process.wait_for_exit(1m) == 141
   })
@@ -694,6 +694,91 @@ test "a router's failure can send a list into an avoided place" with scenarios {
   })
 }
 
+test "an audit lists drops, then strays into avoided places, then other strays" with scenarios {
+  with_tool(() => {
+    write_file("net", three_ways)
+    write_file(
+      "routes",
+      """
+        group duct = ab, ac
+        group West = ab, ac, ae, ab
+        group site = d, e
+        route shy = a ~> d avoid e
+        route long = a -> b -> a -> b -> a
+        route low = a ~> d avoid b
+        """,
+    )
+    expect run_command("audit net routes") == CommandResult {
+      exit_code: 1,
+      stdout: """
+        shy: holds in 6 of 11 failures
+          West: dropped at a, because waypoint d is unreachable
+          duct: strays into e, and its cost goes from 2 to 6
+          ab: strays, and its cost goes from 2 to 4
+          b: strays, and its cost goes from 2 to 4
+          bd: strays, and its cost goes from 2 to 4
+        long: refused: it needs 4 entries, and a supports 3
+        low: holds in 6 of 11 failures
+          West: dropped at a, because waypoint c is unreachable
+          c: dropped at a, because waypoint c is unreachable
+          ac: strays into b, and its cost goes from 4 to 6
+          cd: strays into b, and its cost goes from 4 to 6
+          duct: strays, and its cost goes from 4 to 10
+
+        """,
+    }
+  })
+}
+
+test "one tied path is enough to enter a place, but not one that the entry touched before"
+    with scenarios {
+  with_tool(() => {
+    write_file(
+      "net",
+      """
+        router a, b, c, d, x, y limit 3
+        link ab = a b cost 1
+        link bc = b c cost 1
+        link cd = c d cost 1
+        link ax = a x cost 2
+        link xb = x b cost 2
+        link ay = a y cost 2
+        link yb = y b cost 2
+        route tied = a ~> b avoid y, ax
+        route past = a ~> b avoid c ~> d
+        """,
+    )
+    expect run_command("audit net") == CommandResult {
+      exit_code: 1,
+      stdout: """
+        tied: holds in 10 of 11 failures
+          ab: strays into ax, y, and its cost goes from 1 to 4
+        past: holds in 6 of 11 failures
+          b: dropped at a, because waypoint d is unreachable
+          bc: dropped at a, because waypoint d is unreachable
+          c: dropped at a, because waypoint d is unreachable
+          cd: dropped at a, because waypoint d is unreachable
+          ab: strays, and its cost goes from 3 to 6
+
+        """,
+    }
+  })
+}
+
+test "an audit leaves out the failures of a route's own ends, and counts the rest" with scenarios {
+  with_tool(() => {
+    write_file("net", "router a, b limit 1 link one = a b cost 5 route r = a ~> b")
+    expect run_command("audit net") == CommandResult {
+      exit_code: 1,
+      stdout: "r: holds in 0 of 1 failure\n  one: dropped at a, because waypoint b is unreachable\n",
+    }
+
+    write_file("more", "link two = a b cost 5 group home = a, one, two")
+    expect run_command("audit net more")
+      == CommandResult { stdout: "r: holds in 2 of 2 failures\n" }
+  })
+}
+
 // A random network, and some routes over it. The route at index 0 is named t0.
 data Trial { world: World, limits: List<Int>, requests: List<Request> }
 
@@ -735,11 +820,13 @@ test "all that compile prints is right in the model, from text to text" (seed: u
   })
 }
 
-test "all that fail prints is right in the model, from text to text" (seed: u64) with scenarios {
+test "all that fail and audit print is right in the model, from text to text" (seed: u64)
+    with scenarios {
   with_tool(() => {
     Trial { world, limits, requests } = write_trial(seed)
     lists = texts.blocks_in(run_command("compile trial").stdout)
     refusals = requests.map(request => texts.refusal_for(world, request, limits[request.from]))
+    var verdicts = List.filled(requests.size, List<Verdict>())
     for (name, down) in world.failures() {
       outcome = run_command("fail {name} trial")
       blocks = texts.blocks_in(outcome.stdout)
@@ -754,11 +841,21 @@ test "all that fail prints is right in the model, from text to text" (seed: u64)
           turns = texts.turns_in(world, request.from, lists[index].rows)
           holds = texts.expect_fate(world, "t{index}", request, turns, down, blocks[index])
           is_clean = is_clean and holds
+          verdicts[index].push(Verdict { name, down, heading: blocks[index].heading })
         }
       }
 
       expect outcome.exit_code == if is_clean { 0 } else { 1 }
     }
+
+    audits = List.filled_by(requests.size, index => match refusals[index] {
+      some(reason) => "t{index}: refused: {reason}\n"
+      none => texts.audit_text("t{index}", requests[index], verdicts[index])
+    })
+
+    is_clean = refusals.all(reason => reason is none) and audits.all(text => text.count("\n") == 1)
+    expect run_command("audit trial")
+      == CommandResult { exit_code: if is_clean { 0 } else { 1 }, stdout: audits.join("") }
   })
 }
 

@@ -1,13 +1,14 @@
 // Compiles each route of a plan, and says what came of it.
 import cores
 import unicode
+import ./audit { Audit }
 import ./cheapest
 import ./compile { Compiled, TooManySteps, fits }
 import ./compress { TooManyEntries }
 import ./entries { Entry, Segment }
-import ./failure
+import ./failure { Fate }
 import ./network { Closed, Hop, Network, RouterId }
-import ./plan { Plan }
+import ./plan { Failure, Plan }
 import ./route { NoPath }
 import ./stretches { Course, written_out }
 
@@ -73,7 +74,7 @@ fn no_path_text(network: Network, problem: NoPath) -> Text {
 
 fn entry_count(count: Int) -> Text { count.with_noun("entry", "entries") }
 
-// The list that both commands use. This puts a refusal into words, and decides nothing itself.
+// The list that every command uses. This puts a refusal into words, and decides nothing itself.
 fn list_for(plan: Plan, course: Course) -> Compiled {
   proved require course.is_sound(plan.stretches.courses)
   spec steps = written_out(plan.stretches.courses, course.parts)
@@ -139,27 +140,43 @@ pub fn lists(plan: Plan) -> Report {
   report_each(plan, compiled => describe_list(plan.network, compiled.list))
 }
 
-fn describe_fate(network: Network, compiled: Compiled, down: Closed) -> Report {
-  fate = failure.fate(network, compiled, down)
-  text = match fate {
-    :holds => "holds\n"
-    :strays(detours, cost, entered) => {
-      lines = segments_text(network, detours, down)
+fn verdict_text(network: Network, list: [Segment], fate: Fate) -> Text {
+  match fate {
+    :holds => "holds"
+    :strays(_, cost, entered) => {
       names = entered.map(place => network.name_of(place)).sorted()
       into = if names.is_empty() { "" } else { " into {names.join(", ")}" }
-      usual = compiled.list[compiled.list.size - 1].to.spent
-      "strays{into}, and its cost goes from {usual} to {cost}\n{lines}"
+      "strays{into}, and its cost goes from {list[list.size - 1].to.spent} to {cost}"
     }
     :dropped(segment) => {
       problem = if segment.entry is :link(_) { "is down" } else { "is unreachable" }
       place = network.routers[segment.from.router].name
-      "dropped at {place}, because {entry_text(network, segment.entry)} {problem}\n"
+      "dropped at {place}, because {entry_text(network, segment.entry)} {problem}"
     }
   }
+}
 
-  Report { text, is_clean: fate is :holds }
+fn describe_fate(network: Network, compiled: Compiled, down: Closed) -> Report {
+  fate = failure.fate(network, compiled, down)
+  lines = if fate is :strays(detours, _, _) { segments_text(network, detours, down) } else { "" }
+  Report { text: "{verdict_text(network, compiled.list, fate)}\n{lines}", is_clean: fate is :holds }
 }
 
 pub fn fates(plan: Plan, down: Closed) -> Report {
   report_each(plan, compiled => describe_fate(plan.network, compiled, down))
+}
+
+fn describe_audit(network: Network, compiled: Compiled, failures: [Failure]) -> Report {
+  Audit { tried, findings } = audit.audit(network, compiled, failures)
+  var text = "holds in {tried - findings.size} of {tried.with_noun("failure", "failures")}\n"
+  for finding in findings {
+    text.add("  {finding.name}: {verdict_text(network, compiled.list, finding.fate)}\n")
+  }
+
+  Report { text, is_clean: findings.is_empty() }
+}
+
+pub fn audits(plan: Plan) -> Report {
+  failures = plan.failures()
+  report_each(plan, compiled => describe_audit(plan.network, compiled, failures))
 }

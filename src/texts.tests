@@ -215,3 +215,28 @@ pub fn expect_fate(
   expect_rows(world, working, detours, block.rows)
   false
 }
+
+// The heading that `fail` printed about a route, for the failure with this name.
+pub data Verdict { name: Text, down: Closed, heading: Text }
+
+// What `audit` has to print about a route that has a list.
+pub fn audit_text(name: Str, request: Request, verdicts: [Verdict]) -> Text {
+  last = model.end_of(request.steps[request.steps.size - 1])
+  tried = verdicts
+    .filter(
+      verdict => verdict.down.routers.all(router => router != request.from and router != last)
+    )
+    .sorted_by(verdict => verdict.name)
+  held = tried.count(verdict => verdict.heading == "{name}: holds")
+  var text =
+    "{name}: holds in {held} of {tried.size} failure{if tried.size == 1 { "" } else { "s" }}\n"
+  for kind in ["dropped", "strays into", "strays,"] {
+    for verdict in tried {
+      if verdict.heading.starts_with("{name}: {kind}") {
+        text.add("  {verdict.name}{verdict.heading.trim_prefix(name)}\n")
+      }
+    }
+  }
+
+  text
+}
