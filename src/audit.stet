@@ -1,6 +1,6 @@
 // Tries every failure against one route's list.
 import ./compile { Compiled }
-import ./failure { Fate }
+import ./failure { Baseline, Fate }
 import ./network { Network }
 import ./plan { Failure }
 
@@ -21,12 +21,13 @@ fn rank(fate: Fate) -> Int {
 pub fn audit(network: Network, compiled: Compiled, failures: [Failure]) -> Audit {
   first = compiled.list[0].from.router
   last = compiled.list[compiled.list.size - 1].to.router
+  baseline = Baseline.of(network, compiled)
   var tried = 0, findings = List<Finding>()
   for each in failures {
     // No list survives the failure of one of its route's own ends.
     if each.down.routers.has(first) or each.down.routers.has(last) { continue }
     tried += 1
-    fate = failure.fate(network, compiled, each.down)
+    fate = failure.fate(network, baseline, each.down)
     if fate is not :holds { findings.push(Finding { name: each.name, fate }) }
   }
 

@@ -145,7 +145,7 @@ pub fn CheapestPaths.hops_to(self, network: Network, to: RouterId) -> List<Hop> 
 }
 
 // One of the cheapest paths to `to`, which has to be reachable.
-fn CheapestPaths.one_path_to(self, network: Network, to: RouterId) -> List<Hop> {
+pub fn CheapestPaths.one_path_to(self, network: Network, to: RouterId) -> List<Hop> {
   require @costs[to] is not none
   proved require @are_right(network)
   claim is_cheapest(network, @closed, @from, result, to)

@@ -12,7 +12,7 @@ import ./forwarding {
   end_of, entries_of, is_itinerary, is_permitted, is_permitted_without, last_spot,
 }
 import ./network { Closed, Hop, Network, Place, RouterId }
-import ./route { Spot, Step, follows }
+import ./route { Spot, Stage, Step, follows }
 
 part proofs/failure
 
@@ -85,30 +85,50 @@ pub spec fn Fate.is_true(
   }
 }
 
-// What it costs to follow the segment's entry, or none if that can't be done.
-fn cost_without(network: Network, segment: Segment, down: Closed) -> Int? {
-  claim if segment.is_priced(network) { is_cost(network, down, segment, result) }
+// What an entry does on the intact network. `path` has the places on one of its paths.
+data Usual { path: Set<Place>, off_limits: Set<Place> }
+
+fn Usual.of(network: Network, stages: [Stage], segment: Segment) -> Usual {
+  paths = cheapest.paths_from(network, segment.from.router, Closed {})
+  Usual {
+    path: Set.of(paths.one_path_to(network, segment.to.router).flat_map(hop => hop.places())),
+    off_limits: avoided.off_limits(stages, segment, paths.hops_to(network, segment.to.router)),
+  }
+}
+
+// What it costs to follow an entry after a failure, and the avoided places that it then enters.
+data Passage { cost: Int, entered: Set<Place> = Set() }
+
+// This is none if the entry can't be followed.
+fn passage(network: Network, segment: Segment, usual: Usual, down: Closed) -> Passage? {
+  claim if segment.is_priced(network) { is_cost(network, down, segment, result?.cost) }
 
   match segment.entry {
-    :link(hop) => if down.blocks(hop) { none } else { hop.cost }
+    :link(hop) => if down.blocks(hop) { none } else { Passage { cost: hop.cost } }
     :waypoint(router) => {
+      // Most failures leave a usual path open, and need no search.
+      if not down.has_any(usual.path) {
+        return Passage { cost: segment.to.spent - segment.from.spent }
+      }
+
       paths = cheapest.paths_from(network, segment.from.router, down)
       proof waypoint_cost(network, paths, segment, router)
-      paths.costs[router]
+      cost = try paths.costs[router]
+      Passage { cost, entered: avoided.touched(usual.off_limits, paths.hops_to(network, router)) }
     }
   }
 }
 
-// The avoided places that an entry enters as it goes another way.
-fn entered_by(network: Network, compiled: Compiled, segment: Segment, down: Closed) -> Set<Place> {
-  (from, to) = (segment.from.router, segment.to.router)
-  usual = cheapest.paths_from(network, from, Closed {}).hops_to(network, to)
-  now = cheapest.paths_from(network, from, down).hops_to(network, to)
-  avoided.touched(avoided.off_limits(compiled.stages, segment, usual), now)
+// A route's list, with what's worked out once for each entry, however many failures are tried.
+pub type Baseline { pub readonly list: List<Segment>, usual: List<Usual> }
+
+pub fn Baseline.of(network: Network, compiled: Compiled) -> Baseline {
+  usual = compiled.list.map(segment => Usual.of(network, compiled.stages, segment))
+  Baseline { list: compiled.list, usual }
 }
 
-pub fn fate(network: Network, compiled: Compiled, down: Closed) -> Fate {
-  spec list = compiled.list
+pub fn fate(network: Network, baseline: Baseline, down: Closed) -> Fate {
+  spec list = baseline.list
 
   // The answer is true of any list that `compile` gives for a route.
   claim every wanted: Wanted {
@@ -129,14 +149,14 @@ pub fn fate(network: Network, compiled: Compiled, down: Closed) -> Fate {
   }
 
   var detours = List<Segment>(), total = 0, entered = Set<Place>()
-  for done, segment in compiled.list {
+  for done, segment in baseline.list {
     invariant every wanted: Wanted {
       if is_list_for(network, wanted.from, wanted.steps, list) {
         is_tally(network, down, wanted.from, list[..done], detours, total)
       }
     }
 
-    cost = cost_without(network, segment, down) else {
+    now = passage(network, segment, baseline.usual[done], down) else {
       prove every wanted: Wanted {
         if is_list_for(network, wanted.from, wanted.steps, list) {
           Fate.dropped(segment).is_true(network, down, wanted, list)
@@ -149,18 +169,18 @@ pub fn fate(network: Network, compiled: Compiled, down: Closed) -> Fate {
     }
 
     spec (detours_before, total_before) = (detours, total)
-    if segment.from.spent + cost != segment.to.spent {
+    if segment.from.spent + now.cost != segment.to.spent {
       detours.push(segment)
-      entered.add_all(entered_by(network, compiled, segment, down))
+      entered.add_all(now.entered)
     }
 
-    total += cost
+    total += now.cost
     prove every wanted: Wanted {
       if is_list_for(network, wanted.from, wanted.steps, list) {
         is_tally(network, down, wanted.from, list[..done + 1], detours, total)
       }
     } by {
-      tally_goes_on(network, down, wanted.from, list, done, detours_before, total_before, cost)
+      tally_goes_on(network, down, wanted.from, list, done, detours_before, total_before, now.cost)
     }
   }
 

@@ -13,12 +13,12 @@ test "each failure has the effect that it has in the model" (seed: u64) {
     if wanted.is_empty() { continue }
     resolved = resolve(network, request.from, request.steps)
     list = compress(network, resolved)
-    compiled = Compiled { list, stages: resolved.stages }
+    baseline = Baseline.of(network, Compiled { list, stages: resolved.stages })
 
     for (_, down) in world.failures() {
       broken = world.without(down)
       permitted = broken.permitted_paths(request.from, list.map(segment => segment.entry))
-      match fate(network, compiled, down) {
+      match fate(network, baseline, down) {
         :holds => expect not permitted.is_empty() and permitted.all(path => wanted.has(path))
         :strays(detours, cost, entered) => {
           expect entered == world.entered(request, list.map(segment => segment.entry), down)

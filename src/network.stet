@@ -100,3 +100,7 @@ pub fn Closed.blocks(self, hop: Hop) -> Bool {
 pub fn Closed.places(self) -> List<Place> {
   @routers.map(router => Place.router(router)) + @links.map(link => Place.link(link))
 }
+
+pub fn Closed.has_any(self, places: Set<Place>) -> Bool {
+  @routers.any(router => places.has(:router(router))) or @links.any(link => places.has(:link(link)))
+}

@@ -6,7 +6,7 @@ import ./cheapest
 import ./compile { Compiled, TooManySteps, fits }
 import ./compress { TooManyEntries }
 import ./entries { Entry, Segment }
-import ./failure { Fate }
+import ./failure { Baseline, Fate }
 import ./network { Closed, Hop, Network, RouterId }
 import ./plan { Failure, Plan }
 import ./route { NoPath }
@@ -157,7 +157,7 @@ fn verdict_text(network: Network, list: [Segment], fate: Fate) -> Text {
 }
 
 fn describe_fate(network: Network, compiled: Compiled, down: Closed) -> Report {
-  fate = failure.fate(network, compiled, down)
+  fate = failure.fate(network, Baseline.of(network, compiled), down)
   lines = if fate is :strays(detours, _, _) { segments_text(network, detours, down) } else { "" }
   Report { text: "{verdict_text(network, compiled.list, fate)}\n{lines}", is_clean: fate is :holds }
 }
