@@ -5,13 +5,14 @@
 // are some of those that it permitted before, so they follow the route. If its cost has risen, none
 // of them does.
 import ./avoided
-import ./cheapest { Path, cost_of, is_cheapest, is_path }
+import ./cheapest { CheapestPaths, Path, cost_of, is_cheapest, is_path }
 import ./compile { Compiled, is_list_for }
 import ./entries { Entry, Segment }
 import ./forwarding {
   end_of, entries_of, is_itinerary, is_permitted, is_permitted_without, last_spot,
 }
 import ./network { Closed, Hop, Network, Place, RouterId }
+import ./reroute
 import ./route { Spot, Stage, Step, follows }
 
 part proofs/failure
@@ -86,13 +87,14 @@ pub spec fn Fate.is_true(
 }
 
 // What an entry does on the intact network. `path` has the places on one of its paths.
-data Usual { path: Set<Place>, off_limits: Set<Place> }
+data Usual { paths: CheapestPaths, path: Set<Place>, off_limits: Set<Place> }
 
 fn Usual.of(network: Network, stages: [Stage], segment: Segment) -> Usual {
   paths = cheapest.paths_from(network, segment.from.router, Closed {})
   Usual {
     path: Set.of(paths.one_path_to(network, segment.to.router).flat_map(hop => hop.places())),
     off_limits: avoided.off_limits(stages, segment, paths.hops_to(network, segment.to.router)),
+    paths,
   }
 }
 
@@ -111,10 +113,9 @@ fn passage(network: Network, segment: Segment, usual: Usual, down: Closed) -> Pa
         return Passage { cost: segment.to.spent - segment.from.spent }
       }
 
-      paths = cheapest.paths_from(network, segment.from.router, down)
-      proof waypoint_cost(network, paths, segment, router)
-      cost = try paths.costs[router]
-      Passage { cost, entered: avoided.touched(usual.off_limits, paths.hops_to(network, router)) }
+      rerouted = reroute.search(network, usual.paths, router, down)
+      cost = try rerouted.cost()
+      Passage { cost, entered: avoided.touched(usual.off_limits, rerouted.hops(network, down)) }
     }
   }
 }
