@@ -115,6 +115,7 @@ fn passage(network: Network, segment: Segment, usual: Usual, down: Closed) -> Pa
 
       rerouted = reroute.search(network, usual.paths, router, down)
       cost = try rerouted.cost()
+      if usual.off_limits.is_empty() { return Passage { cost } }
       Passage { cost, entered: avoided.touched(usual.off_limits, rerouted.hops(network, down)) }
     }
   }

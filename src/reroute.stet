@@ -19,9 +19,15 @@ fn is_cheaper(a: Queued, b: Queued) -> Bool { a.total < b.total }
 pub fn search(network: Network, usual: CheapestPaths, to: RouterId, down: Closed) -> Rerouted {
   var left = List<Int?>.filled(network.routers.size, none), queue = Heap<Queued>()
   left[to] = 0
-  queue.push(Queued { total: usual.cost_to(to), router: to }, is_cheaper)
-  while queue.pop(is_cheaper) is some(next) {
-    if left[usual.from] is some(best) and next.total > best { break }
+
+  // Most steps follow a usual path, and add nothing to the total. They can jump the queue.
+  var urgent: List<Queued> = [Queued { total: usual.cost_to(to), router: to }]
+  while (urgent.pop() else queue.pop(is_cheaper)) is some(next) {
+    if left[usual.from] is some(best) and next.total > best {
+      queue.retain(each => each.total <= best, is_cheaper)
+      continue
+    }
+
     rest = next.total - usual.cost_to(next.router)
     if left[next.router] != rest { continue }  // A cheaper path was found after this one.
     for hop in network.entering[next.router] {
@@ -29,7 +35,8 @@ pub fn search(network: Network, usual: CheapestPaths, to: RouterId, down: Closed
       if left[hop.from] is some(known) and known <= cost { continue }
       if down.blocks(hop) { continue }
       left[hop.from] = cost
-      queue.push(Queued { total: usual.cost_to(hop.from) + cost, router: hop.from }, is_cheaper)
+      found = Queued { total: usual.cost_to(hop.from) + cost, router: hop.from }
+      if found.total == next.total { urgent.push(found) } else { queue.push(found, is_cheaper) }
     }
   }
 
