@@ -168,7 +168,8 @@ pub fn fates(plan: Plan, down: Closed) -> Report {
 
 fn describe_audit(network: Network, compiled: Compiled, failures: [Failure]) -> Report {
   Audit { tried, findings } = audit.audit(network, compiled, failures)
-  var text = "holds in {tried - findings.size} of {tried.with_noun("failure", "failures")}\n"
+  noun = if tried == 1 { "failure" } else { "failures" }  // `with_noun` would print 7,000.
+  var text = "holds in {tried - findings.size} of {tried} {noun}\n"
   for finding in findings {
     text.add("  {finding.name}: {verdict_text(network, compiled.list, finding.fate)}\n")
   }

@@ -1,5 +1,5 @@
 #!/bin/sh
-# Runs both commands on large inputs whose answers are known.
+# Runs `compile` and `fail` on large inputs whose answers are known.
 set -eu
 
 # A grid of 10,000 routers with equal costs, which has about 10^58 tied paths from corner to corner.
