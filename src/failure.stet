@@ -90,9 +90,12 @@ pub spec fn Fate.is_true(
 data Usual { paths: CheapestPaths, path: Set<Place>, off_limits: Set<Place> }
 
 fn Usual.of(network: Network, stages: [Stage], segment: Segment) -> Usual {
+  claim result.is_for(network, segment)
+
   paths = cheapest.paths_from(network, segment.from.router, Closed {})
+  path = paths.one_path_to(network, segment.to.router)
   Usual {
-    path: Set.of(paths.one_path_to(network, segment.to.router).flat_map(hop => hop.places())),
+    path: Set.of(path.flat_map(hop => hop.places())),
     off_limits: avoided.off_limits(stages, segment, paths.hops_to(network, segment.to.router)),
     paths,
   }
@@ -103,6 +106,7 @@ data Passage { cost: Int, entered: Set<Place> = Set() }
 
 // This is none if the entry can't be followed.
 fn passage(network: Network, segment: Segment, usual: Usual, down: Closed) -> Passage? {
+  proved require usual.is_for(network, segment)
   claim if segment.is_priced(network) { is_cost(network, down, segment, result?.cost) }
 
   match segment.entry {
@@ -110,6 +114,7 @@ fn passage(network: Network, segment: Segment, usual: Usual, down: Closed) -> Pa
     :waypoint(router) => {
       // Most failures leave a usual path open, and need no search.
       if not down.has_any(usual.path) {
+        proof if segment.is_priced(network) { open_path_keeps_cost(network, down, segment, usual) }
         return Passage { cost: segment.to.spent - segment.from.spent }
       }
 
@@ -125,11 +130,14 @@ fn passage(network: Network, segment: Segment, usual: Usual, down: Closed) -> Pa
 pub type Baseline { pub readonly list: List<Segment>, usual: List<Usual> }
 
 pub fn Baseline.of(network: Network, compiled: Compiled) -> Baseline {
+  claim result.list == compiled.list and result.is_for(network)
+
   usual = compiled.list.map(segment => Usual.of(network, compiled.stages, segment))
   Baseline { list: compiled.list, usual }
 }
 
 pub fn fate(network: Network, baseline: Baseline, down: Closed) -> Fate {
+  proved require baseline.is_for(network)
   spec list = baseline.list
 
   // The answer is true of any list that `compile` gives for a route.

@@ -3,12 +3,14 @@
 // An audit asks this millions of times, so it doesn't search the whole network. It works back from
 // the destination, by A*. No path to a router costs less than on the intact network, and that rules
 // out all that are too far off the way.
-import ./cheapest { CheapestPaths }
+import ./cheapest { CheapestPaths, Path, cost_at, cost_of, is_cheapest, is_on_cheapest, is_path }
 import ./network { Closed, Hop, Network, RouterId }
+
+part proofs/reroute
 
 // `left` has the cost of a path from each router to the destination, if one was found. That's the
 // least cost for a router on one of the cheapest paths, and may not be for the others.
-pub type Rerouted { from: RouterId, left: List<Int?> }
+pub type Rerouted { pub readonly from: RouterId, pub readonly to: RouterId, left: List<Int?> }
 
 // `total` is the least that a path could cost if it goes on from the router as was found.
 data Queued { total: Int, router: RouterId }
@@ -17,12 +19,34 @@ fn is_cheaper(a: Queued, b: Queued) -> Bool { a.total < b.total }
 
 // `usual` has the costs on the intact network, where `to` has to be reachable.
 pub fn search(network: Network, usual: CheapestPaths, to: RouterId, down: Closed) -> Rerouted {
+  proved require usual.are_right(network), usual.closed == Closed {}
+  claim result.from == usual.from and result.to == to and result.is_right(network, down)
+
+  // There's a cost just if some path is left, and it's that of the cheapest paths.
+  claim if result.cost() is not none {
+    any path: Path { is_cheapest(network, down, usual.from, path.hops, to) }
+  }
+
+  claim every path: Path {
+    if is_cheapest(network, down, usual.from, path.hops, to) {
+      result.cost() is some(cost) and cost == cost_of(path.hops)
+    }
+  }
+
   var left = List<Int?>.filled(network.routers.size, none), queue = Heap<Queued>()
   left[to] = 0
 
   // Most steps follow a usual path, and add nothing to the total. They can jump the queue.
   var urgent: List<Queued> = [Queued { total: usual.cost_to(to), router: to }]
   while (urgent.pop() else queue.pop(is_cheaper)) is some(next) {
+    // Each cost is that of some path, and a router stays queued until it's tried or ruled out.
+    invariant are_attained(network, down, to, left)
+    invariant every router in 0..left.size {
+      is_done(network, usual, down, left, router)
+        or is_queued(urgent, usual, left, router)
+        or is_queued(queue.items(), usual, left, router)
+    }
+
     if left[usual.from] is some(best) and next.total > best {
       queue.retain(each => each.total <= best, is_cheaper)
       continue
@@ -30,7 +54,19 @@ pub fn search(network: Network, usual: CheapestPaths, to: RouterId, down: Closed
 
     rest = next.total - usual.cost_to(next.router)
     if left[next.router] != rest { continue }  // A cheaper path was found after this one.
-    for hop in network.entering[next.router] {
+    for done, hop in network.entering[next.router] {
+      invariant are_attained(network, down, to, left) and left[next.router] == rest
+      invariant every router in 0..left.size {
+        router == next.router
+          or is_done(network, usual, down, left, router)
+          or is_queued(urgent, usual, left, router)
+          or is_queued(queue.items(), usual, left, router)
+      }
+
+      invariant every each in network.entering[next.router][..done] {
+        is_no_shortcut(down, left, each)
+      }
+
       cost = hop.cost + rest
       if left[hop.from] is some(known) and known <= cost { continue }
       if down.blocks(hop) { continue }
@@ -40,7 +76,25 @@ pub fn search(network: Network, usual: CheapestPaths, to: RouterId, down: Closed
     }
   }
 
-  Rerouted { from: usual.from, left }
+  prove every path: Path {
+    if is_path(network, down, usual.from, path.hops, to) {
+      is_no_better(down, left, usual.from, path.hops, 0)
+    }
+  } by {
+    none_is_missed(network, usual, down, left, path.hops, to)
+  }
+
+  rerouted = Rerouted { from: usual.from, to, left }
+  proof cost_is_least(network, down, rerouted, Path { hops: [] })
+  prove every path: Path {
+    if is_cheapest(network, down, usual.from, path.hops, to) {
+      cost_at(rerouted.left, usual.from) is some(cost) and cost == cost_of(path.hops)
+    }
+  } by {
+    cost_is_least(network, down, rerouted, path)
+  }
+
+  rerouted
 }
 
 // This is none if no path is left.
@@ -48,17 +102,59 @@ pub fn Rerouted.cost(self) -> Int? { @left[@from] }
 
 // Every hop of every cheapest path.
 pub fn Rerouted.hops(self, network: Network, down: Closed) -> List<Hop> {
+  proved require @is_right(network, down)
+  claim every hop: Hop {
+    result.has(hop) == is_on_cheapest(network, down, @from, hop, @to)
+  }
+
+  proof passes_start(network, down, self)
   var hops = List<Hop>(), seen = List.filled(@left.size, false), waiting: List<RouterId> = [@from]
   while waiting.pop() is some(router) {
-    for hop in network.leaving[router] {
+    invariant seen.size == @left.size and every each in waiting { @passes(network, down, each) }
+    invariant every hop in hops {
+      is_on_cheapest(network, down, @from, hop, @to) and hop.to < seen.size and seen[hop.to]
+    }
+
+    invariant every each: RouterId {
+      if each == @from or (each < seen.size and seen[each]) {
+        waiting.has(each) or has_next_hops(network, down, @left, hops, each)
+      }
+    }
+
+    for done, hop in network.leaving[router] {
+      invariant seen.size == @left.size and every each in waiting { @passes(network, down, each) }
+      invariant every each in hops {
+        is_on_cheapest(network, down, @from, each, @to) and each.to < seen.size and seen[each.to]
+      }
+
+      invariant every each: RouterId {
+        if each == @from or (each < seen.size and seen[each]) {
+          each == router or waiting.has(each) or has_next_hops(network, down, @left, hops, each)
+        }
+      }
+
+      invariant every each in network.leaving[router][..done] {
+        if is_tight(down, @left, each) { hops.has(each) }
+      }
+
       rest = @left[hop.to] else continue
       if @left[router] != hop.cost + rest or down.blocks(hop) { continue }
+      proof tight_hop_is_taken(network, down, self, hop)
       hops.push(hop)
       if not seen[hop.to] {
         seen[hop.to] = true
         waiting.push(hop.to)
       }
     }
+  }
+
+  prove every path: Path {
+    if is_cheapest(network, down, @from, path.hops, @to) {
+      every hop in path.hops { hops.has(hop) }
+    }
+  } by {
+    cost_is_least(network, down, self, path)
+    tight_path_is_found(network, down, @left, hops, @from, path.hops, @to)
   }
 
   hops

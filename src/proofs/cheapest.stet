@@ -2,7 +2,7 @@
 // induction turns those into facts about whole paths.
 part of cheapest
 
-spec fn cost_at(costs: [Int?], router: Int) -> Int? {
+pub spec fn cost_at(costs: [Int?], router: Int) -> Int? {
   if 0 <= router < costs.size { costs[router] } else { none }
 }
 
@@ -200,6 +200,21 @@ pub proof fn path_is_open(
 
   if hops.last() is some(last) {
     path_is_open(network, closed, from, hops[..hops.size - 1], last.from)
+  }
+}
+
+pub proof fn path_was_open(
+  network: Network,
+  down: Closed,
+  from: RouterId,
+  hops: [Hop],
+  to: RouterId,
+) {
+  require is_path(network, down, from, hops, to)
+  claim is_path(network, Closed {}, from, hops, to)
+
+  if hops.last() is some(last) {
+    path_was_open(network, down, from, hops[..hops.size - 1], last.from)
   }
 }
 

@@ -10,38 +10,62 @@ spec fn is_cost(network: Network, down: Closed, segment: Segment, cost: Int?) ->
   }
 }
 
-proof fn waypoint_cost(
-  network: Network,
-  paths: cheapest.CheapestPaths,
-  segment: Segment,
-  router: RouterId,
-) {
-  require segment.entry == :waypoint(router),
-    paths.are_right(network),
-    paths.from == segment.from.router
-  claim is_cost(network, paths.closed, segment, paths.least(router))
-
-  prove every path: Path {
-    if is_cheapest(network, paths.closed, paths.from, path.hops, router) {
-      paths.least(router) is some(cost) and cost == cost_of(path.hops)
+spec fn Usual.is_for(self, network: Network, segment: Segment) -> Bool {
+  @paths.are_right(network)
+    and @paths.from == segment.from.router
+    and @paths.closed == Closed {}
+    and any path: Path {
+      is_cheapest(network, Closed {}, segment.from.router, path.hops, segment.to.router)
+        and every hop in path.hops {
+          @path.has(:router(hop.from)) and @path.has(:link(hop.link)) and @path.has(:router(hop.to))
+        }
     }
-  } by {
-    cheapest.cheapest_costs_least(network, paths, path.hops, router)
-  }
+}
 
-  if paths.least(router) is not none {
-    cheapest.witness_is_cheapest(network, paths, router)
-    spec path = Path { hops: paths.witness(network, router) }
-    prove segment.entry.permits_without(network, paths.closed, paths.from, path.hops)
+pub spec fn Baseline.is_for(self, network: Network) -> Bool {
+  @usual.size == @list.size and every index, usual in @usual { usual.is_for(network, @list[index]) }
+}
+
+proof fn clear_path_is_open(
+  network: Network,
+  down: Closed,
+  from: RouterId,
+  hops: [Hop],
+  to: RouterId,
+) {
+  require is_path(network, Closed {}, from, hops, to), every hop in hops { not down.blocks(hop) }
+  claim is_path(network, down, from, hops, to)
+
+  if hops.last() is some(last) {
+    clear_path_is_open(network, down, from, hops[..hops.size - 1], last.from)
   }
 }
 
-proof fn path_was_open(network: Network, down: Closed, from: RouterId, hops: [Hop], to: RouterId) {
-  require is_path(network, down, from, hops, to)
-  claim is_path(network, Closed {}, from, hops, to)
+// While one of a waypoint's usual paths is open, it costs what it did.
+proof fn open_path_keeps_cost(network: Network, down: Closed, segment: Segment, usual: Usual) {
+  spec (from, to) = (segment.from.router, segment.to.router)
 
-  if hops.last() is some(last) {
-    path_was_open(network, down, from, hops[..hops.size - 1], last.from)
+  require segment.is_priced(network), segment.entry is :waypoint(_), usual.is_for(network, segment)
+  require not down.has_any(usual.path)
+
+  claim segment.entry.has_cost(network, down, from, segment.to.spent - segment.from.spent)
+
+  prove every path: Path {
+    if is_path(network, down, from, path.hops, to) {
+      is_path(network, Closed {}, from, path.hops, to)
+    }
+  } by {
+    cheapest.path_was_open(network, down, from, path.hops, to)
+  }
+
+  prove every path: Path {
+    if is_cheapest(network, Closed {}, from, path.hops, to)
+        and every hop in path.hops { not down.blocks(hop) } {
+      segment.entry.permits_without(network, down, from, path.hops)
+        and segment.entry.permits(network, from, path.hops)
+    }
+  } by {
+    clear_path_is_open(network, down, from, path.hops, to)
   }
 }
 
@@ -54,7 +78,7 @@ proof fn new_path_costs_more(network: Network, down: Closed, segment: Segment, p
     == (cost_of(path.hops) == segment.to.spent - segment.from.spent)
 
   if segment.entry is :waypoint(router) {
-    path_was_open(network, down, segment.from.router, path.hops, router)
+    cheapest.path_was_open(network, down, segment.from.router, path.hops, router)
   }
 }
 
