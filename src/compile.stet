@@ -6,7 +6,7 @@ import ./forwarding {
   EntryList, carries, entries_of, is_itinerary, is_permitted, last_spot, link_count,
 }
 import ./network { Closed, Hop, Network, RouterId }
-import ./route { Route, Spot, Stage, Step, follows }
+import ./route { Route, Spot, Stage, Step, are_stages, follows }
 import ./stretches { Course, Stretches, written_out }
 
 part proofs/compile
@@ -51,7 +51,9 @@ const short_route_steps = 100
 // add as many hops as the network has links, so the whole route might not fit in memory.
 fn resolve_if_it_may_fit(network: Network, from: RouterId, steps: [Step]) -> Route {
   claim if succeeds {
-    result.start == Spot { router: from, spent: 0 } and result.is_resolved(network, steps)
+    result.start == Spot { router: from, spent: 0 }
+      and result.is_resolved(network, steps)
+      and are_stages(network, from, steps, result.stages)
   }
 
   claim if fails { not fits(network, from, steps) }
@@ -69,6 +71,7 @@ fn resolve_if_it_may_fit(network: Network, from: RouterId, steps: [Step]) -> Rou
   for done in first_count..steps.size {
     // What's been resolved has just the paths that follow the steps so far.
     invariant resolved.is_resolved(network, steps[..done])
+    invariant are_stages(network, from, steps[..done], resolved.stages)
 
     // Trying again only when the size has doubled keeps the work in proportion to it.
     if resolved.size() >= 2 * checked_size {
@@ -103,6 +106,8 @@ pub fn compile(network: Network, stretches: Stretches, course: Course) -> Compil
     is_list_for(network, from, steps, result.list)
       and result.list.size <= network.routers[from].limit
   }
+
+  claim if succeeds { are_stages(network, from, steps, result.stages) }
 
   // No faithful list is shorter.
   claim every other: EntryList {

@@ -4,8 +4,8 @@
 // Each entry still starts at the same router. If its cost is unchanged, the paths that it permits
 // are some of those that it permitted before, so they follow the route. If its cost has risen, none
 // of them does.
-import ./avoided
-import ./cheapest { CheapestPaths, Path, cost_of, is_cheapest, is_path }
+import ./avoided { can_touch, enters, is_avoided }
+import ./cheapest { CheapestPaths, Path, cost_of, is_cheapest, is_on_cheapest, is_path }
 import ./compile { Compiled, is_list_for }
 import ./entries { Entry, Segment }
 import ./forwarding {
@@ -86,17 +86,41 @@ pub spec fn Fate.is_true(
   }
 }
 
+pub spec fn Fate.names_what_is_entered(
+  self,
+  network: Network,
+  down: Closed,
+  compiled: Compiled,
+) -> Bool {
+  :strays(_, _, entered) = self else return true
+  every place: Place {
+    entered.has(place)
+      == any segment in compiled.list { enters(network, down, compiled.stages, segment, place) }
+  }
+}
+
 // What an entry does on the intact network. `path` has the places on one of its paths.
 data Usual { paths: CheapestPaths, path: Set<Place>, off_limits: Set<Place> }
 
 fn Usual.of(network: Network, stages: [Stage], segment: Segment) -> Usual {
-  claim result.is_for(network, segment)
+  claim result.is_for(network, stages, segment)
 
   paths = cheapest.paths_from(network, segment.from.router, Closed {})
   path = paths.one_path_to(network, segment.to.router)
+  hops = paths.hops_to(network, segment.to.router)
+  prove every hop: Hop {
+    hops.has(hop) == is_on_cheapest(network, Closed {}, segment.from.router, hop, segment.to.router)
+  } by {
+    cheapest.hops_are_exact(network, paths, hops, segment.to.router, hop)
+  }
+
+  proof if segment.entry == :waypoint(segment.to.router) {
+    avoided.hops_tell_places(network, Closed {}, segment, hops)
+  }
+
   Usual {
     path: Set.of(path.flat_map(hop => hop.places())),
-    off_limits: avoided.off_limits(stages, segment, paths.hops_to(network, segment.to.router)),
+    off_limits: avoided.off_limits(stages, segment, hops),
     paths,
   }
 }
@@ -105,40 +129,57 @@ fn Usual.of(network: Network, stages: [Stage], segment: Segment) -> Usual {
 data Passage { cost: Int, entered: Set<Place> = Set() }
 
 // This is none if the entry can't be followed.
-fn passage(network: Network, segment: Segment, usual: Usual, down: Closed) -> Passage? {
-  proved require usual.is_for(network, segment)
+fn passage(
+  network: Network,
+  stages: ProofOnly<List<Stage>>,
+  segment: Segment,
+  usual: Usual,
+  down: Closed,
+) -> Passage? {
+  proved require usual.is_for(network, stages, segment)
   claim if segment.is_priced(network) { is_cost(network, down, segment, result?.cost) }
+  claim if segment.is_priced(network) and result is some(now) {
+    every place: Place {
+      now.entered.has(place) == enters(network, down, stages, segment, place)
+    }
+  }
 
   match segment.entry {
     :link(hop) => if down.blocks(hop) { none } else { Passage { cost: hop.cost } }
     :waypoint(router) => {
       // Most failures leave a usual path open, and need no search.
       if not down.has_any(usual.path) {
-        proof if segment.is_priced(network) { open_path_keeps_cost(network, down, segment, usual) }
+        proof if segment.is_priced(network) {
+          open_path_keeps_cost(network, down, stages, segment, usual)
+        }
+
         return Passage { cost: segment.to.spent - segment.from.spent }
       }
 
       rerouted = reroute.search(network, usual.paths, router, down)
       cost = try rerouted.cost()
       if usual.off_limits.is_empty() { return Passage { cost } }
-      Passage { cost, entered: avoided.touched(usual.off_limits, rerouted.hops(network, down)) }
+      hops = rerouted.hops(network, down)
+      proof if segment.is_priced(network) { avoided.hops_tell_places(network, down, segment, hops) }
+      Passage { cost, entered: avoided.touched(usual.off_limits, hops) }
     }
   }
 }
 
 // A route's list, with what's worked out once for each entry, however many failures are tried.
-pub type Baseline { pub readonly list: List<Segment>, usual: List<Usual> }
+pub type Baseline { pub readonly compiled: Compiled, usual: List<Usual> }
 
 pub fn Baseline.of(network: Network, compiled: Compiled) -> Baseline {
-  claim result.list == compiled.list and result.is_for(network)
+  claim result.compiled == compiled and result.is_for(network)
 
   usual = compiled.list.map(segment => Usual.of(network, compiled.stages, segment))
-  Baseline { list: compiled.list, usual }
+  Baseline { compiled, usual }
 }
 
 pub fn fate(network: Network, baseline: Baseline, down: Closed) -> Fate {
   proved require baseline.is_for(network)
-  spec list = baseline.list
+  spec list = baseline.compiled.list
+  spec stages = baseline.compiled.stages
 
   // The answer is true of any list that `compile` gives for a route.
   claim every wanted: Wanted {
@@ -154,19 +195,33 @@ pub fn fate(network: Network, baseline: Baseline, down: Closed) -> Fate {
     }
   }
 
+  // A stray comes with exactly the avoided places that its entries enter.
+  claim every wanted: Wanted {
+    if is_list_for(network, wanted.from, wanted.steps, list) {
+      result.names_what_is_entered(network, down, baseline.compiled)
+    }
+  }
+
   prove every wanted: Wanted { is_tally(network, down, wanted.from, [], [], 0) } by {
     tally_starts(network, down, wanted.from)
   }
 
   var detours = List<Segment>(), total = 0, entered = Set<Place>()
-  for done, segment in baseline.list {
+  for done, segment in baseline.compiled.list {
+    invariant if are_priced(network, list) {
+      every place: Place {
+        entered.has(place)
+          == any each in list[..done] { enters(network, down, stages, each, place) }
+      }
+    }
+
     invariant every wanted: Wanted {
       if is_list_for(network, wanted.from, wanted.steps, list) {
         is_tally(network, down, wanted.from, list[..done], detours, total)
       }
     }
 
-    now = passage(network, segment, baseline.usual[done], down) else {
+    now = passage(network, proof_only(stages), segment, baseline.usual[done], down) else {
       prove every wanted: Wanted {
         if is_list_for(network, wanted.from, wanted.steps, list) {
           Fate.dropped(segment).is_true(network, down, wanted, list)
@@ -179,11 +234,8 @@ pub fn fate(network: Network, baseline: Baseline, down: Closed) -> Fate {
     }
 
     spec (detours_before, total_before) = (detours, total)
-    if segment.from.spent + now.cost != segment.to.spent {
-      detours.push(segment)
-      entered.add_all(now.entered)
-    }
-
+    if segment.from.spent + now.cost != segment.to.spent { detours.push(segment) }
+    entered.add_all(now.entered)
     total += now.cost
     prove every wanted: Wanted {
       if is_list_for(network, wanted.from, wanted.steps, list) {

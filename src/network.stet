@@ -97,7 +97,16 @@ pub fn Closed.blocks(self, hop: Hop) -> Bool {
   @links.has(hop.link) or @routers.has(hop.from) or @routers.has(hop.to)
 }
 
+pub spec fn Closed.has(self, place: Place) -> Bool {
+  match place {
+    :router(router) => @routers.has(router)
+    :link(link) => @links.has(link)
+  }
+}
+
 pub fn Closed.places(self) -> List<Place> {
+  claim every place: Place { result.has(place) == @has(place) }
+
   @routers.map(router => Place.router(router)) + @links.map(link => Place.link(link))
 }
 

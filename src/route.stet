@@ -102,6 +102,21 @@ data Move { spent: Int, hop: Hop }
 // A step, with what a packet has spent on the route at its start and at its end.
 pub data Stage { step: Step, from: Int, to: Int }
 
+// Whether every path that follows the steps costs this much.
+pub spec fn all_cost(network: Network, from: RouterId, steps: [Step], cost: Int) -> Bool {
+  every path: Path {
+    if follows(network, from, steps, path.hops) { cost_of(path.hops) == cost }
+  }
+}
+
+pub spec fn are_stages(network: Network, from: RouterId, steps: [Step], stages: [Stage]) -> Bool {
+  stages.size == steps.size and every index, stage in stages {
+    stage.step == steps[index]
+      and all_cost(network, from, steps[..index], stage.from)
+      and all_cost(network, from, steps[..index + 1], stage.to)
+  }
+}
+
 pub type Route {
   pub readonly start: Spot,
   pub readonly end: Spot,
@@ -157,6 +172,7 @@ fn Route.add_hop(edit self, hop: Hop) {
   proved require @is_tidy()
   claim @is_tidy() and @extends(old self) and @end.router == hop.to
   claim every network: Network { @adds_step(network, old self, :hop(hop)) }
+  claim @adds_stage(old self, :hop(hop))
 
   @moves.add(Move { spent: @end.spent, hop })
   @stages.push(Stage { step: :hop(hop), from: @end.spent, to: @end.spent + hop.cost })
@@ -170,6 +186,7 @@ fn Route.add_leg(edit self, network: Network, leg: Leg) {
       and @extends(old self)
       and @end.router == leg.to
       and @adds_step(network, old self, :leg(leg))
+      and @adds_stage(old self, :leg(leg))
   }
 
   claim if fails {
@@ -209,6 +226,11 @@ pub fn Route.add_step(edit self, network: Network, steps: [Step], index: Size) {
     @start == old @start and @is_tidy() and @is_resolved(network, steps[..index + 1])
   }
 
+  claim if succeeds
+      and are_stages(network, (old self).start.router, steps[..index], (old self).stages) {
+    are_stages(network, @start.router, steps[..index + 1], @stages)
+  }
+
   claim if fails {
     every path: Path {
       not follows(network, (old self).start.router, steps, path.hops)
@@ -231,6 +253,7 @@ pub fn Route.add_step(edit self, network: Network, steps: [Step], index: Size) {
   }
 
   proof resolves_one_more(network, before, self, steps[..index], step)
+  proof stages_one_more(network, before, self, steps[..index], step)
 }
 
 // Each explicit hop has to start where the step before it ends.
@@ -240,6 +263,7 @@ pub fn resolve(network: Network, from: RouterId, steps: [Step]) -> Route {
     result.start == Spot { router: from, spent: 0 }
       and result.is_tidy()
       and result.is_resolved(network, steps)
+      and are_stages(network, from, steps, result.stages)
   }
 
   claim if fails {
@@ -248,7 +272,11 @@ pub fn resolve(network: Network, from: RouterId, steps: [Step]) -> Route {
 
   start = Spot { router: from, spent: 0 }
   var route = Route { start, end: start, stages: [], moves: Set() }
-  for done in 0..steps.size { route.add_step(network, steps, done) }
+  for done in 0..steps.size {
+    invariant are_stages(network, from, steps[..done], route.stages)
+
+    route.add_step(network, steps, done)
+  }
 
   route
 }

@@ -268,7 +268,7 @@ proof fn found_path_goes_on(
   }
 }
 
-proof fn hops_are_exact(
+pub proof fn hops_are_exact(
   network: Network,
   paths: CheapestPaths,
   found: [Hop],

@@ -10,10 +10,19 @@ spec fn is_cost(network: Network, down: Closed, segment: Segment, cost: Int?) ->
   }
 }
 
-spec fn Usual.is_for(self, network: Network, segment: Segment) -> Bool {
+spec fn are_priced(network: Network, list: [Segment]) -> Bool {
+  every segment in list { segment.is_priced(network) }
+}
+
+spec fn Usual.is_for(self, network: Network, stages: [Stage], segment: Segment) -> Bool {
   @paths.are_right(network)
     and @paths.from == segment.from.router
     and @paths.closed == Closed {}
+    and (segment.entry != :waypoint(segment.to.router) or every place: Place {
+      @off_limits.has(place)
+        == (is_avoided(stages, segment, place)
+          and not can_touch(network, Closed {}, segment, place))
+    })
     and any path: Path {
       is_cheapest(network, Closed {}, segment.from.router, path.hops, segment.to.router)
         and every hop in path.hops {
@@ -23,7 +32,9 @@ spec fn Usual.is_for(self, network: Network, segment: Segment) -> Bool {
 }
 
 pub spec fn Baseline.is_for(self, network: Network) -> Bool {
-  @usual.size == @list.size and every index, usual in @usual { usual.is_for(network, @list[index]) }
+  @usual.size == @compiled.list.size and every index, usual in @usual {
+    usual.is_for(network, @compiled.stages, @compiled.list[index])
+  }
 }
 
 proof fn clear_path_is_open(
@@ -41,14 +52,27 @@ proof fn clear_path_is_open(
   }
 }
 
-// While one of a waypoint's usual paths is open, it costs what it did.
-proof fn open_path_keeps_cost(network: Network, down: Closed, segment: Segment, usual: Usual) {
+// While one of a waypoint's usual paths is open, it costs what it did, and has no new path.
+proof fn open_path_keeps_cost(
+  network: Network,
+  down: Closed,
+  stages: [Stage],
+  segment: Segment,
+  usual: Usual,
+) {
   spec (from, to) = (segment.from.router, segment.to.router)
 
-  require segment.is_priced(network), segment.entry is :waypoint(_), usual.is_for(network, segment)
+  require segment.is_priced(network),
+    segment.entry is :waypoint(_),
+    usual.is_for(network, stages, segment)
   require not down.has_any(usual.path)
 
   claim segment.entry.has_cost(network, down, from, segment.to.spent - segment.from.spent)
+  claim every path: Path {
+    if segment.entry.permits_without(network, down, from, path.hops) {
+      segment.entry.permits(network, from, path.hops)
+    }
+  }
 
   prove every path: Path {
     if is_path(network, down, from, path.hops, to) {

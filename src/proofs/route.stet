@@ -33,6 +33,10 @@ spec fn Route.adds_step(self, network: Network, before: Route, step: Step) -> Bo
   }
 }
 
+spec fn Route.adds_stage(self, before: Route, step: Step) -> Bool {
+  @stages == before.stages + [Stage { step, from: before.end.spent, to: @end.spent }]
+}
+
 pub spec fn Route.is_resolved(self, network: Network, steps: [Step]) -> Bool {
   @end.router == end_of(@start.router, steps) and every path: Path {
     @has_path(network, @start, path.hops) == follows(network, @start.router, steps, path.hops)
@@ -248,6 +252,21 @@ proof fn resolves_one_more(
       )
     }
   }
+}
+
+proof fn stages_one_more(network: Network, before: Route, after: Route, steps: [Step], step: Step) {
+  spec from = before.start.router
+
+  require before.is_tidy(), before.is_resolved(network, steps), after.start == before.start
+  require after.is_resolved(network, steps + [step]), after.adds_stage(before, step)
+
+  claim if are_stages(network, from, steps, before.stages) {
+    are_stages(network, from, steps + [step], after.stages)
+  }
+
+  prove all_cost(network, from, steps, before.end.spent)
+  prove all_cost(network, from, steps + [step], after.end.spent)
+  prove every index in 0..=steps.size { (steps + [step])[..index] == steps[..index] }
 }
 
 proof fn each_step_has_a_piece(
