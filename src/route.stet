@@ -61,7 +61,7 @@ pub proof fn clear_path_is_open_to_leg(
   }
 }
 
-spec fn end_of(from: RouterId, steps: [Step]) -> RouterId {
+pub spec fn end_of(from: RouterId, steps: [Step]) -> RouterId {
   if steps.last() is some(last) { last.end() } else { from }
 }
 

@@ -360,3 +360,27 @@ pub proof fn first_steps_are_followed(
     }
   }
 }
+
+pub proof fn followed_is_path(network: Network, from: RouterId, steps: [Step], hops: [Hop]) {
+  require follows(network, from, steps, hops)
+  decreases steps.size
+  claim is_path(network, Closed {}, from, hops, end_of(from, steps))
+
+  if steps.last() is some(last) {
+    spec before = steps[..steps.size - 1]
+    spec middle = end_of(from, before)
+    prove every cut in 0..=hops.size {
+      if follows(network, from, before, hops[..cut])
+          and last.accepts(network, middle, hops[cut..]) {
+        is_path(network, Closed {}, from, hops, last.end())
+      }
+    } by {
+      followed_is_path(network, from, before, hops[..cut])
+      if last is :leg(leg) {
+        cheapest.path_was_open(network, leg.avoid, middle, hops[cut..], leg.to)
+      }
+
+      cheapest.paths_join(network, Closed {}, from, hops[..cut], middle, hops[cut..], last.end())
+    }
+  }
+}
