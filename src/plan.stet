@@ -1,7 +1,7 @@
 // Turns declarations into a network and the routes wanted on it. It looks up every name, and
 // reports any mistake that can be seen without finding a path.
 import graph
-import ./network { Closed, Hop, LinkId, Network, Router, RouterId }
+import ./network { Closed, Hop, LinkId, Network, Place, Router, RouterId }
 import ./route { Leg }
 import ./stretches { Course, Part, StretchId, Stretches }
 import ./syntax { Declarations, Mistake, Name }
@@ -77,6 +77,14 @@ fn Names.meaning(self, name: Name, kinds: [Kind]) -> Meaning {
 
 fn Names.id(self, name: Name, kind: Kind) -> Size { @meaning(name, [kind]).id }
 
+// Whether this is the name of that router or link.
+spec fn Names.is_name_of(self, name: Name, place: Place) -> Bool {
+  @meanings.get(name.text) == match place {
+    :router(id) => Meaning { kind: :router, id }
+    :link(id) => Meaning { kind: :link, id }
+  }
+}
+
 fn build_network(declarations: Declarations, names: Names) -> Network {
   var network = Network.new()
   for router in declarations.routers {
@@ -97,6 +105,12 @@ fn build_network(declarations: Declarations, names: Names) -> Network {
 }
 
 fn build_group(written: syntax.Group, names: Names) -> Failure {
+  claim every place: Place {
+    if succeeds {
+      result.down.has(place) == any name in written.members { names.is_name_of(name, place) }
+    }
+  }
+
   var members = Closed {}
   for name in written.members {
     place = names.meaning(name, [:router, :link])
@@ -148,8 +162,24 @@ fn Checker.places(self, name: Name) -> Closed {
   }
 }
 
+// Whether the name is that of the place, or of a group that has it.
+spec fn Checker.stands_for(self, name: Name, place: Place) -> Bool {
+  @names.is_name_of(name, place)
+    or (@names.meanings.get(name.text) is some(meaning)
+      and meaning.kind == :group
+      and meaning.id < @groups.size
+      and @groups[meaning.id].down.has(place))
+}
+
 fn Checker.leg(self, from: RouterId, to: Name, avoid: [Name]) -> Leg {
   claim if succeeds { result.to != from }
+
+  // It avoids each place that it names and each member of the groups that it names, and no other.
+  claim every place: Place {
+    if succeeds {
+      result.avoid.has(place) == any name in avoid { @stands_for(name, place) }
+    }
+  }
 
   end = @names.id(to, :router)
   if end == from { fail mistake(to, "this leg starts and ends at {to.text}") }
