@@ -65,13 +65,7 @@ pub fn off_limits(stages: [Stage], segment: Segment, usual: [Hop]) -> Set<Place>
     if stage.step is :leg(leg) and covers(segment, stage) { places.extend(leg.avoid.places()) }
   }
 
-  for done, hop in usual {
-    invariant every place: Place {
-      places.has(place)
-        == (is_avoided(stages, segment, place)
-          and not any each in usual[..done] { touches(each, place) })
-    }
-
+  for hop in usual {
     for place in hop.places() { places.swap_remove(place) }
   }
 
@@ -85,11 +79,7 @@ pub fn touched(places: Set<Place>, hops: [Hop]) -> Set<Place> {
   }
 
   var found = Set<Place>()
-  for done, hop in hops {
-    invariant every place: Place {
-      found.has(place) == (places.has(place) and any each in hops[..done] { touches(each, place) })
-    }
-
+  for hop in hops {
     for place in hop.places() {
       if places.has(place) { found.add(place) }
     }

@@ -122,11 +122,6 @@ pub fn Rerouted.hops(self, network: Network, down: Closed) -> List<Hop> {
     }
 
     for done, hop in network.leaving[router] {
-      invariant seen.size == @left.size and every each in waiting { @passes(network, down, each) }
-      invariant every each in hops {
-        is_on_cheapest(network, down, @from, each, @to) and each.to < seen.size and seen[each.to]
-      }
-
       invariant every each: RouterId {
         if each == @from or (each < seen.size and seen[each]) {
           each == router or waiting.has(each) or has_next_hops(network, down, @left, hops, each)

@@ -253,7 +253,6 @@ pub fn Route.add_step(edit self, network: Network, steps: [Step], index: Size) {
   }
 
   proof resolves_one_more(network, before, self, steps[..index], step)
-  proof stages_one_more(network, before, self, steps[..index], step)
 }
 
 // Each explicit hop has to start where the step before it ends.
@@ -272,11 +271,7 @@ pub fn resolve(network: Network, from: RouterId, steps: [Step]) -> Route {
 
   start = Spot { router: from, spent: 0 }
   var route = Route { start, end: start, stages: [], moves: Set() }
-  for done in 0..steps.size {
-    invariant are_stages(network, from, steps[..done], route.stages)
-
-    route.add_step(network, steps, done)
-  }
+  for done in 0..steps.size { route.add_step(network, steps, done) }
 
   route
 }

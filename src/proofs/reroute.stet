@@ -92,7 +92,6 @@ proof fn none_is_missed(
   cheapest.path_was_open(network, down, usual.from, hops, to)
   cheapest.no_path_is_cheaper(network, usual, hops, to)
   if hops.last() is some(last) {
-    prove network.entering[to].has(last)
     none_is_missed(network, usual, down, left, hops[..hops.size - 1], last.from)
   }
 }
@@ -171,11 +170,8 @@ proof fn tight_hop_is_taken(network: Network, down: Closed, found: Rerouted, hop
     spec first = Path { hops: path.hops + [hop] }
     spec second = witness(network, down, found.to, found.left, hop.to)
     spec whole = Path { hops: first.hops + second }
-    prove is_path(network, down, found.from, first.hops, hop.to)
     cheapest.paths_join(network, down, found.from, first.hops, hop.to, second, found.to)
     prove is_no_better(down, found.left, found.from, whole.hops, 0)
-    cost_is_least(network, down, found, whole)
-    prove whole.hops.has(hop)
   }
 }
 

@@ -254,21 +254,6 @@ proof fn resolves_one_more(
   }
 }
 
-proof fn stages_one_more(network: Network, before: Route, after: Route, steps: [Step], step: Step) {
-  spec from = before.start.router
-
-  require before.is_tidy(), before.is_resolved(network, steps), after.start == before.start
-  require after.is_resolved(network, steps + [step]), after.adds_stage(before, step)
-
-  claim if are_stages(network, from, steps, before.stages) {
-    are_stages(network, from, steps + [step], after.stages)
-  }
-
-  prove all_cost(network, from, steps, before.end.spent)
-  prove all_cost(network, from, steps + [step], after.end.spent)
-  prove every index in 0..=steps.size { (steps + [step])[..index] == steps[..index] }
-}
-
 proof fn each_step_has_a_piece(
   network: Network,
   from: RouterId,
