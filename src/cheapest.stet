@@ -1,5 +1,5 @@
 // Finds the cheapest paths from one router, keeping all of those that tie.
-import ./network { Closed, Hop, Network, RouterId }
+import ./network { Closed, Hop, Network, Place, RouterId }
 
 part proofs/cheapest
 
@@ -144,8 +144,15 @@ pub fn CheapestPaths.hops_to(self, network: Network, to: RouterId) -> List<Hop> 
   hops
 }
 
-// One of the cheapest paths to `to`, which has to be reachable.
-pub fn CheapestPaths.one_path_to(self, network: Network, to: RouterId) -> List<Hop> {
+// One of the cheapest paths to `to`, which has to be reachable. Where it has a choice of hops, it
+// takes one that doesn't come from a router in `taken`. If they all do, it takes the last, and not
+// the first as it would otherwise.
+pub fn CheapestPaths.one_path_to(
+  self,
+  network: Network,
+  to: RouterId,
+  taken: Set<Place> = Set(),
+) -> List<Hop> {
   require @costs[to] is not none
   proved require @are_right(network)
   claim is_cheapest(network, @closed, @from, result, to)
@@ -156,7 +163,9 @@ pub fn CheapestPaths.one_path_to(self, network: Network, to: RouterId) -> List<H
     invariant is_path(network, @closed, at, path.reversed(), to)
     invariant @least(at) is some(cost) and @least(to) == cost + cost_of(path.reversed())
 
-    hop = network.entering[at].first_where(each => @use_hop(each))
+    choices = network.entering[at]
+    hop = choices.first_where(each => @use_hop(each) and not taken.has(:router(each.from)))
+      else choices.last_where(each => @use_hop(each))
       else panic("a router that's reachable has a last hop")
     proof paths_join(network, @closed, hop.from, [hop], at, path.reversed(), to)
     path.push(hop)

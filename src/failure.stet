@@ -99,14 +99,28 @@ pub spec fn Fate.names_what_is_entered(
   }
 }
 
-// What an entry does on the intact network. `path` has the places on one of its paths.
-data Usual { paths: CheapestPaths, path: Set<Place>, off_limits: Set<Place> }
+// What an entry does on the intact network. `first` and `second` have the places on two of its
+// paths, which keep apart if ties allow it, so that few failures touch both.
+data Usual { paths: CheapestPaths, first: Set<Place>, second: Set<Place>, off_limits: Set<Place> }
+
+fn places_on_a_path(
+  network: Network,
+  paths: CheapestPaths,
+  to: RouterId,
+  taken: Set<Place>,
+) -> Set<Place> {
+  proved require paths.are_right(network), paths.closed == Closed {}
+  claim has_a_path(network, paths.from, to, result)
+
+  Set.of(paths.one_path_to(network, to, taken).flat_map(hop => hop.places()))
+}
 
 fn Usual.of(network: Network, stages: [Stage], segment: Segment) -> Usual {
   claim result.is_for(network, stages, segment)
 
   paths = cheapest.paths_from(network, segment.from.router, Closed {})
-  path = paths.one_path_to(network, segment.to.router)
+  first = places_on_a_path(network, paths, segment.to.router, Set())
+  second = places_on_a_path(network, paths, segment.to.router, first)
   hops = paths.hops_to(network, segment.to.router)
   prove every hop: Hop {
     hops.has(hop) == is_on_cheapest(network, Closed {}, segment.from.router, hop, segment.to.router)
@@ -118,11 +132,7 @@ fn Usual.of(network: Network, stages: [Stage], segment: Segment) -> Usual {
     avoided.hops_tell_places(network, Closed {}, segment, hops)
   }
 
-  Usual {
-    path: Set.of(path.flat_map(hop => hop.places())),
-    off_limits: avoided.off_limits(stages, segment, hops),
-    paths,
-  }
+  Usual { paths, first, second, off_limits: avoided.off_limits(stages, segment, hops) }
 }
 
 // What it costs to follow an entry after a failure, and the avoided places that it then enters.
@@ -148,7 +158,7 @@ fn passage(
     :link(hop) => if down.blocks(hop) { none } else { Passage { cost: hop.cost } }
     :waypoint(router) => {
       // Most failures leave a usual path open, and need no search.
-      if not down.has_any(usual.path) {
+      if not (down.has_any(usual.first) and down.has_any(usual.second)) {
         proof if segment.is_priced(network) {
           open_path_keeps_cost(network, down, stages, segment, usual)
         }

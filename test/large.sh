@@ -1,5 +1,5 @@
 #!/bin/sh
-# Runs `compile` and `fail` on large inputs whose answers are known.
+# Runs each command on large inputs whose answers are known.
 set -eu
 
 # A grid of 10,000 routers with equal costs, which has about 10^58 tied paths from corner to corner.
@@ -26,6 +26,13 @@ code=0
 [ "$code" = 1 ]
 grep -qx 'row7: strays, and its cost goes from 99 to 101' out
 [ "$(grep -c ': holds$' out)" = 101 ]
+
+code=0
+"$PROGRAM" audit grid routes > out || code=$?
+[ "$code" = 1 ]
+grep -qx 'across: holds in 29798 of 29798 failures' out
+grep -qx 'row7: holds in 29601 of 29798 failures' out
+grep -qx '  h750: strays, and its cost goes from 99 to 101' out
 
 # Stretches nested 100,000 deep, each of which adds a hop with the highest cost.
 awk 'BEGIN {
@@ -55,3 +62,9 @@ code=0
 [ "$code" = 1 ]
 grep -qx 'big: refused: it needs more than the 255 entries that r0 supports' out
 grep -qx 'full: r0 to r1, cost 255, 255 of 255 entries' out
+
+code=0
+"$PROGRAM" audit roomy routes > out || code=$?
+[ "$code" = 1 ]
+grep -qx 'full: holds in 29797 of 29798 failures' out
+grep -qx '  h0: strays into r100, and its cost goes from 255 to 765' out

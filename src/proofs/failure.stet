@@ -14,6 +14,15 @@ spec fn are_priced(network: Network, list: [Segment]) -> Bool {
   every segment in list { segment.is_priced(network) }
 }
 
+// Whether the places include all those on some cheapest path of the intact network.
+spec fn has_a_path(network: Network, from: RouterId, to: RouterId, places: Set<Place>) -> Bool {
+  any path: Path {
+    is_cheapest(network, Closed {}, from, path.hops, to) and every hop in path.hops {
+      places.has(:router(hop.from)) and places.has(:link(hop.link)) and places.has(:router(hop.to))
+    }
+  }
+}
+
 spec fn Usual.is_for(self, network: Network, stages: [Stage], segment: Segment) -> Bool {
   @paths.are_right(network)
     and @paths.from == segment.from.router
@@ -23,12 +32,8 @@ spec fn Usual.is_for(self, network: Network, stages: [Stage], segment: Segment) 
         == (is_avoided(stages, segment, place)
           and not can_touch(network, Closed {}, segment, place))
     })
-    and any path: Path {
-      is_cheapest(network, Closed {}, segment.from.router, path.hops, segment.to.router)
-        and every hop in path.hops {
-          @path.has(:router(hop.from)) and @path.has(:link(hop.link)) and @path.has(:router(hop.to))
-        }
-    }
+    and has_a_path(network, segment.from.router, segment.to.router, @first)
+    and has_a_path(network, segment.from.router, segment.to.router, @second)
 }
 
 pub spec fn Baseline.is_for(self, network: Network) -> Bool {
@@ -65,7 +70,7 @@ proof fn open_path_keeps_cost(
   require segment.is_priced(network),
     segment.entry is :waypoint(_),
     usual.is_for(network, stages, segment)
-  require not down.has_any(usual.path)
+  require not (down.has_any(usual.first) and down.has_any(usual.second))
 
   claim segment.entry.has_cost(network, down, from, segment.to.spent - segment.from.spent)
   claim every path: Path {
