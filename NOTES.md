@@ -1,7 +1,9 @@
 # Notes
 
 ## Open questions
-There are none.
+- Does the audit's minute cover routes of 800 hops or more, as on a ring of 2,000 routers with no
+  shortcuts? I took it not to, since an IP packet lives for at most 255. Such an audit prints up to ten
+  million lines, and takes 80 s to 4 minutes.
 
 ## Rules that must always hold
 1. On the intact network, every path that my list permits follows my route to its end, even when
@@ -61,4 +63,4 @@ There are none.
 - The places that a stray enters are named once each, in ASCII order, and never by their group.
 - The audit leaves out a failure only if the route's first or last router is itself down. It still
   tries a group that holds all of that router's links.
-- Auditing 5,000 two-leg routes over 2,000 routers and 5,000 links takes a minute at most.
+- Auditing 5,000 two-leg routes over 2,000 routers and 5,000 links should take a minute at most.

@@ -1,18 +1,22 @@
 # waypoints
 
 Turns a wanted backbone route into the shortest list of waypoints and links that ordinary
-cheapest-path forwarding will follow faithfully, and shows which lists would stray if a link failed.
+cheapest-path forwarding will follow faithfully, and shows which lists would stray if a router, a link
+or a group of them failed.
 
 ## Running it
 
     stet release -o out/waypoints
 
-The files in examples/ describe a small backbone, and these routes over it:
+The files in examples/ describe a small backbone, and these groups and routes:
+
+    group sea  = sea-1, sea-2
+    group east = ber, fra-ber
 
     stretch crossing = dub -> lon -> ams via sea-2
 
     route plain  = dub ~> fra
-    route south  = dub -> lon -> par ~> waw avoid ber
+    route south  = dub -> lon -> par ~> waw avoid east
     route cable  = crossing ~> waw
     route scenic = crossing -> fra -> ber -> prg -> waw
 
@@ -36,13 +40,47 @@ that link, from the router where it is, and drops it if the link fails. So among
 lists, you get one with the fewest link entries.
 
 `fail` says whether each of those lists holds, strays or has its packets dropped once the routers
-have settled after a link's failure. Under a list that strays are the entries that go another way:
+have settled after the failure of a router, a link or a group. A failed router acts as if all its
+links had failed. Under a list that strays are the entries that go another way:
 
     $ out/waypoints fail fra-prg examples/europe.net examples/europe.routes
     plain: holds
-    south: strays into ber, and its cost goes from 30 to 35
+    south: strays into ber, fra-ber, and its cost goes from 30 to 35
       waypoint prg  par -> fra -> ber -> prg
     cable: holds
+    scenic: refused: it needs 6 entries, and dub supports 3
+
+A list strays *into* a place if one of its entries can now touch it, couldn't on the intact network,
+and covers at least one hop of a leg that avoids it. One of several tied paths is enough.
+
+`audit` tries each router, link and group in turn, and gives the verdict of `fail` wherever a list
+doesn't hold. Drops come first, then strays into avoided places, then other strays. It leaves out the
+failures that take down a route's first or last router, since no list survives those:
+
+    $ out/waypoints audit examples/europe.net examples/europe.routes
+    plain: holds in 18 of 20 failures
+      dub-lon: dropped at dub, because waypoint fra is unreachable
+      lon: dropped at dub, because waypoint fra is unreachable
+    south: holds in 11 of 20 failures
+      dub-lon: dropped at dub, because waypoint par is unreachable
+      lon: dropped at dub, because waypoint par is unreachable
+      par: dropped at dub, because waypoint par is unreachable
+      prg: dropped at par, because waypoint prg is unreachable
+      fra: strays into ber, and its cost goes from 30 to 41
+      fra-prg: strays into ber, fra-ber, and its cost goes from 30 to 35
+      prg-waw: strays into ber, and its cost goes from 30 to 33
+      lon-par: strays, and its cost goes from 30 to 42
+      par-fra: strays, and its cost goes from 30 to 40
+    cable: holds in 11 of 20 failures
+      ams: dropped at lon, because link sea-2 is down
+      dub-lon: dropped at dub, because waypoint lon is unreachable
+      lon: dropped at dub, because waypoint lon is unreachable
+      sea: dropped at lon, because link sea-2 is down
+      sea-2: dropped at lon, because link sea-2 is down
+      ams-ber: strays, and its cost goes from 26 to 30
+      ber: strays, and its cost goes from 26 to 30
+      ber-waw: strays, and its cost goes from 26 to 30
+      east: strays, and its cost goes from 26 to 30
     scenic: refused: it needs 6 entries, and dub supports 3
 
 The exit code is 0 if all is well, 1 if a route is refused or a list doesn't hold, 2 for a mistake in
@@ -56,6 +94,7 @@ after `| head`, it's 141. It's a mistake if the files between them declare no ro
 | `router a, b limit 4` | Routers that can each put 4 entries on a packet. Limits run from 0 to 255. |
 | `link ab = a b cost 10` | A link that costs 10 each way. Costs run from 1 to 4294967295. |
 | `link ab = a b cost 10 back 15` | The same, but it costs 15 from b to a. |
+| `group duct = ab, cd, e` | Routers and links that fail together, or that a leg can avoid by one name. A group can't hold a group. |
 | `route NAME = START STEP...` | A route to compile. START is a router or a stretch. |
 | `stretch NAME = START STEP...` | A piece for routes and other stretches to use. |
 
@@ -63,7 +102,7 @@ after `| head`, it's 141. It's a mistake if the files between them declare no ro
 |-|-|
 | `-> b` | Hop to the neighbor b. If several links lead there, write `-> b via LINK`. |
 | `~> b` | Take a cheapest path to b. If several tie, any of them will do. |
-| `~> b avoid x, y` | The same, among the paths that keep clear of these routers and links. It applies to this leg alone. |
+| `~> b avoid x, y` | The same, among the paths that keep clear of these routers, links and groups. It applies to this leg alone. |
 | `+ NAME` | Follow a stretch that starts here. |
 
 Declarations may come in any order and in any of the files, and may run over several lines. `#`
@@ -85,32 +124,46 @@ the file in src/ that has its claims.
   joins up and has as many steps as were written, and no stretch contains itself.
   (stretches.stet, plan.stet)
 - A leg is a cheapest path among those that keep clear of what it avoids, and never touches those
-  places. (route.stet)
+  places. (route.stet) A group has just the members that it names, and a leg avoids just the places
+  that it names and the members of the groups that it names. (`build_group` and `Checker.leg` in
+  plan.stet)
 - The path that's found for a waypoint is a cheapest one, and the tied links that are found are
   exactly the others that a cheapest path can take. (`summary` in cheapest.stet)
-- When a link fails, a list is found to hold just if its packets still arrive, and every path that it
-  permits follows the route. It's found to stray just if they arrive by paths that don't, and then
-  its new cost and the entries that go another way are exact. Otherwise it's found to be dropped, at
-  the router where the first entry that can't be followed starts. (failure.stet)
-- Neither command finds that all is well unless there's at least one route, and every route has a
+- When any routers and links fail, a list is found to hold just if its packets still arrive, and every
+  path that it permits follows the route. It's found to stray just if they arrive by paths that don't,
+  and then its new cost and the entries that go another way are exact. Otherwise it's found to be
+  dropped, at the router where the first entry that can't be followed starts. (failure.stet)
+- A stray is found to enter exactly the avoided places that it does. There, an entry covers a leg if
+  their parts of the route's cost overlap. (failure.stet, avoided.stet, and compile.stet for where
+  each leg lies)
+- Of the failures that it's given, an audit finds each that would make the list stray or lose packets,
+  except those of the route's own ends, and no other. Its counts are exact, and each of its verdicts
+  meets the two rules above, as those of `fail` do. (audit.stet)
+- No command finds that all is well unless there's at least one route, and every route has a
   faithful list that fits. (`report_each` in report.stet, and `run` in main.stet)
 
-The proofs start once names have been looked up, and stop before the answers are put into words. So
-these are only tested:
+Apart from those on groups and what a leg avoids, the proofs start once names have been looked up.
+They stop before the answers are put into words. So these are only tested:
 
 - reading the files, looking up names, and reporting each mistake with its line
 - that the network has the links, costs and limits that were written, and each step the routers and
   links that it names, including those to avoid
-- the printed text and the exit code, including which entries and failed link a printed path is
-  found for
+- the printed text and the exit code, including which entries and failure a printed path is found
+  for, and the order of an audit's lines
 - the reason that a refusal gives, and the number of entries that it says are needed
-- that `fail` judges the same list that `compile` prints
+- that `fail` and `audit` judge the same list that `compile` prints
+- that `fail` takes down the places that were named, and an audit is given every router, link and group
+- that an entry and a leg overlap in cost just if they share a hop
 - that the compiler always finishes with an answer, and the memory that it takes to refuse a long route
 
-On small random networks, every line that `compile` and `fail` print is compared with a model that
-lists every path and tries every list.
+On small random networks, every line that the commands print is compared with a model that lists
+every path and tries every list, and each audit with what `fail` prints for every failure.
 
 A route's memory grows with its limit and with the tied hops of its legs. Under a limit of 255,
 refusing an endless run of legs from corner to corner of a grid of 10,000 routers takes 1 GB.
 
-On four cores, 5,000 routes of two legs each over 2,000 routers take about 2 seconds.
+On four cores, 5,000 routes of two legs each over 2,000 routers and 5,000 links take about 2 seconds
+to compile, and 2 to 4 to audit on a random network or a grid. An audit's time grows with the square
+of its routes' length, and it keeps its whole report in memory. On a ring of that size where routes
+average 440 hops, it takes 30 s and 700 MB. Where they average 800 or more, it takes 80 s to 4
+minutes and up to 2 GB, and prints up to ten million lines.

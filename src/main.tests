@@ -864,7 +864,7 @@ const europe_net: [u8] = embed "../examples/europe.net"
 const europe_routes: [u8] = embed "../examples/europe.routes"
 
 test "the README's examples print what it shows" with scenarios {
-  command = each("compile", "fail fra-prg")
+  command = each("compile", "fail fra-prg", "audit")
   with_tool(() => {
     write_file("examples/europe.net", europe_net)
     write_file("examples/europe.routes", europe_routes)
