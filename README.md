@@ -147,12 +147,13 @@ They stop before the answers are put into words. So these are only tested:
 
 - reading the files, looking up names, and reporting each mistake with its line
 - that the network has the links, costs and limits that were written, and each step the routers and
-  links that it names, including those to avoid
+  links that it names, and that a leg is checked against the groups that were declared
 - the printed text and the exit code, including which entries and failure a printed path is found
   for, and the order of an audit's lines
 - the reason that a refusal gives, and the number of entries that it says are needed
 - that `fail` and `audit` judge the same list that `compile` prints
-- that `fail` takes down the places that were named, and an audit is given every router, link and group
+- that `fail` takes down the places that were named, and an audit is given every router, link
+  and group
 - that an entry and a leg overlap in cost just if they share a hop
 - that the compiler always finishes with an answer, and the memory that it takes to refuse a long route
 
