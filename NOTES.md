@@ -1,9 +1,12 @@
 # Notes
 
 ## Open questions
-- Does the audit's minute cover routes of 800 hops or more, as on a ring of 2,000 routers with no
-  shortcuts? I took it not to, since an IP packet lives for at most 255. Such an audit prints up to ten
-  million lines, and takes 80 s to 4 minutes.
+- What should `--only` do if it picks no route at all, because it names only routers that start none?
+  The ticket's "otherwise 0" would be an all-clear with no route checked, against rule 7. So I kept the
+  rule: it prints no report, says `no route starts at par`, and exits with 2.
+- Should a mistake in a route that isn't picked still stop the command? The ticket says that the other
+  routes are ignored, but rule 6 says that no mistake is skipped. I kept the rule, so someone else's
+  typo exits with 2, though their refused route no longer matters.
 
 ## Rules that must always hold
 1. On the intact network, every path that my list permits follows my route to its end, even when
@@ -20,6 +23,9 @@
 8. The audit shows every failure that would make a list stray or lose packets, except those of its
    route's own ends, and no other. It always agrees with `fail`.
 9. I'm told of exactly the avoided places that a stray enters.
+10. Every route that I pick with `--only` is reported, and no other. Without it, every route is picked.
+    Rules 3, 5 and 8 speak of the picked routes.
+11. A picked route gets exactly the lines that it would get without `--only`.
 
 ## Other rules
 - A leg whose cheapest paths tie may take any of them. A list may spread traffic over them, and spends
@@ -32,7 +38,12 @@
 - The first mistake that's found stops the command, and no list is printed. Every file's syntax is
   checked before any name is looked up, so that mistake may not be the earliest one.
 - A lack of routes is only reported if the files and the command line have no other mistake. A stretch
-  isn't a route, and a refused route is one.
+  isn't a route, and a refused route is one. If the files declare none, that's what is said, even if
+  `--only` names a router.
+- The names after `--only` are looked up after the files and the name of `fail`'s failure have been
+  checked. The first that isn't a route's or a router's is reported, even if it's a stretch's, a link's
+  or a group's, and even if the others pick routes.
+- A router that starts no route may be named after `--only`, so long as another name picks a route.
 - A refused route doesn't stop the others. Routes are reported in the order that they were declared.
 - A file has to be UTF-8, and its lines end with LF or CR LF. A lone CR is a mistake, and so is any
   other line break in a comment, such as a form feed or U+2028.
@@ -63,4 +74,6 @@
 - The places that a stray enters are named once each, in ASCII order, and never by their group.
 - The audit leaves out a failure only if the route's first or last router is itself down. It still
   tries a group that holds all of that router's links.
-- Auditing 5,000 two-leg routes over 2,000 routers and 5,000 links should take a minute at most.
+- Auditing 5,000 two-leg routes over 2,000 routers and 5,000 links should take a minute at most, if
+  they have up to 255 hops. Longer routes may take longer.
+- A route that isn't picked is read and checked for mistakes, but takes no time to compile or audit.
