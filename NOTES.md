@@ -44,6 +44,7 @@
   checked. The first that isn't a route's or a router's is reported, even if it's a stretch's, a link's
   or a group's, and even if the others pick routes.
 - A router that starts no route may be named after `--only`, so long as another name picks a route.
+- `--only` may also stand before the command, or among its other arguments.
 - A refused route doesn't stop the others. Routes are reported in the order that they were declared.
 - A file has to be UTF-8, and its lines end with LF or CR LF. A lone CR is a mistake, and so is any
   other line break in a comment, such as a form feed or U+2028.

@@ -83,9 +83,22 @@ failures that take down a route's first or last router, since no list survives t
       east: strays, and its cost goes from 26 to 30
     scenic: refused: it needs 6 entries, and dub supports 3
 
+Each command takes `--only NAME`, to report on just some of the routes. A route's name picks that
+route. A router's name picks the routes that start there, even by a stretch, and not those that just
+pass through it or end there. Repeat the option to pick more:
+
+    $ out/waypoints fail --only plain --only cable fra-prg examples/europe.net examples/europe.routes
+    plain: holds
+    cable: holds
+
+Picked routes are reported once each, in the order that they were declared, with the lines that they
+would get without `--only`. The others aren't compiled or audited, so their refusals and strays don't
+affect the exit code. A mistake anywhere in the files still stops the command.
+
 The exit code is 0 if all is well, 1 if a route is refused or a list doesn't hold, 2 for a mistake in
 the files or the command line, and 3 if the output couldn't be written. If its reader goes away, as
-after `| head`, it's 141. It's a mistake if the files between them declare no route.
+after `| head`, it's 141. It's a mistake if the files between them declare no route, if a name after
+`--only` isn't a route's or a router's, or if those names between them pick no route.
 
 ## Writing the files
 

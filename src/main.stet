@@ -3,11 +3,17 @@ import cli
 import io
 import scan
 import system
+import ./picking
 import ./plan { Plan }
 import ./report
 import ./syntax { Declarations }
 
 // Turns backbone routes into the shortest lists of waypoints that forwarding follows faithfully.
+data Options {
+  command: Command,
+  only: List<Text>,  // report on just this route, or those that start at this router
+}
+
 type Command =
   | compile(files: Files)  // print each route's list
   | failure(name: Text, files: Files)  // show which lists stray if a router, link or group fails
@@ -15,6 +21,7 @@ type Command =
 
 type Files = List<cli.File> where it.size > 0, "name at least one file"
 
+Options is cli.Cli { command as "COMMAND", only as "--only NAME" }
 Command is cli.Cli { failure as "fail" }
 
 const needs_attention: u8 = 1
@@ -41,31 +48,37 @@ fn read_plan(files: [cli.File]) -> Plan {
   }
 }
 
-fn run(command: Command) -> report.Report {
+fn run(command: Command, only: [Text]) -> report.Report {
   // No command says that all is well without having checked a route.
   claim if succeeds and result.is_clean {
     last read_plan returned checked and report.has_routes_that_all_fit(checked)
   }
 
   match command {
-    :compile(files) => report.lists(read_plan(files))
+    :compile(files) => report.lists(read_plan(files), only)
     :failure(name, files) => {
       plan = read_plan(files)
       failures = plan.failures()
       named = failures.first_where(each => each.name == name)
         else fail BadInput { message: "waypoints: no router, link or group is named '{name}'" }
-      report.fates(plan, named.down)
+      report.fates(plan, only, named.down)
     }
-    :audit(files) => report.audits(read_plan(files))
+    :audit(files) => report.audits(read_plan(files), only)
   }
 }
 
+fn report_mistake(message: Str) -> u8 {
+  io.report(bad_input, "waypoints: {system.unquoted_line(message)}")
+}
+
 fn main() -> u8 {
-  command = cli.read<Command>("waypoints") catch e { return cli.report(e) }
-  outcome = run(command) catch e {
+  options = cli.read<Options>("waypoints") catch e { return cli.report(e) }
+  outcome = run(options.command, options.only) catch e {
     return match e {
       BadInput(problem) => io.report(bad_input, system.unquoted_line(problem.message))
-      report.NoRoutes(_) => io.report(bad_input, "waypoints: the files declare no route")
+      picking.UnknownName(unknown) => report_mistake("no route or router is named '{unknown.name}'")
+      report.NoRoutes(_) => report_mistake("the files declare no route")
+      report.NonePicked(_) => report_mistake("no route starts at {options.only.join(" or ")}")
     }
   }
 

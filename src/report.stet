@@ -1,4 +1,4 @@
-// Compiles each route of a plan, and says what came of it.
+// Compiles each picked route of a plan, and says what came of it.
 import cores
 import unicode
 import ./audit { Audit }
@@ -8,6 +8,7 @@ import ./compress { TooManyEntries }
 import ./entries { Entry, Segment }
 import ./failure { Baseline, Fate }
 import ./network { Closed, Hop, Network, RouterId }
+import ./picking
 import ./plan { Failure, Plan }
 import ./route { NoPath }
 import ./stretches { Course, written_out }
@@ -16,6 +17,9 @@ import ./stretches { Course, written_out }
 pub data Report { text: Text, is_clean: Bool }
 
 pub data NoRoutes {}
+
+// There are routes, but `--only` names just routers that start none of them.
+pub data NonePicked {}
 
 data Refusal { reason: Text }
 
@@ -105,19 +109,19 @@ pub spec fn has_routes_that_all_fit(plan: Plan) -> Bool {
   }
 }
 
-// Describes the list of each route, or says why it has none. Routes are compiled on all cores.
-fn report_each(plan: Plan, describe: concurrent fn(Compiled) -> Report) -> Report {
+// Describes the list of each picked route, or says why it has none. They're compiled on all cores.
+fn report_each(plan: Plan, only: [Text], describe: concurrent fn(Compiled) -> Report) -> Report {
   claim if succeeds and result.is_clean { has_routes_that_all_fit(plan) }
 
   // A route counts even if it's refused.
   claim if plan.requests.size > 0 { succeeds }
 
+  picked = picking.picked(plan, only)
   if plan.requests.is_empty() { fail NoRoutes {} }
+  if picked.is_empty() { fail NonePicked {} }
 
-  // Given just a request, the closure couldn't be proved to have one of the plan's checked ones.
-  indexes = List.filled_by(plan.requests.size, index => index)
-  parts = cores.map(indexes, index => {
-    request = plan.requests[index]
+  parts = cores.map(picked, position => {
+    request = plan.requests[position]
     part = describe(list_for(plan, request.course)) catch refusal {
       Report { text: "refused: {refusal.reason}\n", is_clean: false }
     }
@@ -136,8 +140,8 @@ fn describe_list(network: Network, list: [Segment]) -> Report {
   Report { text: "{heading}, {usage}\n{segments_text(network, list, Closed {})}", is_clean: true }
 }
 
-pub fn lists(plan: Plan) -> Report {
-  report_each(plan, compiled => describe_list(plan.network, compiled.list))
+pub fn lists(plan: Plan, only: [Text]) -> Report {
+  report_each(plan, only, compiled => describe_list(plan.network, compiled.list))
 }
 
 fn verdict_text(network: Network, list: [Segment], fate: Fate) -> Text {
@@ -162,8 +166,8 @@ fn describe_fate(network: Network, compiled: Compiled, down: Closed) -> Report {
   Report { text: "{verdict_text(network, compiled.list, fate)}\n{lines}", is_clean: fate is :holds }
 }
 
-pub fn fates(plan: Plan, down: Closed) -> Report {
-  report_each(plan, compiled => describe_fate(plan.network, compiled, down))
+pub fn fates(plan: Plan, only: [Text], down: Closed) -> Report {
+  report_each(plan, only, compiled => describe_fate(plan.network, compiled, down))
 }
 
 fn describe_audit(network: Network, compiled: Compiled, failures: [Failure]) -> Report {
@@ -177,7 +181,7 @@ fn describe_audit(network: Network, compiled: Compiled, failures: [Failure]) -> 
   Report { text, is_clean: findings.is_empty() }
 }
 
-pub fn audits(plan: Plan) -> Report {
+pub fn audits(plan: Plan, only: [Text]) -> Report {
   failures = plan.failures()
-  report_each(plan, compiled => describe_audit(plan.network, compiled, failures))
+  report_each(plan, only, compiled => describe_audit(plan.network, compiled, failures))
 }

@@ -24,7 +24,10 @@ fn lists_within(megabytes: Int, world: World, limit: Int, routes: Str) -> Text {
   var declarations = Declarations {}
   declarations.read(0, texts.network_text(world, List.filled(world.router_count, limit)) + routes)
   checked = plan.check(declarations)
-  tasks.isolated(limits: tasks.Limits { memory: megabytes * 1_000_000 }, () => lists(checked).text)
+  tasks.isolated(
+    limits: tasks.Limits { memory: megabytes * 1_000_000 },
+    () => lists(checked, []).text,
+  )
 }
 
 test "a route of 4,096 wide legs is refused under an ordinary limit, and doesn't stop the others" {
