@@ -998,6 +998,40 @@ test "all that fail and audit print is right in the model, from text to text" (s
   })
 }
 
+test "--only prints just the picked routes' part of the whole report" (seed: u64) with scenarios {
+  with_tool(() => {
+    Trial { world, requests, .. } = write_trial(seed)
+    var rng = random.new(seed +% 1)
+    names = List.filled_by(1 + rng.below(4), _ => {
+      if rng.below(2) == 0 {
+        "t{rng.below(requests.size)}"
+      } else {
+        "r{rng.below(world.router_count)}"
+      }
+    })
+
+    only = names.map(name => "--only {name}").join(" ")
+    (failure, _) = rng.choice(world.failures()) else panic("a router can fail")
+    for (command, operand) in [("compile", ""), ("fail", failure[..]), ("audit", "")] {
+      whole = run_command("{command} {operand} trial").stdout
+      var expected = "", is_clean = true
+      for index, request in requests {
+        if not names.has("t{index}") and not names.has("r{request.from}") { continue }
+        lines = texts.lines_about("t{index}", whole)
+        expected.add(lines)
+        if ["refused", "strays", "dropped"].any(word => lines.contains(word)) { is_clean = false }
+      }
+
+      expect run_command("{command} {only} {operand} trial")
+        == if expected.is_empty() {
+          mistake("no route starts at {names.join(" or ")}")
+        } else {
+          CommandResult { exit_code: if is_clean { 0 } else { 1 }, stdout: expected }
+        }
+    }
+  })
+}
+
 const readme: [u8] = embed "../README.md"
 const europe_net: [u8] = embed "../examples/europe.net"
 const europe_routes: [u8] = embed "../examples/europe.routes"

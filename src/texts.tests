@@ -80,6 +80,17 @@ pub fn blocks_in(output: Str) -> List<Block> {
   blocks
 }
 
+// A route's heading and the lines under it, just as they were printed.
+pub fn lines_about(name: Str, output: Str) -> Text {
+  var text = "", is_about_it = false
+  for line in output.lines() {
+    if not line.starts_with("  ") { is_about_it = line.starts_with("{name}: ") }
+    if is_about_it { text.add("{line}\n") }
+  }
+
+  text
+}
+
 // An entry, and the router where a packet is when its turn comes.
 pub data Turn { at: Size, entry: Entry }
 

@@ -35,3 +35,10 @@ for name in r1025 l2000 g7; do
   "$PROGRAM" fail "$name" net | grep '^t' | grep -v ': holds$' | grep -vFf ends > expected
   diff expected shown
 done
+
+# Picking every route, by its name and again by its router's, changes nothing.
+code=0
+timeout 60 "$PROGRAM" audit $(awk '$1 == "route" { print "--only", $2, "--only", $4 }' net) net \
+  > picked || code=$?
+[ "$code" = 1 ]
+cmp audit picked
