@@ -51,7 +51,7 @@ fn read_plan(files: [cli.File]) -> Plan {
 fn run(command: Command, only: [Text]) -> report.Report {
   // No command says that all is well without having checked a route.
   claim if succeeds and result.is_clean {
-    last read_plan returned checked and report.has_routes_that_all_fit(checked)
+    last read_plan returned checked and report.picks_routes_that_all_fit(checked, only)
   }
 
   match command {

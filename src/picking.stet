@@ -1,11 +1,39 @@
 // Which routes the names after `--only` pick.
-import ./plan { Plan }
+import ./plan { Plan, Request }
 
 pub data UnknownName { name: Text }
 
-// The positions in `plan.requests` of the routes that any of the names picks. With no names, every
-// route is picked.
+// A route is picked by its own name, or by its first router's. With no names, every route is.
+pub spec fn is_picked(plan: Plan, only: [Text], request: Request) -> Bool {
+  only.size == 0
+    or only.has(request.name)
+    or (plan.network.routers.get(request.course.from) is some(first) and only.has(first.name))
+}
+
+pub spec fn are_known(plan: Plan, only: [Text]) -> Bool {
+  every name in only {
+    plan.requests.any(request => request.name == name)
+      or plan.network.routers.any(router => router.name == name)
+  }
+}
+
+// The positions of the picked routes in `plan.requests`.
 pub fn picked(plan: Plan, only: [Text]) -> List<Size> {
+  claim succeeds == are_known(plan, only)
+
+  // It gives every route that's picked, and no other.
+  claim if succeeds {
+    every position in result { position < plan.requests.size }
+      and every position, request in plan.requests {
+        result.has(position) == is_picked(plan, only, request)
+      }
+  }
+
+  // None comes twice, or before one that was declared earlier.
+  claim if succeeds {
+    every at in 1..result.size { result[at - 1] < result[at] }
+  }
+
   routers = plan.network.routers
   known = Set.of(plan.requests.map(request => request.name) + routers.map(router => router.name))
   if only.first_where(name => not known.has(name)) is some(name) { fail UnknownName { name } }

@@ -8,7 +8,7 @@ import ./compress { TooManyEntries }
 import ./entries { Entry, Segment }
 import ./failure { Baseline, Fate }
 import ./network { Closed, Hop, Network, RouterId }
-import ./picking
+import ./picking { is_picked }
 import ./plan { Failure, Plan }
 import ./route { NoPath }
 import ./stretches { Course, written_out }
@@ -101,20 +101,26 @@ fn list_for(plan: Plan, course: Course) -> Compiled {
   }
 }
 
-// All is only well if there's a route, and each route has a list.
-pub spec fn has_routes_that_all_fit(plan: Plan) -> Bool {
-  plan.requests.size > 0 and every request in plan.requests {
+spec fn picks_a_route(plan: Plan, only: [Text]) -> Bool {
+  any request in plan.requests { is_picked(plan, only, request) }
+}
+
+// All is only well if a route is picked, and each picked route has a list.
+pub spec fn picks_routes_that_all_fit(plan: Plan, only: [Text]) -> Bool {
+  picks_a_route(plan, only) and every request in plan.requests {
     course = request.course
-    fits(plan.network, course.from, written_out(plan.stretches.courses, course.parts))
+    if is_picked(plan, only, request) {
+      fits(plan.network, course.from, written_out(plan.stretches.courses, course.parts))
+    }
   }
 }
 
 // Describes the list of each picked route, or says why it has none. They're compiled on all cores.
 fn report_each(plan: Plan, only: [Text], describe: concurrent fn(Compiled) -> Report) -> Report {
-  claim if succeeds and result.is_clean { has_routes_that_all_fit(plan) }
+  claim if succeeds and result.is_clean { picks_routes_that_all_fit(plan, only) }
 
   // A route counts even if it's refused.
-  claim if plan.requests.size > 0 { succeeds }
+  claim succeeds == (picking.are_known(plan, only) and picks_a_route(plan, only))
 
   picked = picking.picked(plan, only)
   if plan.requests.is_empty() { fail NoRoutes {} }
