@@ -101,6 +101,10 @@ fn list_for(plan: Plan, course: Course) -> Compiled {
   }
 }
 
+spec fn has_list(plan: Plan, course: Course) -> Bool {
+  fits(plan.network, course.from, written_out(plan.stretches.courses, course.parts))
+}
+
 spec fn picks_a_route(plan: Plan, only: [Text]) -> Bool {
   any request in plan.requests { is_picked(plan, only, request) }
 }
@@ -108,33 +112,43 @@ spec fn picks_a_route(plan: Plan, only: [Text]) -> Bool {
 // All is only well if a route is picked, and each picked route has a list.
 pub spec fn picks_routes_that_all_fit(plan: Plan, only: [Text]) -> Bool {
   picks_a_route(plan, only) and every request in plan.requests {
-    course = request.course
-    if is_picked(plan, only, request) {
-      fits(plan.network, course.from, written_out(plan.stretches.courses, course.parts))
-    }
+    if is_picked(plan, only, request) { has_list(plan, request.course) }
   }
 }
 
-// Describes the list of each picked route, or says why it has none. They're compiled on all cores.
+// Describes a route's list, or says why it has none. It can't see which other routes are picked.
+fn report_route(plan: Plan, position: Size, describe: concurrent fn(Compiled) -> Report) -> Report {
+  claim if result.is_clean {
+    position < plan.requests.size and has_list(plan, plan.requests[position].course)
+  }
+
+  request = plan.requests[position]
+  part = describe(list_for(plan, request.course)) catch refusal {
+    Report { text: "refused: {refusal.reason}\n", is_clean: false }
+  }
+
+  Report { ..part, text: "{request.name}: {part.text}" }
+}
+
+// Reports on each picked route. They're compiled on all cores.
 fn report_each(plan: Plan, only: [Text], describe: concurrent fn(Compiled) -> Report) -> Report {
   claim if succeeds and result.is_clean { picks_routes_that_all_fit(plan, only) }
 
   // A route counts even if it's refused.
   claim succeeds == (picking.are_known(plan, only) and picks_a_route(plan, only))
 
+  // The picked routes' own reports make up the whole, and no other route has a say in it.
+  claim if succeeds and picking.picked(plan, only) returns positions {
+    result.text == positions.map(position => report_route(plan, position, describe).text).join("")
+      and result.is_clean
+        == positions.all(position => report_route(plan, position, describe).is_clean)
+  }
+
   picked = picking.picked(plan, only)
   if plan.requests.is_empty() { fail NoRoutes {} }
   if picked.is_empty() { fail NonePicked {} }
 
-  parts = cores.map(picked, position => {
-    request = plan.requests[position]
-    part = describe(list_for(plan, request.course)) catch refusal {
-      Report { text: "refused: {refusal.reason}\n", is_clean: false }
-    }
-
-    Report { ..part, text: "{request.name}: {part.text}" }
-  })
-
+  parts = cores.map(picked, position => report_route(plan, position, describe))
   Report { text: parts.map(part => part.text).join(""), is_clean: parts.all(part => part.is_clean) }
 }
 
