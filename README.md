@@ -152,15 +152,23 @@ the file in src/ that has its claims.
 - Of the failures that it's given, an audit finds each that would make the list stray or lose packets,
   except those of the route's own ends, and no other. Its counts are exact, and each of its verdicts
   meets the two rules above, as those of `fail` do. (audit.stet)
-- No command finds that all is well unless there's at least one route, and every route has a
+- The names after `--only` pick exactly the routes that have one of those names or start at a router
+  that does, once each and in order. With no names, every route is picked. A name is refused just if no
+  route or router has it. (picking.stet)
+- A report is the picked routes' own reports, one after another, and finds that all is well just if
+  each of them does. A route's own report is made without knowing which routes are picked.
+  (`report_each` in report.stet)
+- No command finds that all is well unless at least one route is picked, and every picked route has a
   faithful list that fits. (`report_each` in report.stet, and `run` in main.stet)
 
-Apart from those on groups and what a leg avoids, the proofs start once names have been looked up.
-They stop before the answers are put into words. So these are only tested:
+Apart from those on groups, what a leg avoids and `--only`, the proofs start once names have been
+looked up. They don't cover how the answers are put into words. So these are only tested:
 
-- reading the files, looking up names, and reporting each mistake with its line
+- reading the command line and the files, looking up names, and reporting each mistake with its line
 - that the network has the links, costs and limits that were written, and each step the routers and
   links that it names, and that a leg is checked against the groups that were declared
+- that the routes have the names, first routers and order that were written, and that those that
+  aren't picked take no time to compile or audit
 - the printed text and the exit code, including which entries and failure a printed path is found
   for, and the order of an audit's lines
 - the reason that a refusal gives, and the number of entries that it says are needed
@@ -171,7 +179,8 @@ They stop before the answers are put into words. So these are only tested:
 - that the compiler always finishes with an answer, and the memory that it takes to refuse a long route
 
 On small random networks, every line that the commands print is compared with a model that lists
-every path and tries every list, and each audit with what `fail` prints for every failure.
+every path and tries every list, each audit with what `fail` prints for every failure, and what
+`--only` prints with the whole report.
 
 A route's memory grows with its limit and with the tied hops of its legs. Under a limit of 255,
 refusing an endless run of legs from corner to corner of a grid of 10,000 routers takes 1 GB.
@@ -180,4 +189,5 @@ On four cores, 5,000 routes of two legs each over 2,000 routers and 5,000 links 
 to compile, and 2 to 4 to audit on a random network or a grid. An audit's time grows with the square
 of its routes' length, and it keeps its whole report in memory. On a ring of that size where routes
 average 440 hops, it takes 30 s and 700 MB. Where they average 800 or more, it takes 80 s to 4
-minutes and up to 2 GB, and prints up to ten million lines.
+minutes and up to 2 GB, and prints up to ten million lines. With `--only`, auditing one route of the
+grid's 5,000 takes under 0.1 s.
