@@ -123,59 +123,53 @@ starts a comment. A name has ASCII letters, digits, `_`, `.` and `-`.
 
 ## What's proved and what's tested
 
-These are proved for every network and every route, whenever the compiler gives an answer. Each names
-the file in src/ that has its claims.
+These are proved for every network and every route, whenever the compiler gives an answer. The proofs
+are about the answers that it works out. Reading your files and printing those answers are only tested,
+as listed below. Each rule names the files in src/ that have its claims.
 
-- On the intact network, a list permits at least one path, and every path that it permits follows
-  the route to its end, even when costs tie. No shorter list does that, and none that's as short has
-  fewer link entries. (compile.stet)
-- A list is never longer than its first router's limit, and a route is refused just if no faithful
-  list would fit. That includes the early refusal of a long route. (compile.stet, and
-  `list_for` in report.stet)
-- The cost that's worked out for a route is the cost of each path that follows it. (compile.stet)
-- A stretch means the same as its steps, however it's nested. Every route that gets past the checks
-  joins up and has as many steps as were written, and no stretch contains itself.
-  (stretches.stet, plan.stet)
-- A leg is a cheapest path among those that keep clear of what it avoids, and never touches those
-  places. (route.stet) A group has just the members that it names, and a leg avoids just the places
-  that it names and the members of the groups that it names. (`build_group` and `Checker.leg` in
-  plan.stet)
-- The path that's found for a waypoint is a cheapest one, and the tied links that are found are
-  exactly the others that a cheapest path can take. (`summary` in cheapest.stet)
-- When any routers and links fail, a list is found to hold just if its packets still arrive, and every
-  path that it permits follows the route. It's found to stray just if they arrive by paths that don't,
-  and then its new cost and the entries that go another way are exact. Otherwise it's found to be
-  dropped, at the router where the first entry that can't be followed starts. (failure.stet)
-- A stray is found to enter exactly the avoided places that it does. There, an entry covers a leg if
-  their parts of the route's cost overlap. (failure.stet, avoided.stet, and compile.stet for where
-  each leg lies)
+- A list is *faithful*: on the intact network it permits at least one path, and every path that it
+  permits follows the route to its end, even when costs tie. No faithful list is shorter, and none
+  that's as short has fewer link entries. (compile.stet)
+- A list is never longer than its first router's limit. A route is refused if no faithful list would
+  fit, and never otherwise. (compile.stet, report.stet)
+- A route's cost is the cost of each path that follows it. (compile.stet)
+- A stretch means the same as its steps, however it's nested. Every route that's accepted joins up and
+  has as many steps as were written, and no stretch contains itself. (stretches.stet, plan.stet)
+- A leg never touches what it avoids, and is a cheapest path among those that don't. It avoids exactly
+  the places that it names and the members of the groups that it names. A group has exactly the members
+  that it names. (route.stet, plan.stet)
+- The path for a waypoint is a cheapest one, and its tied links are all the others that a cheapest path
+  can take, and no more. (cheapest.stet)
+- Whichever routers and links fail, a list gets the right verdict. (failure.stet)
+  - It holds if its packets still arrive, and only by paths that follow the route.
+  - It strays if they arrive by other paths. Its new cost and the entries that go another way are exact.
+  - Otherwise it's dropped, at the router where the first entry that can't be followed starts.
+- A stray comes with all the avoided places that it enters, and no others. The proof takes an entry to
+  cover a leg if they overlap when the route is measured by cost. That this is the same as sharing a
+  hop is only tested. (failure.stet, avoided.stet, compile.stet)
 - Of the failures that it's given, an audit finds each that would make the list stray or lose packets,
-  except those of the route's own ends, and no other. Its counts are exact, and each of its verdicts
-  meets the two rules above, as those of `fail` do. (audit.stet)
-- The names after `--only` pick exactly the routes that have one of those names or start at a router
-  that does, once each and in order. With no names, every route is picked. A name is refused just if no
-  route or router has it. (picking.stet)
-- A report is the picked routes' own reports, one after another, and finds that all is well just if
-  each of them does. A route's own report is made without knowing which routes are picked.
-  (`report_each` in report.stet)
+  and no other. It leaves out those of the route's own ends. Its counts are exact, and its verdicts meet
+  the two rules above. (audit.stet)
+- `--only` picks exactly the routes that you name and those that start at a router that you name, once
+  each and in order. Without it, every route is picked. A name is called unknown exactly when no route
+  or router has it. (picking.stet)
+- A report has one part for each picked route and nothing else, and finds that all is well exactly when
+  each part does. (report.stet)
 - No command finds that all is well unless at least one route is picked, and every picked route has a
-  faithful list that fits. (`report_each` in report.stet, and `run` in main.stet)
+  faithful list that fits. (report.stet, main.stet)
 
-Apart from those on groups, what a leg avoids and `--only`, the proofs start once names have been
-looked up. They don't cover how the answers are put into words. So these are only tested:
+These are only tested:
 
-- reading the command line and the files, looking up names, and reporting each mistake with its line
-- that the network has the links, costs and limits that were written, and each step the routers and
-  links that it names, and that a leg is checked against the groups that were declared
-- that the routes have the names, first routers and order that were written, and that those that
-  aren't picked take no time to compile or audit
-- the printed text and the exit code, including which entries and failure a printed path is found
-  for, and the order of an audit's lines
-- the reason that a refusal gives, and the number of entries that it says are needed
+- reading the command line and the files, and reporting each mistake with its line
+- that the network, groups and routes are the ones that you wrote: what each name stands for, the links,
+  costs and limits, each route's name, start and steps, and the order of the routes
 - that `fail` and `audit` judge the same list that `compile` prints
-- that `fail` takes down the places that were named, and an audit is given every router, link
-  and group
-- that an entry and a leg overlap in cost just if they share a hop
+- that `fail` takes down the places that you named, and an audit is given every router, link and group
+- the exit code, including that `fail` and `audit` exit with 1 when a list strays or is dropped
+- the printed text, including that each path belongs to the entry and failure that it's shown for, a
+  refusal's reason and number of entries, and the order of an audit's lines
+- that a picked route gets the same lines as it would without `--only`, and that the others take no
+  time to compile or audit
 - that the compiler always finishes with an answer, and the memory that it takes to refuse a long route
 
 On small random networks, every line that the commands print is compared with a model that lists
