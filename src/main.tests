@@ -499,6 +499,63 @@ test "a comment can't hide what follows a Unicode line separator" with scenarios
   })
 }
 
+fn expect_leftover(outcome: CommandResult, place: Str) {
+  expect outcome.exit_code == 2 and outcome.stdout == "" and outcome.stderr.starts_with("{place}: ")
+  expect outcome.stderr.contains("follows a commented-out declaration")
+}
+
+test "what's left of a commented-out declaration doesn't join the one before it" with scenarios {
+  with_tool(() => {
+    write_backbone("route mine = dub ~> fra\n# route old = dub ~> ams\n    ~> waw\n")
+    expect_leftover(run_command("compile net routes"), "routes:3:5")
+
+    write_backbone(
+      "route mine = dub ~> fra\r\nroute theirs = lon ~> waw\r\n"
+        + "#stretch old = lon ~> prg\r\n  avoid ber\r\n"
+    )
+    expect_leftover(run_command("fail --only mine fra-prg net routes"), "routes:4:3")
+
+    write_file(
+      "net",
+      """
+        router a, b, c limit 4
+        link ab = a b cost 10
+          ##\tlink bc=b c cost 5
+
+        # the way back is longer
+            back 15
+        route r = b -> a
+        """,
+    )
+    expect_leftover(run_command("audit net"), "net:6:5")
+  })
+}
+
+test "a commented-out declaration is fine between others, and other comments anywhere"
+    with scenarios {
+  with_tool(() => {
+    write_backbone("""
+      # route old = dub ~> ams
+      #     ~> waw
+      route south = dub -> lon  # route south = dub ~> ams
+          # route it through Paris, since cost = delay
+          # -> ams via sea-1
+          # routes east = closed
+          -> par ~> waw avoid east
+      # group west = dub, lon
+      route wet = lon -> ams via sea-1
+      # link spare = lon ams cost 5
+      """)
+    expect run_command("compile net routes") == CommandResult {
+      stdout: south_list + """
+        wet: lon to ams, cost 5, 1 of 5 entries
+          link sea-1  lon -> ams via sea-1
+
+        """,
+    }
+  })
+}
+
 test "a character that can't be seen is reported with its code point" with scenarios {
   with_tool(() => {
     expect compile("router x,\u{a0}y limit 3") == CommandResult {
