@@ -1,3 +1,5 @@
+import random
+
 fn parse(text: Str) -> Declarations {
   var declarations = Declarations {}
   declarations.read(0, text)
@@ -107,7 +109,7 @@ const declarations_in_full: List<Text> = [
 test "a declaration that lacks any run of its words is never blamed on the lines around it" {
   words = each(declarations_in_full).words().list()
   before = each("", "route fine = a ~> b avoid c\n\n")
-  space = each("\n", "\r\n", " # why\n\n# more\n  ")
+  space = each("\n", "\r\n", " # why\n\n# more\n  ", "\n# route old = a\n")
   after = each([""] + declarations_in_full)
   for start in 1..words.size {
     for end in start + 1..=words.size {
@@ -120,6 +122,85 @@ test "a declaration that lacks any run of its words is never blamed on the lines
           and before.size <= at.offset <= before.size + line.size
       }
     }
+  }
+}
+
+fn one_of(edit rng: random.Rng, choices: [Str]) -> Text { choices[rng.below(choices.size)] }
+
+// A line that holds only a commented-out declaration, spelled in any of the ways that count.
+fn commented_out(edit rng: random.Rng) -> Text {
+  one_of(edit rng, ["#", "# ", "  ##\t", "\t# # ", "\u{c}#"])
+    + one_of(edit rng, ["route", "stretch", "group", "link"])
+    + one_of(edit rng, [" ", "\t", " \t "])
+    + one_of(edit rng, ["old", "Sea-1.x_", "7", "a-", "via", "routes"])
+    + one_of(edit rng, ["=", " =", "\t \t="])
+    + one_of(edit rng, ["", "a", " a ~> b", "= é # why"])
+}
+
+// Each of these only looks like a commented-out declaration.
+const other_comments: List<Text> = [
+  "#",
+  "# route",
+  "# route old",
+  "# route = a",
+  "# routeold = a",
+  "# routes old = a",
+  "# Route old = a",
+  "# router old = a",
+  "# route it west, since cost = delay",
+  "# route a->b = c",
+  "# route -old = a",
+  "# route link = a",
+  "# route é = a",
+  "# route old # = a",
+  "# was: route old = a",
+  "# route old\n# = a",
+]
+
+test "wherever comments are put, just a commented-out declaration stops one from going on" (
+  seed: u64,
+) {
+  var rng = random.new(seed), declarations = declarations_in_full
+  for _ in 0..20 {
+    rng.shuffle(edit declarations)
+    line_end = one_of(edit rng, ["\n", "\r\n"])
+    var text = "", first_run_on: Int? = none
+    for declaration in declarations {
+      for index, word in declaration.words().list() {
+        var lines =
+          List.filled_by(rng.below(3), _ => other_comments[rng.below(other_comments.size)])
+        is_past_one = rng.below(if index == 0 { 2 } else { 40 }) == 0
+        if is_past_one { lines.push(commented_out(edit rng)) }
+        if rng.below(4) == 0 { lines.push("") }
+        rng.shuffle(edit lines)
+        for line in lines { text.add(line + line_end) }
+
+        text.add(one_of(edit rng, ["", "  ", "\t"]))
+        if is_past_one and index > 0 and first_run_on is none { first_run_on = text.size }
+
+        // One that follows a word on its line doesn't count.
+        text.add(word + (if rng.below(4) == 0 { commented_out(edit rng) } else { "" }) + line_end)
+      }
+    }
+
+    if first_run_on is some(offset) {
+      expect parse(text) fails Mistake { at, message }
+        and at.offset == offset
+        and message.contains("follows a commented-out declaration")
+    } else {
+      expect mistake_in(text) == "no mistake"
+    }
+  }
+}
+
+test "commenting out a declaration's first line never gives its other lines to another" {
+  before = each([""] + declarations_in_full + ["link l = a b cost 1", "route r = a ~> b"])
+  words = each(declarations_in_full[1..]).words().list()
+  for cut in 3..words.size {
+    start = "{before}\n# {words[..cut].join(" ")}\n  "
+    expect parse(start + words[cut..].join(" ")) fails Mistake { at, message }
+      and at.offset == start.size
+      and message.contains("follows a commented-out declaration")
   }
 }
 
