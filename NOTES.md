@@ -26,6 +26,7 @@
 10. Every route that I pick with `--only` is reported, and no other. Without it, every route is picked.
     Rules 3, 5 and 8 speak of the picked routes.
 11. A picked route gets exactly the lines that it would get without `--only`.
+12. No declaration runs on past a commented-out one.
 
 ## Other rules
 - A leg whose cheapest paths tie may take any of them. A list may spread traffic over them, and spends
@@ -49,7 +50,10 @@
 - A file has to be UTF-8, and its lines end with LF or CR LF. A lone CR is a mistake, and so is any
   other line break in a comment, such as a form feed or U+2028.
 - A message that says it found a character outside ASCII adds its code point, as in `'ü' (U+00FC)`.
-- A declaration that stops short is reported where it stops.
+- A declaration that stops short is reported where it stops, even if a commented-out one comes next.
+- After a commented-out declaration, any word or sign that doesn't start a new one is said to follow it,
+  even if no declaration before it could have taken that word. The name in the comment has to be a
+  valid one, so `# route link = down` is an ordinary comment.
 - Every router has to state its limit, from 0 to 255, even if it starts no route. Only the first
   router's limit counts against a list.
 - Routers, links, groups, stretches and routes share one set of names, in which case matters. A name

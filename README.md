@@ -121,6 +121,16 @@ after `| head`, it's 141. It's a mistake if the files between them declare no ro
 Declarations may come in any order and in any of the files, and may run over several lines. `#`
 starts a comment. A name has ASCII letters, digits, `_`, `.` and `-`.
 
+No declaration may run on past a line that holds only a commented-out declaration, since nobody could
+tell whose the next line is. That's a comment that begins with `route`, `stretch`, `group` or `link`,
+then a name, then `=`, after any `#`s, spaces and tabs. Such a line is fine between declarations. The
+rule goes no further than that. If you delete a declaration's first line, or its comment begins in
+another way, as in `# was: route old = dub`, or follows words on its line, its other lines still join
+the declaration before them wherever they fit.
+
+A file that's cut short is read as it stands, if what's left is valid. If
+`route r = dub ~> waw avoid ber` is cut after `waw`, its list may go through ber.
+
 ## What's proved and what's tested
 
 These are proved for every network and every route, whenever the compiler gives an answer. The proofs
@@ -160,7 +170,8 @@ as listed below. Each rule names the files in src/ that have its claims.
 
 These are only tested:
 
-- reading the command line and the files, and reporting each mistake with its line
+- reading the command line and the files, and reporting each mistake with its line, including a
+  declaration that runs on past a commented-out one
 - that the network, groups and routes are the ones that you wrote: what each name stands for, the links,
   costs and limits, each route's name, start and steps, and the order of the routes
 - that `fail` and `audit` judge the same list that `compile` prints

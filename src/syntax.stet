@@ -31,6 +31,25 @@ const reserved_words: List<Text> = ["router", "link", "group", "stretch", "route
 
 const word_bytes = ascii_set_where(c => c is 'a'..='z' | 'A'..='Z' | '0'..='9' | '_' | '.' | '-')
 
+fn is_name(word: Str) -> Bool {
+  not word.is_empty() and not word.starts_with("-") and not reserved_words.has(word)
+}
+
+const blanks = ascii_set(" \t")
+const comment_lead = ascii_set("# \t")
+
+// Whether a line with no tokens has a comment that begins as in "# route old =".
+fn is_commented_out_declaration(line: Str) -> Bool {
+  (_, some(comment)) = line.cut('#') else return false
+  var scanner = scan.new(comment)
+  scanner.skip_while(comment_lead)
+  keyword = scanner.eat_while(word_bytes)
+  scanner.skip_while(blanks)
+  name = scanner.eat_while(word_bytes)
+  scanner.skip_while(blanks)
+  keyword is "route" | "stretch" | "group" | "link" and is_name(name) and scanner.eat("=")
+}
+
 // `token_end` is the offset just after the last token that was consumed.
 type Parser { scanner: Scanner, file: Size, token_end: Size = 0 }
 
@@ -48,7 +67,18 @@ fn Parser.peek_word(edit self) -> Text {
   if ahead.eat(">") { word.trim_suffix("-") } else { word }
 }
 
+// Whether a line between the last token and the next holds only a commented-out declaration.
+fn Parser.is_past_commented_out(edit self) -> Bool {
+  _ = @scanner.skip_to_token()
+  gap = @scanner.text_since(@token_end)
+  whole_lines = if @token_end == 0 { gap } else { gap.cut('\n').1 else "" }
+  whole_lines.split('\n').any(is_commented_out_declaration)
+}
+
+// Every token is consumed here. After a commented-out declaration only a new one may start, since
+// anything else could be what's left of the old one.
 fn Parser.eat(edit self, token: Str) -> Bool {
+  if @is_past_commented_out() and not reserved_words.has(token) { return false }
   if not @scanner.eat_token(token) { return false }
   @token_end = @scanner.offset()
   true
@@ -75,17 +105,16 @@ fn Parser.expected(edit self, wanted: Str) -> Mistake {
     some(character) => (next, "'{character}'")
   }
 
-  Mistake { at, message: "expected {wanted}, but found {found}" }
+  is_left_over = at == next and @is_past_commented_out()
+  why = if is_left_over { ", which follows a commented-out declaration" } else { "" }
+  Mistake { at, message: "expected {wanted}, but found {found}{why}" }
 }
 
 fn Parser.name(edit self, wanted: Str) -> Name {
   name = Name { text: @peek_word(), at: @position() }
-  if name.text.is_empty() or name.text.starts_with("-") or reserved_words.has(name.text) {
-    fail @expected(wanted)
-  }
+  if is_name(name.text) and @eat(name.text) { return name }
 
-  _ = @eat(name.text)
-  name
+  fail @expected(wanted)
 }
 
 fn Parser.names(edit self, wanted: Str) -> List<Name> {
