@@ -956,6 +956,22 @@ test "picking no route at all is a mistake, and never an all-clear" with scenari
   })
 }
 
+test "each name after --only has to pick a route, and the first that doesn't is named"
+    with scenarios {
+  with_tool(() => {
+    write_file("net", europe_net)
+    write_file("routes", europe_routes)
+    expect run_command("fail --only par --only plain fra-prg net routes")
+      == mistake("no route starts at par")
+    expect run_command("audit --only dub --only plain --only waw --only ams net routes")
+      == mistake("no route starts at waw")
+    expect run_command("compile --only par --only par --only ams net routes")
+      == mistake("no route starts at par")
+    expect run_command("compile --only par --only plain --only nowhere net routes")
+      == mistake("no route or router is named 'nowhere'")
+  })
+}
+
 test "--only hides no mistake, even in a route that isn't picked" with scenarios {
   with_tool(() => {
     write_file("routes", "route mine = a -> b\nroute theirs = b -> x")
