@@ -54,6 +54,11 @@ fn run(command: Command, only: [Text]) -> report.Report {
     last read_plan returned checked and report.picks_routes_that_all_fit(checked, only)
   }
 
+  // There's never a report unless every name after `--only` picked a route.
+  claim if succeeds {
+    last read_plan returned checked and every name in only { picking.picks_a_route(checked, name) }
+  }
+
   match command {
     :compile(files) => report.lists(read_plan(files), only)
     :failure(name, files) => {

@@ -1083,6 +1083,8 @@ test "--only prints just the picked routes' part of the whole report" (seed: u64
       }
     })
 
+    starts = requests.map(request => "r{request.from}")
+    idle = names.first_where(name => name.starts_with("r") and not starts.has(name))
     only = names.map(name => "--only {name}").join(" ")
     (failure, _) = rng.choice(world.failures()) else panic("a router can fail")
     for (command, operand) in [("compile", ""), ("fail", failure[..]), ("audit", "")] {
@@ -1096,8 +1098,8 @@ test "--only prints just the picked routes' part of the whole report" (seed: u64
       }
 
       expect run_command("{command} {only} {operand} trial")
-        == if expected.is_empty() {
-          mistake("no route starts at {names.join(" or ")}")
+        == if idle is some(name) {
+          mistake("no route starts at {name}")
         } else {
           CommandResult { exit_code: if is_clean { 0 } else { 1 }, stdout: expected }
         }

@@ -17,6 +17,11 @@ pub spec fn are_known(plan: Plan, only: [Text]) -> Bool {
   }
 }
 
+// Whether the name would pick some route if it stood alone.
+pub spec fn picks_a_route(plan: Plan, name: Text) -> Bool {
+  any request in plan.requests { is_picked(plan, [name], request) }
+}
+
 // The positions of the picked routes in `plan.requests`.
 pub fn picked(plan: Plan, only: [Text]) -> List<Size> {
   claim succeeds == are_known(plan, only)
