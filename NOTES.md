@@ -1,12 +1,7 @@
 # Notes
 
 ## Open questions
-- What should `--only` do if it picks no route at all, because it names only routers that start none?
-  The ticket's "otherwise 0" would be an all-clear with no route checked, against rule 7. So I kept the
-  rule: it prints no report, says `no route starts at par`, and exits with 2.
-- Should a mistake in a route that isn't picked still stop the command? The ticket says that the other
-  routes are ignored, but rule 6 says that no mistake is skipped. I kept the rule, so someone else's
-  typo exits with 2, though their refused route no longer matters.
+None.
 
 ## Rules that must always hold
 1. On the intact network, every path that my list permits follows my route to its end, even when
@@ -27,6 +22,7 @@
     Rules 3, 5 and 8 speak of the picked routes.
 11. A picked route gets exactly the lines that it would get without `--only`.
 12. No declaration runs on past a commented-out one.
+13. I never get a report unless every name after `--only` picked a route.
 
 ## Other rules
 - A leg whose cheapest paths tie may take any of them. A list may spread traffic over them, and spends
@@ -43,8 +39,8 @@
   `--only` names a router.
 - The names after `--only` are looked up after the files and the name of `fail`'s failure have been
   checked. The first that isn't a route's or a router's is reported, even if it's a stretch's, a link's
-  or a group's, and even if the others pick routes.
-- A router that starts no route may be named after `--only`, so long as another name picks a route.
+  or a group's, and even if the others pick routes. Failing that, the first router that starts no route
+  is reported.
 - `--only` may also stand before the command, or among its other arguments.
 - A refused route doesn't stop the others. Routes are reported in the order that they were declared.
 - A file has to be UTF-8, and its lines end with LF or CR LF. A lone CR is a mistake, and so is any

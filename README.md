@@ -97,8 +97,9 @@ affect the exit code. A mistake anywhere in the files still stops the command.
 
 The exit code is 0 if all is well, 1 if a route is refused or a list doesn't hold, 2 for a mistake in
 the files or the command line, and 3 if the output couldn't be written. If its reader goes away, as
-after `| head`, it's 141. It's a mistake if the files between them declare no route, if a name after
-`--only` isn't a route's or a router's, or if those names between them pick no route.
+after `| head`, it's 141. It's a mistake if the files between them declare no route, or if any name
+after `--only` picks none, because it isn't a route's or a router's, or no route starts there. Several
+names may pick the same route.
 
 ## Writing the files
 
@@ -163,6 +164,8 @@ as listed below. Each rule names the files in src/ that have its claims.
 - `--only` picks exactly the routes that you name and those that start at a router that you name, once
   each and in order. Without it, every route is picked. A name is called unknown exactly when no route
   or router has it. (picking.stet)
+- There's no report unless every name after `--only` picks a route. Which name is blamed is only
+  tested. (picking.stet, main.stet)
 - A report has one part for each picked route and nothing else, and finds that all is well exactly when
   each part does. (report.stet)
 - No command finds that all is well unless at least one route is picked, and every picked route has a

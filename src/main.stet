@@ -82,8 +82,8 @@ fn main() -> u8 {
     return match e {
       BadInput(problem) => io.report(bad_input, system.unquoted_line(problem.message))
       picking.UnknownName(unknown) => report_mistake("no route or router is named '{unknown.name}'")
-      report.NoRoutes(_) => report_mistake("the files declare no route")
-      report.NonePicked(_) => report_mistake("no route starts at {options.only.join(" or ")}")
+      picking.NoRoutes(_) => report_mistake("the files declare no route")
+      picking.IdleRouter(idle) => report_mistake("no route starts at {idle.name}")
     }
   }
 

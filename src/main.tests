@@ -946,9 +946,9 @@ test "picking no route at all is a mistake, and never an all-clear" with scenari
     write_backbone(team_routes)
     expect run_command("{command} --only par net routes") == mistake("no route starts at par")
     expect run_command("{command} --only par --only ams net routes")
-      == mistake("no route starts at par or ams")
+      == mistake("no route starts at par")
     expect run_command("{command} --only par --only south net routes")
-      == run_command("{command} --only south net routes")
+      == mistake("no route starts at par")
 
     expect run_command("{command} --only dub net") == no_routes
     expect run_command("{command} --only south net")

@@ -2,6 +2,10 @@
 import ./plan { Plan, Request }
 
 pub data UnknownName { name: Text }
+pub data NoRoutes {}
+
+// A router that's named, but starts no route.
+pub data IdleRouter { name: Text }
 
 // A route is picked by its own name, or by its first router's. With no names, every route is.
 pub spec fn is_picked(plan: Plan, only: [Text], request: Request) -> Bool {
@@ -10,7 +14,7 @@ pub spec fn is_picked(plan: Plan, only: [Text], request: Request) -> Bool {
     or (plan.network.routers.get(request.course.from) is some(first) and only.has(first.name))
 }
 
-pub spec fn are_known(plan: Plan, only: [Text]) -> Bool {
+spec fn are_known(plan: Plan, only: [Text]) -> Bool {
   every name in only {
     plan.requests.any(request => request.name == name)
       or plan.network.routers.any(router => router.name == name)
@@ -22,9 +26,14 @@ pub spec fn picks_a_route(plan: Plan, name: Text) -> Bool {
   any request in plan.requests { is_picked(plan, [name], request) }
 }
 
+pub spec fn all_pick_routes(plan: Plan, only: [Text]) -> Bool {
+  plan.requests.size > 0 and every name in only { picks_a_route(plan, name) }
+}
+
 // The positions of the picked routes in `plan.requests`.
 pub fn picked(plan: Plan, only: [Text]) -> List<Size> {
-  claim succeeds == are_known(plan, only)
+  claim succeeds == all_pick_routes(plan, only)
+  claim (fails UnknownName) == not are_known(plan, only)
 
   // It gives every route that's picked, and no other.
   claim if succeeds {
@@ -42,6 +51,14 @@ pub fn picked(plan: Plan, only: [Text]) -> List<Size> {
   routers = plan.network.routers
   known = Set.of(plan.requests.map(request => request.name) + routers.map(router => router.name))
   if only.first_where(name => not known.has(name)) is some(name) { fail UnknownName { name } }
+  if plan.requests.is_empty() { fail NoRoutes {} }
+
+  useful = Set.of(
+    plan.requests.map(request => request.name)
+      + plan.requests.map(request => routers[request.course.from].name)
+  )
+
+  if only.first_where(name => not useful.has(name)) is some(name) { fail IdleRouter { name } }
 
   names = Set.of(only)
   var positions = List<Size>()

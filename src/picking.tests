@@ -25,11 +25,12 @@ expect routes_picked_by(["back"]) == "back"
 test "a router picks the routes that start there, and not those that pass through or end there" {
   expect routes_picked_by(["a"]) == "out nested"
   expect routes_picked_by(["c"]) == "back joined"
-  expect routes_picked_by(["b"]) == ""
+  expect routes_picked_by(["b"]) fails IdleRouter { name: "b" }
 }
 
 test "routes are picked once each, in the order that they were declared" {
-  expect routes_picked_by(["joined", "out", "a", "b", "out"]) == "out nested joined"
+  expect routes_picked_by(["joined", "out", "a", "out"]) == "out nested joined"
+  expect routes_picked_by(["joined", "out", "a", "b", "out"]) fails IdleRouter { name: "b" }
 }
 
 test "any other name is refused, even beside one that picks a route" {

@@ -16,11 +16,6 @@ import ./stretches { Course, written_out }
 // `is_clean` is false if a route needs the engineer's attention.
 pub data Report { text: Text, is_clean: Bool }
 
-pub data NoRoutes {}
-
-// There are routes, but `--only` names just routers that start none of them.
-pub data NonePicked {}
-
 data Refusal { reason: Text }
 
 // Writes a path as a route would be written, so that it can be pasted into one.
@@ -105,13 +100,13 @@ spec fn has_list(plan: Plan, course: Course) -> Bool {
   fits(plan.network, course.from, written_out(plan.stretches.courses, course.parts))
 }
 
-spec fn picks_a_route(plan: Plan, only: [Text]) -> Bool {
+spec fn picks_any_route(plan: Plan, only: [Text]) -> Bool {
   any request in plan.requests { is_picked(plan, only, request) }
 }
 
 // All is only well if a route is picked, and each picked route has a list.
 pub spec fn picks_routes_that_all_fit(plan: Plan, only: [Text]) -> Bool {
-  picks_a_route(plan, only) and every request in plan.requests {
+  picks_any_route(plan, only) and every request in plan.requests {
     if is_picked(plan, only, request) { has_list(plan, request.course) }
   }
 }
@@ -135,7 +130,7 @@ fn report_each(plan: Plan, only: [Text], describe: concurrent fn(Compiled) -> Re
   claim if succeeds and result.is_clean { picks_routes_that_all_fit(plan, only) }
 
   // A route counts even if it's refused.
-  claim succeeds == (picking.are_known(plan, only) and picks_a_route(plan, only))
+  claim succeeds == picking.all_pick_routes(plan, only)
 
   // The picked routes' own reports make up the whole, and no other route has a say in it.
   claim if succeeds and picking.picked(plan, only) returns positions {
@@ -145,9 +140,6 @@ fn report_each(plan: Plan, only: [Text], describe: concurrent fn(Compiled) -> Re
   }
 
   picked = picking.picked(plan, only)
-  if plan.requests.is_empty() { fail NoRoutes {} }
-  if picked.is_empty() { fail NonePicked {} }
-
   parts = cores.map(picked, position => report_route(plan, position, describe))
   Report { text: parts.map(part => part.text).join(""), is_clean: parts.all(part => part.is_clean) }
 }
