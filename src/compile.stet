@@ -1,4 +1,5 @@
 // From a route's steps to its list. The claims here are the program's main promises.
+import ./atlas { Atlas }
 import ./cheapest { Path, cost_of, is_path }
 import ./compress { TooManyEntries }
 import ./entries { Entry, Segment }
@@ -49,7 +50,8 @@ const short_route_steps = 100
 
 // Resolves a route, but gives up on a long one once a first part of it doesn't fit. Each leg can
 // add as many hops as the network has links, so the whole route might not fit in memory.
-fn resolve_if_it_may_fit(network: Network, from: RouterId, steps: [Step]) -> Route {
+fn resolve_if_it_may_fit(network: Network, atlas: Atlas, from: RouterId, steps: [Step]) -> Route {
+  proved require atlas.is_for(network)
   claim if succeeds {
     result.start == Spot { router: from, spent: 0 }
       and result.is_resolved(network, steps)
@@ -83,7 +85,10 @@ fn resolve_if_it_may_fit(network: Network, from: RouterId, steps: [Step]) -> Rou
         faithful_to_route(network, resolved, steps[..done], other.entries)
       }
 
-      _ = compress.compress(network, resolved) catch TooManyEntries(_) { fail TooManySteps {} }
+      _ = compress.compress(network, atlas, resolved) catch TooManyEntries(_) {
+        fail TooManySteps {}
+      }
+
       checked_size = resolved.size()
     }
 
@@ -96,8 +101,8 @@ fn resolve_if_it_may_fit(network: Network, from: RouterId, steps: [Step]) -> Rou
 // A route's list, and where each of its steps lies along it.
 pub data Compiled { list: List<Segment>, stages: List<Stage> }
 
-pub fn compile(network: Network, stretches: Stretches, course: Course) -> Compiled {
-  proved require course.is_sound(stretches.courses)
+pub fn compile(network: Network, atlas: Atlas, stretches: Stretches, course: Course) -> Compiled {
+  proved require atlas.is_for(network), course.is_sound(stretches.courses)
   spec from = course.from
   spec steps = written_out(stretches.courses, course.parts)
 
@@ -141,7 +146,7 @@ pub fn compile(network: Network, stretches: Stretches, course: Course) -> Compil
     fail TooManySteps {}
   }
 
-  resolved = resolve_if_it_may_fit(network, course.from, course.steps(stretches))
+  resolved = resolve_if_it_may_fit(network, atlas, course.from, course.steps(stretches))
   prove every other: EntryList {
     is_faithful(network, from, steps, other.entries)
       == carries(network, resolved, other.entries, resolved.end)
@@ -149,5 +154,5 @@ pub fn compile(network: Network, stretches: Stretches, course: Course) -> Compil
     faithful_to_route(network, resolved, steps, other.entries)
   }
 
-  Compiled { list: compress.compress(network, resolved), stages: resolved.stages }
+  Compiled { list: compress.compress(network, atlas, resolved), stages: resolved.stages }
 }

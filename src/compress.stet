@@ -3,6 +3,7 @@
 //
 // Taking the longest entry each time isn't enough where a route has tied paths, since the entries
 // may lead onto different ones. So this is a breadth-first search, which adds an entry each round.
+import ./atlas { Atlas }
 import ./cheapest { Path }
 import ./entries { Entry, Segment }
 import ./forwarding { EntryList, carries, is_itinerary, last_spot, link_count }
@@ -42,16 +43,18 @@ fn Reached.is_on_edge(self, network: Network, route: Route, spot: Spot) -> Bool 
 fn Reached.extend_from(
   edit self,
   network: Network,
+  atlas: Atlas,
   route: Route,
   spot: Spot,
   here: Arrival,
 ) -> List<Spot> {
+  proved require atlas.is_for(network)
   proved require @by_spot.get(spot) == here, @is_sound(network, route, here.size + 1)
   claim @is_sound(network, route, here.size + 1) and @improves(old self, here.size + 1, result)
   claim @has_all_from(network, route, spot, here)
 
   var added = List<Spot>()
-  segments = entries.segments_from(network, route, spot)
+  segments = entries.segments_from(network, route, spot, atlas.paths_from(network, spot.router))
   for done, segment in segments {
     invariant @by_spot.get(spot) == here
     invariant @is_sound(network, route, here.size + 1)
@@ -74,10 +77,12 @@ fn Reached.extend_from(
 fn Reached.extend(
   edit self,
   network: Network,
+  atlas: Atlas,
   route: Route,
   edge: [Spot],
   size: Size,
 ) -> List<Spot> {
+  proved require atlas.is_for(network)
   proved require @is_sound(network, route, size)
   proved require every spot in edge { @by_spot.get(spot) is some(here) and here.size + 1 == size }
   claim @is_sound(network, route, size) and @improves(old self, size, result)
@@ -94,7 +99,7 @@ fn Reached.extend(
     here = @by_spot[spot]
     if @has_as_good(route.end, size, here.links) { continue }
     spec before = self
-    found = @extend_from(network, route, spot, here)
+    found = @extend_from(network, atlas, route, spot, here)
     prove every each in edge[..done] { @is_settled(network, route, each) } by {
       stays_settled(network, route, before, self, size, found, each)
     }
@@ -120,7 +125,8 @@ fn Reached.list_to(self, spot: Spot) -> List<Segment> {
   list
 }
 
-fn best_list(network: Network, route: Route) -> List<Segment> {
+fn best_list(network: Network, atlas: Atlas, route: Route) -> List<Segment> {
+  proved require atlas.is_for(network)
   claim carries(network, route, forwarding.entries_of(result), route.end)
   claim is_itinerary(network, route.start, result) and last_spot(route.start, result) == route.end
   claim every other: EntryList {
@@ -142,7 +148,7 @@ fn best_list(network: Network, route: Route) -> List<Segment> {
     spec (before, last_newest) = (reached, newest)
     edge = newest.filter(spot => reached.is_on_edge(network, route, spot))
     if edge.is_empty() { panic("a route leads to its end") }
-    newest = reached.extend(network, route, edge, size + 1)
+    newest = reached.extend(network, atlas, route, edge, size + 1)
     proof round_settles(network, route, before, reached, size, last_newest, edge, newest)
     size += 1
   }
@@ -163,7 +169,9 @@ fn best_list(network: Network, route: Route) -> List<Segment> {
 }
 
 // Returns the route's best list, or fails if its first router can't hold that many entries.
-pub fn compress(network: Network, route: Route) -> List<Segment> {
+pub fn compress(network: Network, atlas: Atlas, route: Route) -> List<Segment> {
+  proved require atlas.is_for(network)
+
   // Every path that the list permits follows the whole route, and the first router can hold it.
   claim if succeeds {
     carries(network, route, forwarding.entries_of(result), route.end)
@@ -192,7 +200,7 @@ pub fn compress(network: Network, route: Route) -> List<Segment> {
     }
   }
 
-  list = best_list(network, route)
+  list = best_list(network, atlas, route)
   limit = network.routers[route.start.router].limit
   if list.size > limit { fail TooManyEntries { needed: list.size, limit } }
   list

@@ -13,12 +13,16 @@ test "a list is faithful, is as short as any, and is refused just if it's too lo
     if wanted.is_empty() { continue }
     fewest = world.fewest(request.from, wanted)
     route = resolve(world.network(), request.from, request.steps)
+    atlas = Atlas.of(world.network(), 1)
 
-    list = compress(world.network(limit: fewest.entries), route).map(segment => segment.entry)
+    list =
+      compress(world.network(limit: fewest.entries), atlas, route).map(segment => segment.entry)
     permitted = world.permitted_paths(request.from, list)
     expect model.counts_of(list) == fewest
     expect not permitted.is_empty() and permitted.all(path => wanted.has(path))
-    expect compress(world.network(limit: fewest.entries - 1), route) fails TooManyEntries { .. }
+    expect compress(world.network(limit: fewest.entries - 1), atlas, route) fails TooManyEntries {
+      ..,
+    }
 
     // A link entry is only used where a waypoint wouldn't do the same.
     for entry in list {
@@ -39,7 +43,7 @@ fn world_of(router_count: Size, links: [(Int, Int, Int)]) -> World {
 
 fn list_for(world: World, steps: [Step]) -> List<Entry> {
   network = world.network()
-  compress(network, resolve(network, 0, steps)).map(segment => segment.entry)
+  compress(network, Atlas.of(network, 1), resolve(network, 0, steps)).map(segment => segment.entry)
 }
 
 // Routers along a line, where a link costs the distance that it spans, so all forward paths tie.

@@ -1,4 +1,5 @@
 // The entries of a list, and how far along a route one entry can safely take a packet.
+import ./atlas { are_usual }
 import ./cheapest { CheapestPaths, Path, cost_of, is_cheapest, is_path }
 import ./network { Closed, Hop, Network, RouterId }
 import ./route { Route, Spot }
@@ -139,7 +140,13 @@ fn safe_waypoints(
   safe
 }
 
-fn waypoints_from(network: Network, route: Route, from: Spot) -> List<Segment> {
+fn waypoints_from(
+  network: Network,
+  route: Route,
+  from: Spot,
+  paths: CheapestPaths,
+) -> List<Segment> {
+  proved require are_usual(network, from.router, paths)
   claim every segment in result { segment.from == from and segment.is_faithful(network, route) }
   claim every segment: Segment {
     if segment.from == from
@@ -149,7 +156,6 @@ fn waypoints_from(network: Network, route: Route, from: Spot) -> List<Segment> {
     }
   }
 
-  paths = cheapest.paths_from(network, from.router, Closed {})
   routers = safe_waypoints(network, route, from, paths).keys()
   segments = routers.map(router => Segment {
     from,
@@ -191,11 +197,17 @@ pub fn links_from(network: Network, route: Route, from: Spot) -> List<Segment> {
 }
 
 // Every entry that keeps a packet at this spot on the route.
-pub fn segments_from(network: Network, route: Route, from: Spot) -> List<Segment> {
+pub fn segments_from(
+  network: Network,
+  route: Route,
+  from: Spot,
+  paths: CheapestPaths,
+) -> List<Segment> {
+  proved require are_usual(network, from.router, paths)
   claim every segment in result { segment.from == from and segment.is_faithful(network, route) }
   claim every segment: Segment {
     if segment.from == from and segment.is_faithful(network, route) { result.has(segment) }
   }
 
-  waypoints_from(network, route, from) + links_from(network, route, from)
+  waypoints_from(network, route, from, paths) + links_from(network, route, from)
 }

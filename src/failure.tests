@@ -1,4 +1,5 @@
 import random
+import ./atlas { Atlas }
 import ./compress { compress }
 import ./model
 import ./route { resolve }
@@ -7,12 +8,13 @@ test "each failure has the effect that it has in the model" (seed: u64) {
   var rng = random.new(seed)
   world = model.random_world(edit rng)
   network = world.network()
+  atlas = Atlas.of(network, 1)
   for _ in 0..5 {
     request = world.random_request(edit rng)
     wanted = world.wanted_paths(request)
     if wanted.is_empty() { continue }
     resolved = resolve(network, request.from, request.steps)
-    list = compress(network, resolved)
+    list = compress(network, atlas, resolved)
     baseline = Baseline.of(network, Compiled { list, stages: resolved.stages })
 
     for (_, down) in world.failures() {

@@ -1,6 +1,7 @@
 // Compiles each picked route of a plan, and says what came of it.
 import cores
 import unicode
+import ./atlas { Atlas }
 import ./audit { Audit }
 import ./cheapest
 import ./compile { Compiled, TooManySteps, fits }
@@ -17,6 +18,14 @@ import ./stretches { Course, written_out }
 pub data Report { text: Text, is_clean: Bool }
 
 data Refusal { reason: Text }
+
+// All that the routes of one report share.
+type Job { plan: Plan, atlas: Atlas }
+  claim @atlas.is_for(@plan.network)
+
+fn Job.of(plan: Plan, route_count: Size) -> Job {
+  Job { plan, atlas: Atlas.of(plan.network, route_count) }
+}
 
 // Writes a path as a route would be written, so that it can be pasted into one.
 fn path_text(network: Network, from: RouterId, path: [Hop]) -> Text {
@@ -74,16 +83,16 @@ fn no_path_text(network: Network, problem: NoPath) -> Text {
 fn entry_count(count: Int) -> Text { count.with_noun("entry", "entries") }
 
 // The list that every command uses. This puts a refusal into words, and decides nothing itself.
-fn list_for(plan: Plan, course: Course) -> Compiled {
-  proved require course.is_sound(plan.stretches.courses)
+fn list_for(plan: Plan, atlas: Atlas, course: Course) -> Compiled {
+  proved require atlas.is_for(plan.network), course.is_sound(plan.stretches.courses)
   spec steps = written_out(plan.stretches.courses, course.parts)
   claim succeeds == fits(plan.network, course.from, steps)
-  claim if compile.compile(plan.network, plan.stretches, course) returns compiled {
+  claim if compile.compile(plan.network, atlas, plan.stretches, course) returns compiled {
     succeeds and result == compiled
   }
 
   first = plan.network.routers[course.from]
-  compile.compile(plan.network, plan.stretches, course) catch e {
+  compile.compile(plan.network, atlas, plan.stretches, course) catch e {
     reason = match e {
       NoPath(problem) => no_path_text(plan.network, problem)
       TooManyEntries(problem) =>
@@ -112,13 +121,14 @@ pub spec fn picks_routes_that_all_fit(plan: Plan, only: [Text]) -> Bool {
 }
 
 // Describes a route's list, or says why it has none. It can't see which other routes are picked.
-fn report_route(plan: Plan, position: Size, describe: concurrent fn(Compiled) -> Report) -> Report {
+fn report_route(job: Job, position: Size, describe: concurrent fn(Compiled) -> Report) -> Report {
+  spec plan = job.plan
   claim if result.is_clean {
     position < plan.requests.size and has_list(plan, plan.requests[position].course)
   }
 
-  request = plan.requests[position]
-  part = describe(list_for(plan, request.course)) catch refusal {
+  request = job.plan.requests[position]
+  part = describe(list_for(job.plan, job.atlas, request.course)) catch refusal {
     Report { text: "refused: {refusal.reason}\n", is_clean: false }
   }
 
@@ -133,14 +143,17 @@ fn report_each(plan: Plan, only: [Text], describe: concurrent fn(Compiled) -> Re
   claim succeeds == picking.all_pick_routes(plan, only)
 
   // The picked routes' own reports make up the whole, and no other route has a say in it.
-  claim if succeeds and picking.picked(plan, only) returns positions {
-    result.text == positions.map(position => report_route(plan, position, describe).text).join("")
+  claim if succeeds
+      and picking.picked(plan, only) returns positions
+      and Job.of(plan, positions.size) returns job {
+    result.text == positions.map(position => report_route(job, position, describe).text).join("")
       and result.is_clean
-        == positions.all(position => report_route(plan, position, describe).is_clean)
+        == positions.all(position => report_route(job, position, describe).is_clean)
   }
 
   picked = picking.picked(plan, only)
-  parts = cores.map(picked, position => report_route(plan, position, describe))
+  job = Job.of(plan, picked.size)
+  parts = cores.map(picked, position => report_route(job, position, describe))
   Report { text: parts.map(part => part.text).join(""), is_clean: parts.all(part => part.is_clean) }
 }
 
