@@ -71,7 +71,8 @@ pub spec fn Segment.is_faithful(self, network: Network, route: Route) -> Bool {
 }
 
 // Whether the last hop of each cheapest path to `router` is on the route, and starts at a router
-// that's known to be safe.
+// that's known to be safe. `passed` counts the first hops into it that are known to be no obstacle.
+// A router is asked about once for each of its tied last hops, so those aren't looked at again.
 fn arrives_safely(
   network: Network,
   route: Route,
@@ -79,13 +80,24 @@ fn arrives_safely(
   paths: CheapestPaths,
   safe: Set<RouterId>,
   router: RouterId,
+  edit passed: Size,
 ) -> Bool {
+  proved require are_passed(network, route, from, paths, safe, router, passed)
+  claim are_passed(network, route, from, paths, safe, router, passed)
   claim result == has_safe_last_hops(network, route, from, paths, safe, router)
 
-  network.entering[router].all(hop => {
-    not paths.use_hop(hop)
-      or (safe.has(hop.from) and route.allows(from.spent + paths.cost_to(hop.from), hop))
-  })
+  while network.entering[router].get(passed) is some(hop) {
+    invariant are_passed(network, route, from, paths, safe, router, passed)
+
+    if paths.use_hop(hop)
+        and not (safe.has(hop.from) and route.allows(from.spent + paths.cost_to(hop.from), hop)) {
+      return false
+    }
+
+    passed += 1
+  }
+
+  true
 }
 
 // The routers to which every cheapest path from the spot stays on the route, including its own.
@@ -101,8 +113,12 @@ fn safe_waypoints(
   }
 
   var safe = Set.of([from.router]), waiting: List<RouterId> = [from.router]
+  var passed = List<Size>.filled(network.routers.size, 0)
   while waiting.pop() is some(router) {
     invariant safe.has(from.router)
+    invariant passed.size == network.routers.size
+      and every each, count in passed { are_passed(network, route, from, paths, safe, each, count) }
+
     invariant every each in safe { is_safe(network, route, from, paths, each) }
     invariant every other: RouterId {
       if is_overlooked(network, route, from, paths, safe, other) {
@@ -112,6 +128,10 @@ fn safe_waypoints(
 
     for done, hop in network.leaving[router] {
       invariant safe.has(from.router)
+      invariant passed.size == network.routers.size and every each, count in passed {
+        are_passed(network, route, from, paths, safe, each, count)
+      }
+
       invariant every each in safe { is_safe(network, route, from, paths, each) }
       invariant every other: RouterId {
         if is_overlooked(network, route, from, paths, safe, other) {
@@ -123,7 +143,7 @@ fn safe_waypoints(
       }
 
       if safe.has(hop.to) or not paths.use_hop(hop) { continue }
-      if arrives_safely(network, route, from, paths, safe, hop.to) {
+      if arrives_safely(network, route, from, paths, safe, hop.to, edit passed[hop.to]) {
         proof safe_by_last_hops(network, route, from, paths, safe, hop.to)
         safe.add(hop.to)
         waiting.push(hop.to)

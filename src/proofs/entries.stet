@@ -16,6 +16,34 @@ spec fn is_safe(
   }
 }
 
+// Whether the hop is on the route and starts at a safe router, or else ends no cheapest path.
+spec fn is_no_obstacle(
+  route: Route,
+  from: Spot,
+  paths: CheapestPaths,
+  safe: Set<RouterId>,
+  hop: Hop,
+) -> Bool {
+  not paths.is_tight(hop)
+    or (safe.has(hop.from)
+      and paths.least(hop.from) is some(before)
+      and route.has_move(from.spent + before, hop))
+}
+
+spec fn are_passed(
+  network: Network,
+  route: Route,
+  from: Spot,
+  paths: CheapestPaths,
+  safe: Set<RouterId>,
+  router: RouterId,
+  count: Size,
+) -> Bool {
+  router < network.entering.size and every index, hop in network.entering[router] {
+    if index < count { is_no_obstacle(route, from, paths, safe, hop) }
+  }
+}
+
 spec fn has_safe_last_hops(
   network: Network,
   route: Route,
@@ -24,13 +52,8 @@ spec fn has_safe_last_hops(
   safe: Set<RouterId>,
   router: RouterId,
 ) -> Bool {
-  router < network.entering.size and every hop in network.entering[router] {
-    if paths.is_tight(hop) {
-      safe.has(hop.from)
-        and paths.least(hop.from) is some(before)
-        and route.has_move(from.spent + before, hop)
-    }
-  }
+  router < network.entering.size
+    and every hop in network.entering[router] { is_no_obstacle(route, from, paths, safe, hop) }
 }
 
 // Whether the search could add this router, but hasn't yet.
