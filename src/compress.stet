@@ -3,10 +3,11 @@
 //
 // Taking the longest entry each time isn't enough where a route has tied paths, since the entries
 // may lead onto different ones. So this is a breadth-first search, which adds an entry each round.
-import ./atlas { Atlas }
-import ./cheapest { Path }
+import ./atlas { Atlas, are_usual }
+import ./cheapest { CheapestPaths, Path }
 import ./entries { Entry, Segment }
 import ./forwarding { EntryList, carries, is_itinerary, last_spot, link_count }
+import ./front { Front, faithful_is_in_reach, is_in_reach, may_lead }
 import ./network { Hop, Network }
 import ./route { Route, Spot }
 
@@ -38,6 +39,75 @@ fn Reached.is_on_edge(self, network: Network, route: Route, spot: Spot) -> Bool 
     .any(segment => not @has_as_good(segment.to, here.size, here.links))
 }
 
+// The entries from a spot that could make a better list. Where thousands of tied paths meet again,
+// the first spot's waypoints mostly reach all that the others' can, so those aren't looked for.
+fn Reached.promising_from(
+  self,
+  network: Network,
+  atlas: Atlas,
+  route: Route,
+  front: Front,
+  spot: Spot,
+  here: Arrival,
+) -> List<Segment> {
+  proved require atlas.is_for(network), @by_spot.get(spot) == here
+  proved require @has_front(network, route, front, [], here.size + 1, here.links)
+  claim every segment in result { segment.from == spot and segment.is_faithful(network, route) }
+  claim every segment: Segment {
+    if segment.from == spot and segment.is_faithful(network, route) {
+      result.has(segment) or @is_within(segment.to, here.size + 1, here.links)
+    }
+  }
+
+  paths = atlas.paths_from(network, spot.router)
+  may_gain = front.wrong_ways.any((next, wrong_ways) => {
+    may_lead(paths, spot, next, wrong_ways) and not @has_as_good(next, here.size + 1, here.links)
+  })
+
+  if may_gain { return entries.segments_from(network, route, spot, paths) }
+
+  prove every segment: Segment {
+    if segment.from == spot
+        and segment.entry is :waypoint(_)
+        and segment.is_faithful(network, route) {
+      @is_within(segment.to, here.size + 1, here.links)
+    }
+  } by {
+    front_is_enough(network, route, self, front, paths, here.size + 1, here.links, segment)
+  }
+
+  entries.links_from(network, route, spot)
+}
+
+// Moves the front past spots that have just been reached.
+fn Reached.advance(
+  self,
+  network: Network,
+  route: Route,
+  edit front: Front,
+  found: [Spot],
+  size: Size,
+  links: Size,
+) {
+  proved require @has_front(network, route, front, found, size, links)
+  claim @has_front(network, route, front, [], size, links)
+
+  for done, spot in found {
+    invariant @has_front(network, route, front, found[done..], size, links)
+
+    if @has_as_good(spot, size, links) { front.remove(spot) }
+    segments = entries.links_from(network, route, spot)
+    for count, segment in segments {
+      invariant @has_front(network, route, front, found[done..], size, links)
+      invariant every each in segments[..count] {
+        front.wrong_ways.has(each.to) or @is_within(each.to, size, links)
+      }
+
+      if not @has_as_good(segment.to, size, links) { front.add(network, route, segment.to) }
+    }
+  }
+}
+
 // Tries every entry from a spot, and keeps those that make a better list. It returns the spots that
 // hadn't been reached.
 fn Reached.extend_from(
@@ -45,16 +115,18 @@ fn Reached.extend_from(
   network: Network,
   atlas: Atlas,
   route: Route,
+  front: Front,
   spot: Spot,
   here: Arrival,
 ) -> List<Spot> {
   proved require atlas.is_for(network)
   proved require @by_spot.get(spot) == here, @is_sound(network, route, here.size + 1)
+  proved require @has_front(network, route, front, [], here.size + 1, here.links)
   claim @is_sound(network, route, here.size + 1) and @improves(old self, here.size + 1, result)
   claim @has_all_from(network, route, spot, here)
 
   var added = List<Spot>()
-  segments = entries.segments_from(network, route, spot, atlas.paths_from(network, spot.router))
+  segments = @promising_from(network, atlas, route, front, spot, here)
   for done, segment in segments {
     invariant @by_spot.get(spot) == here
     invariant @is_sound(network, route, here.size + 1)
@@ -85,21 +157,29 @@ fn Reached.extend(
   proved require atlas.is_for(network)
   proved require @is_sound(network, route, size)
   proved require every spot in edge { @by_spot.get(spot) is some(here) and here.size + 1 == size }
+  proved require @has_front(network, route, Front.new(), edge, size, 0)
   claim @is_sound(network, route, size) and @improves(old self, size, result)
   claim every spot in edge { @is_settled(network, route, spot) }
 
-  var added = List<Spot>()
+  fewest_links = edge.map(spot => @by_spot[spot].links).min() else panic("a route leads to its end")
+  var added = List<Spot>(), front = Front.new()
+  @advance(network, route, edit front, edge, size, fewest_links)
   for done, spot in edge {
     invariant @is_sound(network, route, size)
     invariant @improves(old self, size, added)
-    invariant every each in edge { @by_spot.get(each) is some(here) and here.size + 1 == size }
+    invariant @has_front(network, route, front, [], size, fewest_links)
+    invariant every each in edge {
+      @by_spot.get(each) is some(here) and here.size + 1 == size and here.links >= fewest_links
+    }
+
     invariant every each in edge[..done] { @is_settled(network, route, each) }
 
     // Once the route's end is reached, only a spot with fewer links can lead to a better list.
     here = @by_spot[spot]
     if @has_as_good(route.end, size, here.links) { continue }
     spec before = self
-    found = @extend_from(network, atlas, route, spot, here)
+    found = @extend_from(network, atlas, route, front, spot, here)
+    @advance(network, route, edit front, found, size, fewest_links)
     prove every each in edge[..done] { @is_settled(network, route, each) } by {
       stays_settled(network, route, before, self, size, found, each)
     }
@@ -147,7 +227,6 @@ fn best_list(network: Network, atlas: Atlas, route: Route) -> List<Segment> {
 
     spec (before, last_newest) = (reached, newest)
     edge = newest.filter(spot => reached.is_on_edge(network, route, spot))
-    if edge.is_empty() { panic("a route leads to its end") }
     newest = reached.extend(network, atlas, route, edge, size + 1)
     proof round_settles(network, route, before, reached, size, last_newest, edge, newest)
     size += 1

@@ -280,6 +280,35 @@ test "a list has no link entry that an equally short one does without" with scen
   })
 }
 
+test "of equally good lists, a route gets the one whose links were declared first" with scenarios {
+  var net = "router a, b, p0, p1, p2 limit 8\nlink core = a b cost 1\n"
+  for i in 0..3 {
+    net.add("link a{i} = a p{i} cost 10\nlink b{i} = b p{i} cost 10\n")
+  }
+
+  with_tool(() => {
+    write_file("net", net)
+    routes = """
+      route across = a ~> b avoid core ~> p2
+      route edge = p1 ~> b avoid b1, core ~> p2
+      """
+    expect compile(routes) == CommandResult {
+      stdout: """
+        across: a to p2, cost 30, 3 of 8 entries
+          waypoint p0  a -> p0
+          waypoint b   p0 -> b
+          waypoint p2  b -> p2
+        edge: p1 to p2, cost 40, 4 of 8 entries
+          waypoint a   p1 -> a
+          waypoint p0  a -> p0
+          waypoint b   p0 -> b
+          waypoint p2  b -> p2
+
+        """,
+    }
+  })
+}
+
 test "a failure can cut a waypoint off, and a refused route stays refused" with scenarios {
   with_tool(() => {
     write_file(

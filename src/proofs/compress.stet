@@ -242,3 +242,82 @@ proof fn no_list_is_better(
     }
   }
 }
+
+// Whether each link from the spot leads to the front, or to a spot that has a list this good.
+spec fn Reached.is_behind(
+  self,
+  network: Network,
+  route: Route,
+  front: Front,
+  spot: Spot,
+  size: Int,
+  links: Int,
+) -> Bool {
+  every segment: Segment {
+    if segment.from == spot and segment.entry is :link(_) and segment.is_faithful(network, route) {
+      front.wrong_ways.has(segment.to) or @is_within(segment.to, size, links)
+    }
+  }
+}
+
+// Whether that's so of every spot that's been reached, apart from the newest.
+spec fn Reached.has_front(
+  self,
+  network: Network,
+  route: Route,
+  front: Front,
+  newest: [Spot],
+  size: Int,
+  links: Int,
+) -> Bool {
+  front.is_for(network, route) and every spot: Spot {
+    if @by_spot.has(spot) and not newest.has(spot) {
+      @is_behind(network, route, front, spot, size, links)
+    }
+  }
+}
+
+// On the way to a waypoint, the first spot without a list this good would be on the front.
+proof fn front_is_enough(
+  network: Network,
+  route: Route,
+  reached: Reached,
+  front: Front,
+  paths: CheapestPaths,
+  size: Int,
+  links: Int,
+  segment: Segment,
+) {
+  require reached.has_front(network, route, front, [], size, links)
+  require reached.is_within(segment.from, size, links),
+    are_usual(network, segment.from.router, paths)
+  require every next, wrong_ways in front.wrong_ways {
+    not is_in_reach(paths, segment.from, next, wrong_ways) or reached.is_within(next, size, links)
+  }
+
+  require segment.entry is :waypoint(_), segment.is_faithful(network, route)
+  decreases segment.to.spent - segment.from.spent
+  claim reached.is_within(segment.to, size, links)
+
+  if front.wrong_ways.has(segment.to) {
+    faithful_is_in_reach(network, route, front, paths, segment)
+  } else if segment.to != segment.from {
+    entries.waypoint_ends_with_link(network, route, paths, segment)
+    prove every last: Segment {
+      if segment.from.spent <= last.from.spent < segment.to.spent
+          and Segment {
+            from: segment.from,
+            entry: :waypoint(last.from.router),
+            to: last.from,
+          }.is_faithful(network, route) {
+        reached.is_within(last.from, size, links)
+      }
+    } by {
+      front_is_enough(network, route, reached, front, paths, size, links, Segment {
+        from: segment.from,
+        entry: :waypoint(last.from.router),
+        to: last.from,
+      })
+    }
+  }
+}

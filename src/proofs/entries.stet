@@ -2,7 +2,7 @@
 // route.
 part of entries
 
-spec fn is_safe(
+pub spec fn is_safe(
   network: Network,
   route: Route,
   from: Spot,
@@ -112,7 +112,13 @@ proof fn safe_by_last_hops(
 }
 
 // A tight hop into a safe router is on the route, and starts at a safe router.
-proof fn safe_before(network: Network, route: Route, from: Spot, paths: CheapestPaths, last: Hop) {
+pub proof fn safe_before(
+  network: Network,
+  route: Route,
+  from: Spot,
+  paths: CheapestPaths,
+  last: Hop,
+) {
   require paths.are_right(network), network.has_hop(last), paths.is_tight(last)
   require is_safe(network, route, from, paths, last.to)
   claim is_safe(network, route, from, paths, last.from)
@@ -171,7 +177,12 @@ pub proof fn permitted_path_leads(network: Network, route: Route, segment: Segme
   claim if segment.is_faithful(network, route) { route.leads(segment.from, path.hops, segment.to) }
 }
 
-proof fn faithful_waypoint(network: Network, route: Route, paths: CheapestPaths, segment: Segment) {
+pub proof fn faithful_waypoint(
+  network: Network,
+  route: Route,
+  paths: CheapestPaths,
+  segment: Segment,
+) {
   require paths.are_right(network), paths.from == segment.from.router, paths.closed == Closed {}
   claim if segment.entry is :waypoint(router) {
     segment.is_faithful(network, route)
@@ -208,5 +219,43 @@ pub proof fn faithful_link(network: Network, route: Route, segment: Segment) {
   if segment.entry is :link(hop) and network.has_hop(hop) and hop.from == segment.from.router {
     permitted_path_leads(network, route, segment, Path { hops: [hop] })
     prove route.includes(segment.from.spent, [hop]) == route.has_move(segment.from.spent, hop)
+  }
+}
+
+// A faithful waypoint that goes anywhere is as good as a nearer one, and a link from there.
+pub proof fn waypoint_ends_with_link(
+  network: Network,
+  route: Route,
+  paths: CheapestPaths,
+  whole: Segment,
+) {
+  require are_usual(network, whole.from.router, paths)
+  require whole.entry is :waypoint(_), whole.is_faithful(network, route), whole.to != whole.from
+  claim any last: Segment {
+    last.to == whole.to
+      and last.entry is :link(_)
+      and last.is_faithful(network, route)
+      and whole.from.spent <= last.from.spent < whole.to.spent
+      and Segment {
+        from: whole.from,
+        entry: :waypoint(last.from.router),
+        to: last.from,
+      }.is_faithful(network, route)
+  }
+
+  faithful_waypoint(network, route, paths, whole)
+  spec hops = paths.witness(network, whole.to.router)
+  cheapest.witness_is_cheapest(network, paths, whole.to.router)
+  if hops.last() is some(hop) {
+    prove hops == hops[..hops.size - 1] + [hop]
+    cheapest.cheapest_by_last_hop(network, paths, hops[..hops.size - 1], hop)
+    safe_before(network, route, whole.from, paths, hop)
+    spec before = Spot { router: hop.from, spent: whole.to.spent - hop.cost }
+    faithful_link(network, route, Segment { from: before, entry: :link(hop), to: whole.to })
+    faithful_waypoint(network, route, paths, Segment {
+      from: whole.from,
+      entry: :waypoint(hop.from),
+      to: before,
+    })
   }
 }
