@@ -15,6 +15,24 @@ function uplinks(core_cost, is_uneven,  i, cost) {
   }
 }
 
+# Joins `size` routers from `first` on by `count` links at random.
+function mesh(first, size, count,  i, a) {
+  for (i = 1; i < size; i++) link(first + draw(i), first + i, 1 + draw(1000))
+  for (; i <= count; i++) {
+    a = draw(size)
+    link(first + a, first + (a + 1 + draw(size - 1)) % size, 1 + draw(1000))
+  }
+}
+
+# Hangs the routers from `first` on in a line from r0. Each two neighboring links share a duct.
+function spur(first,  i, this, last) {
+  for (i = first; i < 2000; i++) {
+    this = link(i == first ? 0 : i - 1, i, 1 + draw(1000))
+    if (i > first) print "group duct" i " = " last ", " this
+    last = this
+  }
+}
+
 BEGIN {
   seed = 1
   links = made = 0
@@ -47,6 +65,38 @@ BEGIN {
     link(1, 2, 1)
     for (i = 3; i < 2000; i++) { link(i % 2 * 2, i, 10); link(1, i, 10) }
     while (made < routes) route("r0 ~> r1 avoid l0 ~> r2 avoid l1")
+  } else if (shape == "backups") {
+    # No failure cuts the spur off, but each detour is far dearer than any path in the mesh.
+    mesh(0, 1775, 4750)
+    spur(1775)
+    for (i = 0; i < 25; i++) link(draw(1775), 1999 - 9 * i, 1000000)
+    while (made < routes) {
+      route("r1999 ~> r" 1 + draw(800) " avoid r" 1700 + draw(75) " ~> r" 801 + draw(800))
+    }
+  } else if (shape == "barbell") {
+    # There's a mesh on both sides of each failure.
+    mesh(0, 500, 1300)
+    mesh(500, 1275, 3470)
+    spur(1775)
+    link(1999, 500, 1)
+    while (made < routes) route("r" draw(500) " ~> r" 500 + draw(600) " ~> r" 1100 + draw(600))
+  } else if (shape == "line") {
+    # Thousands of dear links lead around each failure.
+    spur(1)
+    while (links < 5000) { i = draw(2000); link(i, (i + 1 + draw(1999)) % 2000, 3000000 + draw(1000000)) }
+    while (made < routes) { i = draw(1745); route("r" i " ~> r" i + 1 + draw(254) " ~> r" i + 255) }
+  } else if (shape == "rails") {
+    # The routes avoid a cheaper rail beside the spur, so they take over 200 entries.
+    mesh(0, 1776, 4600)
+    for (i = 1777; i < 2000; i += 2) {
+      near = link(i - 2, i - 1, 10)
+      far = link(i - 1, i, 10)
+      rail = link(i - 2, i, 15)
+      rails = rails ? rails ", " rail : rail
+      print "group near" i " = " near ", " rail "\ngroup far" i " = " far ", " rail
+    }
+    print "group rails = " rails
+    while (made < routes) route("r1999 ~> r" draw(800) " avoid rails ~> r" 800 + draw(800))
   } else {
     exit 1
   }

@@ -21,5 +21,9 @@ twice 3564577731 110353
 all-but-one 714267187 77826
 pairs 2067401069 116475
 three-cores 3660293813 105140
+backups 1026586714 10297974
+barbell 623404468 11294097
+line 1846572775 11200249
+rails 2322808701 11422587
 END
 exit $failed
