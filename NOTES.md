@@ -1,7 +1,9 @@
 # Notes
 
 ## Open questions
-None.
+- Should the audit's minute limit the groups too, and not just the report's length? Each route tries
+  every group, so enough groups take any time, even if the list holds in all of them. Groups of hundreds
+  of links each can already take the whole minute. I added no limit, and README.md warns of it.
 
 ## Rules that must always hold
 1. On the intact network, every path that my list permits follows my route to its end, even when
@@ -75,6 +77,7 @@ None.
 - The places that a stray enters are named once each, in ASCII order, and never by their group.
 - The audit leaves out a failure only if the route's first or last router is itself down. It still
   tries a group that holds all of that router's links.
-- Auditing 5,000 two-leg routes over 2,000 routers and 5,000 links should take a minute at most, if
-  they have up to 255 hops. Longer routes may take longer.
+- Auditing 5,000 two-leg routes over 2,000 routers and 5,000 links should take a minute at most on four
+  cores, if they have up to 255 hops and the report has up to four million lines. Longer routes or
+  reports may take longer. Tied paths are no excuse, in `compile` and `fail` either.
 - A route that isn't picked is read and checked for mistakes, but takes no time to compile or audit.

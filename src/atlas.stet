@@ -2,15 +2,19 @@
 // tied paths may ask for those from each router.
 import parallel
 import ./cheapest { CheapestPaths }
-import ./network { Closed, Network, RouterId }
+import ./inbound { Inbound, are_least, is_no_shortcut }
+import ./network { Closed, Hop, Network, RouterId }
 
-// `rows` has the paths from each router, or is empty if they're searched for each time.
-pub type Atlas { rows: List<Frozen<CheapestPaths>> }
+part proofs/atlas
 
-// The rows take 16 bytes for each pair of routers, which is 256 MB for this many.
-const max_routers = 4_000
+// `rows` has the paths from each router, and `columns` those to it. Both are empty if paths are
+// searched for each time.
+pub type Atlas { rows: List<Frozen<CheapestPaths>>, columns: List<Frozen<Inbound>> }
 
-// With a route for this many routers, the rows take about as long as a few searches for each route.
+// They take 24 bytes for each pair of routers, which is 216 MB for this many.
+const max_routers = 3_000
+
+// With a route for this many routers, they take about as long as a few searches for each route.
 const routers_per_route = 50
 
 pub spec fn are_usual(network: Network, from: RouterId, paths: CheapestPaths) -> Bool {
@@ -18,7 +22,8 @@ pub spec fn are_usual(network: Network, from: RouterId, paths: CheapestPaths) ->
 }
 
 pub spec fn Atlas.is_for(self, network: Network) -> Bool {
-  every from, row in @rows { are_usual(network, from, row) }
+  (every from, row in @rows { are_usual(network, from, row) })
+    and every to, ways in @columns { ways.is_for(network, to) }
 }
 
 // The number of routes only decides whether the paths are worth working out in advance.
@@ -26,13 +31,28 @@ pub fn Atlas.of(network: Network, route_count: Size) -> Atlas {
   claim result.is_for(network)
 
   count = network.routers.size
-  if count > max_routers or count / routers_per_route > route_count { return Atlas { rows: [] } }
-  Atlas {
-    rows: parallel.filled_by(
-      count,
-      from => Frozen.of(cheapest.paths_from(network, from, Closed {})),
-    ),
+  if count > max_routers or count / routers_per_route > route_count {
+    return Atlas { rows: [], columns: [] }
   }
+
+  rows = parallel.filled_by(count, from => Frozen.of(cheapest.paths_from(network, from, Closed {})))
+  columns = parallel.filled_by(count, to => Frozen.of(column(network, rows, to)))
+  Atlas { rows, columns }
+}
+
+fn column(network: Network, rows: [Frozen<CheapestPaths>], to: RouterId) -> Inbound {
+  proved require rows.size == network.routers.size, to < rows.size
+  proved require every from, row in rows { are_usual(network, from, row) }
+  claim result.is_for(network, to)
+
+  costs = rows.map(row => row.costs[to])
+  prove every hop: Hop {
+    if network.has_hop(hop) { is_no_shortcut(Closed {}, costs, hop) }
+  } by {
+    first_hop_is_no_shortcut(network, rows[hop.from], hop, rows[hop.to], to)
+  }
+
+  Inbound.of(network, to, costs)
 }
 
 pub fn Atlas.paths_from(self, network: Network, from: RouterId) -> Frozen<CheapestPaths> {
@@ -45,3 +65,6 @@ pub fn Atlas.paths_from(self, network: Network, from: RouterId) -> Frozen<Cheape
     @rows[from]
   }
 }
+
+// This is none if the paths weren't worked out in advance.
+pub fn Atlas.ways_to(self, to: RouterId) -> Frozen<Inbound>? { @columns.get(to) }

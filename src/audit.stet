@@ -1,4 +1,5 @@
 // Tries every failure against one route's list.
+import ./atlas { Atlas }
 import ./cheapest { Path }
 import ./compile { Compiled, is_list_for }
 import ./entries { Segment }
@@ -60,7 +61,8 @@ spec fn Audit.is_true(
     }
 }
 
-pub fn audit(network: Network, compiled: Compiled, failures: [Failure]) -> Audit {
+pub fn audit(network: Network, atlas: Atlas, compiled: Compiled, failures: [Failure]) -> Audit {
+  proved require atlas.is_for(network)
   claim every wanted: Wanted {
     if is_list_for(network, wanted.from, wanted.steps, compiled.list) {
       result.is_true(network, wanted, compiled, failures)
@@ -77,7 +79,7 @@ pub fn audit(network: Network, compiled: Compiled, failures: [Failure]) -> Audit
     list_has_route_ends(network, wanted, compiled.list)
   }
 
-  baseline = Baseline.of(network, compiled)
+  baseline = Baseline.of(network, atlas, compiled)
   var found = Audit { tried: 0, findings: [] }
   for done, each in failures {
     invariant every wanted: Wanted {

@@ -4,6 +4,7 @@
 // Each entry still starts at the same router. If its cost is unchanged, the paths that it permits
 // are some of those that it permitted before, so they follow the route. If its cost has risen, none
 // of them does.
+import ./atlas { Atlas }
 import ./avoided { can_touch, enters, is_avoided }
 import ./cheapest { CheapestPaths, Path, cost_of, is_cheapest, is_on_cheapest, is_path }
 import ./compile { Compiled, is_list_for }
@@ -11,6 +12,7 @@ import ./entries { Entry, Segment }
 import ./forwarding {
   end_of, entries_of, is_itinerary, is_permitted, is_permitted_without, last_spot,
 }
+import ./inbound { Inbound }
 import ./network { Closed, Hop, Network, Place, RouterId }
 import ./reroute
 import ./route { Spot, Stage, Step, follows }
@@ -101,7 +103,13 @@ pub spec fn Fate.names_what_is_entered(
 
 // What an entry does on the intact network. `first` and `second` have the places on two of its
 // paths, which keep apart if ties allow it, so that few failures touch both.
-data Usual { paths: CheapestPaths, first: Set<Place>, second: Set<Place>, off_limits: Set<Place> }
+data Usual {
+  paths: Frozen<CheapestPaths>,
+  ways: Frozen<Inbound>?,
+  first: Set<Place>,
+  second: Set<Place>,
+  off_limits: Set<Place>,
+}
 
 fn places_on_a_path(
   network: Network,
@@ -115,10 +123,11 @@ fn places_on_a_path(
   Set.of(paths.one_path_to(network, to, taken).flat_map(hop => hop.places()))
 }
 
-fn Usual.of(network: Network, stages: [Stage], segment: Segment) -> Usual {
+fn Usual.of(network: Network, atlas: Atlas, stages: [Stage], segment: Segment) -> Usual {
+  proved require atlas.is_for(network)
   claim result.is_for(network, stages, segment)
 
-  paths = cheapest.paths_from(network, segment.from.router, Closed {})
+  paths = atlas.paths_from(network, segment.from.router)
   first = places_on_a_path(network, paths, segment.to.router, Set())
   second = places_on_a_path(network, paths, segment.to.router, first)
   hops = paths.hops_to(network, segment.to.router)
@@ -132,7 +141,13 @@ fn Usual.of(network: Network, stages: [Stage], segment: Segment) -> Usual {
     avoided.hops_tell_places(network, Closed {}, segment, hops)
   }
 
-  Usual { paths, first, second, off_limits: avoided.off_limits(stages, segment, hops) }
+  Usual {
+    paths,
+    ways: if segment.entry is :waypoint(router) { atlas.ways_to(router) } else { none },
+    first,
+    second,
+    off_limits: avoided.off_limits(stages, segment, hops),
+  }
 }
 
 // What it costs to follow an entry after a failure, and the avoided places that it then enters.
@@ -166,7 +181,7 @@ fn passage(
         return Passage { cost: segment.to.spent - segment.from.spent }
       }
 
-      rerouted = reroute.search(network, usual.paths, router, down)
+      rerouted = reroute.search(network, usual.paths, router, usual.ways, down)
       cost = try rerouted.cost()
       if usual.off_limits.is_empty() { return Passage { cost } }
       hops = rerouted.hops(network, down)
@@ -179,10 +194,11 @@ fn passage(
 // A route's list, with what's worked out once for each entry, however many failures are tried.
 pub type Baseline { pub readonly compiled: Compiled, usual: List<Usual> }
 
-pub fn Baseline.of(network: Network, compiled: Compiled) -> Baseline {
+pub fn Baseline.of(network: Network, atlas: Atlas, compiled: Compiled) -> Baseline {
+  proved require atlas.is_for(network)
   claim result.compiled == compiled and result.is_for(network)
 
-  usual = compiled.list.map(segment => Usual.of(network, compiled.stages, segment))
+  usual = compiled.list.map(segment => Usual.of(network, atlas, compiled.stages, segment))
   Baseline { compiled, usual }
 }
 

@@ -15,7 +15,7 @@ test "each failure has the effect that it has in the model" (seed: u64) {
     if wanted.is_empty() { continue }
     resolved = resolve(network, request.from, request.steps)
     list = compress(network, atlas, resolved)
-    baseline = Baseline.of(network, Compiled { list, stages: resolved.stages })
+    baseline = Baseline.of(network, atlas, Compiled { list, stages: resolved.stages })
 
     for (_, down) in world.failures() {
       broken = world.without(down)

@@ -121,14 +121,18 @@ pub spec fn picks_routes_that_all_fit(plan: Plan, only: [Text]) -> Bool {
 }
 
 // Describes a route's list, or says why it has none. It can't see which other routes are picked.
-fn report_route(job: Job, position: Size, describe: concurrent fn(Compiled) -> Report) -> Report {
+fn report_route(
+  job: Job,
+  position: Size,
+  describe: concurrent fn(Job, Compiled) -> Report,
+) -> Report {
   spec plan = job.plan
   claim if result.is_clean {
     position < plan.requests.size and has_list(plan, plan.requests[position].course)
   }
 
   request = job.plan.requests[position]
-  part = describe(list_for(job.plan, job.atlas, request.course)) catch refusal {
+  part = describe(job, list_for(job.plan, job.atlas, request.course)) catch refusal {
     Report { text: "refused: {refusal.reason}\n", is_clean: false }
   }
 
@@ -136,7 +140,11 @@ fn report_route(job: Job, position: Size, describe: concurrent fn(Compiled) -> R
 }
 
 // Reports on each picked route. They're compiled on all cores.
-fn report_each(plan: Plan, only: [Text], describe: concurrent fn(Compiled) -> Report) -> Report {
+fn report_each(
+  plan: Plan,
+  only: [Text],
+  describe: concurrent fn(Job, Compiled) -> Report,
+) -> Report {
   claim if succeeds and result.is_clean { picks_routes_that_all_fit(plan, only) }
 
   // A route counts even if it's refused.
@@ -166,7 +174,7 @@ fn describe_list(network: Network, list: [Segment]) -> Report {
 }
 
 pub fn lists(plan: Plan, only: [Text]) -> Report {
-  report_each(plan, only, compiled => describe_list(plan.network, compiled.list))
+  report_each(plan, only, (_, compiled) => describe_list(plan.network, compiled.list))
 }
 
 fn verdict_text(network: Network, list: [Segment], fate: Fate) -> Text {
@@ -185,18 +193,20 @@ fn verdict_text(network: Network, list: [Segment], fate: Fate) -> Text {
   }
 }
 
-fn describe_fate(network: Network, compiled: Compiled, down: Closed) -> Report {
-  fate = failure.fate(network, Baseline.of(network, compiled), down)
+fn describe_fate(job: Job, compiled: Compiled, down: Closed) -> Report {
+  network = job.plan.network
+  fate = failure.fate(network, Baseline.of(network, job.atlas, compiled), down)
   lines = if fate is :strays(detours, _, _) { segments_text(network, detours, down) } else { "" }
   Report { text: "{verdict_text(network, compiled.list, fate)}\n{lines}", is_clean: fate is :holds }
 }
 
 pub fn fates(plan: Plan, only: [Text], down: Closed) -> Report {
-  report_each(plan, only, compiled => describe_fate(plan.network, compiled, down))
+  report_each(plan, only, (job, compiled) => describe_fate(job, compiled, down))
 }
 
-fn describe_audit(network: Network, compiled: Compiled, failures: [Failure]) -> Report {
-  Audit { tried, findings } = audit.audit(network, compiled, failures)
+fn describe_audit(job: Job, compiled: Compiled, failures: [Failure]) -> Report {
+  network = job.plan.network
+  Audit { tried, findings } = audit.audit(network, job.atlas, compiled, failures)
   noun = if tried == 1 { "failure" } else { "failures" }  // `with_noun` would print 7,000.
   var text = "holds in {tried - findings.size} of {tried} {noun}\n"
   for finding in findings {
@@ -208,5 +218,5 @@ fn describe_audit(network: Network, compiled: Compiled, failures: [Failure]) -> 
 
 pub fn audits(plan: Plan, only: [Text]) -> Report {
   failures = plan.failures()
-  report_each(plan, only, compiled => describe_audit(plan.network, compiled, failures))
+  report_each(plan, only, (job, compiled) => describe_audit(job, compiled, failures))
 }

@@ -2,8 +2,11 @@
 //
 // An audit asks this millions of times, so it doesn't search the whole network. It works back from
 // the destination, by A*. No path to a router costs less than on the intact network, and that rules
-// out all that are too far off the way.
+// out all that are too far off the way. But it rules out little if the detour is very dear, or
+// there's none. So a search that drags on starts again, from all the routers that the failure
+// doesn't affect.
 import ./cheapest { CheapestPaths, Path, cost_at, cost_of, is_cheapest, is_on_cheapest, is_path }
+import ./inbound { Inbound, are_attained, attains, is_no_shortcut, is_tight }
 import ./network { Closed, Hop, Network, RouterId }
 
 part proofs/reroute
@@ -17,9 +20,79 @@ data Queued { total: Int, router: RouterId }
 
 fn is_cheaper(a: Queued, b: Queued) -> Bool { a.total < b.total }
 
+// Most searches end within this many turns of the queue, which cost less than a head start does.
+fn patience(network: Network) -> Size { 1 + network.routers.size / 64 }
+
+// The least cost from a router by one open hop to another that has a cost.
+fn cost_by_one_hop(hops: [Hop], down: Closed, kept: [Int?]) -> Int? {
+  claim if result is some(best) {
+    any hop in hops { leads_on(down, kept, hop, best) }
+  }
+
+  claim every hop in hops { is_no_better_than(down, kept, hop, result) }
+
+  var best: Int? = none
+  for done, hop in hops {
+    invariant if best is some(cost) {
+      any each in hops { leads_on(down, kept, each, cost) }
+    }
+
+    invariant every each in hops[..done] { is_no_better_than(down, kept, each, best) }
+
+    rest = kept[hop.to] else continue
+    if best is some(known) and known <= hop.cost + rest { continue }
+    if not down.blocks(hop) { best = hop.cost + rest }
+  }
+
+  best
+}
+
+// A search that has already tried the routers whose usual way to the destination is still open.
+fn head_start(
+  network: Network,
+  usual: CheapestPaths,
+  ways: Inbound,
+  down: Closed,
+) -> (List<Int?>, Heap<Queued>) {
+  proved require ways.is_for(network, ways.to)
+  claim are_attained(network, down, ways.to, result.0)
+  claim every router in 0..result.0.size {
+    is_done(network, usual, down, result.0, router)
+      or is_queued(result.1.items(), usual, result.0, router)
+  }
+
+  kept = ways.costs_without(network, down)
+  var left = copy kept, queue = Heap<Queued>()
+  for router, hops in network.leaving {
+    invariant are_attained(network, down, ways.to, left)
+    invariant every each in 0..left.size {
+      if each < router and kept[each] is none {
+        (left[each] is none or is_queued(queue.items(), usual, left, each))
+          and every hop in network.leaving[each] { is_no_better_than(down, kept, hop, left[each]) }
+      } else {
+        left[each] == kept[each]
+      }
+    }
+
+    if kept[router] is not none { continue }
+    cost = cost_by_one_hop(hops, down, kept) else continue
+    left[router] = cost
+    queue.push(Queued { total: usual.cost_to(router) + cost, router }, is_cheaper)
+  }
+
+  (left, queue)
+}
+
 // `usual` has the costs on the intact network, where `to` has to be reachable.
-pub fn search(network: Network, usual: CheapestPaths, to: RouterId, down: Closed) -> Rerouted {
+pub fn search(
+  network: Network,
+  usual: CheapestPaths,
+  to: RouterId,
+  ways: Frozen<Inbound>?,
+  down: Closed,
+) -> Rerouted {
   proved require usual.are_right(network), usual.closed == Closed {}
+  proved require if ways is some(known) { known.is_for(network, to) }
   claim result.from == usual.from and result.to == to and result.is_right(network, down)
 
   // There's a cost just if some path is left, and it's that of the cheapest paths.
@@ -38,7 +111,8 @@ pub fn search(network: Network, usual: CheapestPaths, to: RouterId, down: Closed
 
   // Most steps follow a usual path, and add nothing to the total. They can jump the queue.
   var urgent: List<Queued> = [Queued { total: usual.cost_to(to), router: to }]
-  while (urgent.pop() else queue.pop(is_cheaper)) is some(next) {
+  var turns = 0
+  loop {
     // Each cost is that of some path, and a router stays queued until it's tried or ruled out.
     invariant are_attained(network, down, to, left)
     invariant every router in 0..left.size {
@@ -47,6 +121,14 @@ pub fn search(network: Network, usual: CheapestPaths, to: RouterId, down: Closed
         or is_queued(queue.items(), usual, left, router)
     }
 
+    if urgent.is_empty() and not queue.is_empty() {
+      turns += 1
+      if turns == patience(network) and ways is some(known) {
+        (left, queue) = head_start(network, usual, known, down)
+      }
+    }
+
+    next = (urgent.pop() else queue.pop(is_cheaper)) else break
     if left[usual.from] is some(best) and next.total > best {
       queue.retain(each => each.total <= best, is_cheaper)
       continue

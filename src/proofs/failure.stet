@@ -27,6 +27,7 @@ spec fn Usual.is_for(self, network: Network, stages: [Stage], segment: Segment) 
   @paths.are_right(network)
     and @paths.from == segment.from.router
     and @paths.closed == Closed {}
+    and (if @ways is some(ways) { ways.is_for(network, segment.entry.end()) } else { true })
     and (segment.entry != :waypoint(segment.to.router) or every place: Place {
       @off_limits.has(place)
         == (is_avoided(stages, segment, place)

@@ -2,27 +2,13 @@
 // cost more than one that's been found, even on the intact network.
 part of reroute
 
-// Whether this hop leads on for no more than the cost that's known for its start.
-spec fn attains(down: Closed, left: [Int?], hop: Hop) -> Bool {
-  cost_at(left, hop.from) is some(cost)
-    and cost_at(left, hop.to) is some(rest)
-    and hop.cost + rest <= cost
-    and not down.blocks(hop)
+spec fn leads_on(down: Closed, left: [Int?], hop: Hop, cost: Int) -> Bool {
+  cost_at(left, hop.to) is some(rest) and hop.cost + rest == cost and not down.blocks(hop)
 }
 
-spec fn are_attained(network: Network, down: Closed, to: RouterId, left: [Int?]) -> Bool {
-  left.size == network.leaving.size and cost_at(left, to) == 0 and every router in 0..left.size {
-    if left[router] is some(cost) {
-      cost >= 0
-        and (router == to or any hop in network.leaving[router] { attains(down, left, hop) })
-    }
-  }
-}
-
-// Whether going back over this hop would find nothing cheaper.
-spec fn is_no_shortcut(down: Closed, left: [Int?], hop: Hop) -> Bool {
+spec fn is_no_better_than(down: Closed, left: [Int?], hop: Hop, best: Int?) -> Bool {
   if cost_at(left, hop.to) is some(rest) and not down.blocks(hop) {
-    cost_at(left, hop.from) is some(cost) and cost <= hop.cost + rest
+    best is some(cost) and cost <= hop.cost + rest
   } else {
     true
   }
@@ -51,13 +37,6 @@ spec fn is_queued(queue: [Queued], usual: CheapestPaths, left: [Int?], router: I
   usual.least(router) is some(before)
     and cost_at(left, router) is some(rest)
     and any each in queue { each.router == router and each.total == before + rest }
-}
-
-spec fn is_tight(down: Closed, left: [Int?], hop: Hop) -> Bool {
-  cost_at(left, hop.from) is some(cost)
-    and cost_at(left, hop.to) is some(rest)
-    and hop.cost + rest == cost
-    and not down.blocks(hop)
 }
 
 // Whether the path and what's left after it cost no less than was found, and only as little if all
