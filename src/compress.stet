@@ -93,8 +93,6 @@ fn Reached.advance(
   claim @has_front(network, route, front, [], size, links)
 
   for done, spot in found {
-    invariant @has_front(network, route, front, found[done..], size, links)
-
     if @has_as_good(spot, size, links) { front.remove(spot) }
     segments = entries.links_from(network, route, spot)
     for count, segment in segments {

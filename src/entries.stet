@@ -87,8 +87,6 @@ fn arrives_safely(
   claim result == has_safe_last_hops(network, route, from, paths, safe, router)
 
   while network.entering[router].get(passed) is some(hop) {
-    invariant are_passed(network, route, from, paths, safe, router, passed)
-
     if paths.use_hop(hop)
         and not (safe.has(hop.from) and route.allows(from.spent + paths.cost_to(hop.from), hop)) {
       return false

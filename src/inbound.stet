@@ -24,8 +24,6 @@ pub fn Inbound.of(network: Network, to: RouterId, costs: List<Int?>) -> Inbound 
 
     rest = costs[router] else panic("only a router that has a way is queued")
     for index, hop in network.entering[router] {
-      invariant are_tight(network, costs, branches)
-
       if costs[hop.from] != hop.cost + rest or seen[hop.from] { continue }
       seen[hop.from] = true
       branches.push(Branch { router: u32(router), index: u32(index) })

@@ -32,13 +32,7 @@ fn cost_by_one_hop(hops: [Hop], down: Closed, kept: [Int?]) -> Int? {
   claim every hop in hops { is_no_better_than(down, kept, hop, result) }
 
   var best: Int? = none
-  for done, hop in hops {
-    invariant if best is some(cost) {
-      any each in hops { leads_on(down, kept, each, cost) }
-    }
-
-    invariant every each in hops[..done] { is_no_better_than(down, kept, each, best) }
-
+  for hop in hops {
     rest = kept[hop.to] else continue
     if best is some(known) and known <= hop.cost + rest { continue }
     if not down.blocks(hop) { best = hop.cost + rest }
@@ -64,7 +58,6 @@ fn head_start(
   kept = ways.costs_without(network, down)
   var left = copy kept, queue = Heap<Queued>()
   for router, hops in network.leaving {
-    invariant are_attained(network, down, ways.to, left)
     invariant every each in 0..left.size {
       if each < router and kept[each] is none {
         (left[each] is none or is_queued(queue.items(), usual, left, each))

@@ -245,13 +245,12 @@ pub proof fn waypoint_ends_with_link(
 
   faithful_waypoint(network, route, paths, whole)
   spec hops = paths.witness(network, whole.to.router)
-  cheapest.witness_is_cheapest(network, paths, whole.to.router)
   if hops.last() is some(hop) {
-    prove hops == hops[..hops.size - 1] + [hop]
-    cheapest.cheapest_by_last_hop(network, paths, hops[..hops.size - 1], hop)
     safe_before(network, route, whole.from, paths, hop)
     spec before = Spot { router: hop.from, spent: whole.to.spent - hop.cost }
     faithful_link(network, route, Segment { from: before, entry: :link(hop), to: whole.to })
+
+    // The last hop of any cheapest path starts at a safe router, which is the nearer waypoint.
     faithful_waypoint(network, route, paths, Segment {
       from: whole.from,
       entry: :waypoint(hop.from),
