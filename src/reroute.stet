@@ -20,7 +20,11 @@ data Queued { total: Int, router: RouterId }
 
 fn is_cheaper(a: Queued, b: Queued) -> Bool { a.total < b.total }
 
-// Most searches end within this many turns of the queue, which cost less than a head start does.
+// While its queue is this short, as on a ring, a search is as quick as a head start would be.
+const short_queue = 2
+
+// Most searches end within this many turns of a longer queue, which cost less than a head start
+// does.
 fn patience(network: Network) -> Size { 1 + network.routers.size / 64 }
 
 // The least cost from a router by one open hop to another that has a cost.
@@ -114,7 +118,7 @@ pub fn search(
         or is_queued(queue.items(), usual, left, router)
     }
 
-    if urgent.is_empty() and not queue.is_empty() {
+    if urgent.is_empty() and queue.size > short_queue {
       turns += 1
       if turns == patience(network) and ways is some(known) {
         (left, queue) = head_start(network, usual, known, down)

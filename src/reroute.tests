@@ -21,3 +21,33 @@ test "the cost and hops are those of the model's cheapest paths" (seed: u64) {
     }
   }
 }
+
+// The model's networks are so small that a search seldom lasts long enough to start again.
+test "a search that starts again finds what a search of the whole network does" (seed: u64) {
+  var rng = random.new(seed), hops = List<Hop>()
+  highest_cost = [1, 3, 1000][rng.below(3)]
+  for link in 0..55 {
+    // The first 29 links make a tree, whose last ten routers hang in a line.
+    to = if link < 29 {
+      link + 1
+    } else {
+      1 + rng.below(if link < 53 { 19 } else { 29 })
+    }
+
+    from = if 19 <= link < 29 { link } else { rng.below(to) }
+    hops.push(Hop { link, from, to, cost: 1 + rng.below(highest_cost) })
+    hops.push(Hop { link, from: to, to: from, cost: 1 + rng.below(highest_cost) })
+  }
+
+  world = model.World { router_count: 30, hops }
+  network = world.network()
+  atlas = Atlas.of(network, 1)
+  for _ in 0..50 {
+    (from, to) = (rng.below(30), rng.below(30))
+    down = world.random_closed(edit rng, from, to)
+    expected = cheapest.paths_from(network, from, down)
+    rerouted = search(network, atlas.paths_from(network, from), to, atlas.ways_to(to), down)
+    expect rerouted.cost() == expected.costs[to]
+    expect Set.of(rerouted.hops(network, down)) == Set.of(expected.hops_to(network, to))
+  }
+}
