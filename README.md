@@ -184,7 +184,10 @@ These are only tested:
   refusal's reason and number of entries, and the order of an audit's lines
 - that a picked route gets the same lines as it would without `--only`, and that the others take no
   time to compile or audit
-- that the compiler always finishes with an answer, and the memory that it takes to refuse a long route
+- which of several equally good lists a route gets, and that it's the same with or without the table
+  of cheapest paths that's described below
+- that the compiler always finishes with an answer, how long it takes, and the memory that it takes to
+  refuse a long route
 
 On small random networks, every line that the commands print is compared with a model that lists
 every path and tries every list, each audit with what `fail` prints for every failure, and what
@@ -193,9 +196,17 @@ every path and tries every list, each audit with what `fail` prints for every fa
 A route's memory grows with its limit and with the tied hops of its legs. Under a limit of 255,
 refusing an endless run of legs from corner to corner of a grid of 10,000 routers takes 1 GB.
 
-On four cores, 5,000 routes of two legs each over 2,000 routers and 5,000 links take about 2 seconds
-to compile, and 2 to 4 to audit on a random network or a grid. An audit's time grows with the square
-of its routes' length, and it keeps its whole report in memory. On a ring of that size where routes
-average 440 hops, it takes 30 s and 700 MB. Where they average 800 or more, it takes 80 s to 4
-minutes and up to 2 GB, and prints up to ten million lines. With `--only`, auditing one route of the
-grid's 5,000 takes under 0.1 s.
+On four cores, 5,000 routes of two legs each over 2,000 routers and 5,000 links take about a second to
+compile or audit on a random network or a grid. They take 2 s if one leg has 2,000 tied paths, and 20 s
+if both do. Routes of up to 255 hops took 12 to 25 s to audit on the hard networks in test/, with
+reports of up to four million lines. With `--only`, auditing one route of the grid's 5,000 takes under
+0.1 s.
+
+An audit keeps its whole report in memory, which is about 700 MB for four million lines. Its time grows
+with the square of its routes' length, so on a ring of that size, routes of 900 hops take 25 s and
+1.4 GB. It also grows with the number and size of the groups. Hundreds of groups take nearly a minute
+if each has 300 links, or cuts a route on both sides of a large mesh, and more would take longer.
+
+Those times rely on a table of the cheapest paths between all routers, which takes 100 MB for 2,000. It's
+made if there are at most 3,000 routers, and about one picked route or more for every 50 of them. Without
+it the answers are the same, but a route with thousands of tied paths takes a search for each.

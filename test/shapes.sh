@@ -15,6 +15,10 @@ while read -r shape checksum; do
     echo "$shape: exit code $code, checksum $(cksum < out)"
     failed=1
   fi
+
+  # One route has too little to share for an atlas, and still gets the same lines.
+  "$PROGRAM" audit --only t7 net > alone || true
+  awk '/^t/ { is_it = $1 == "t7:" } is_it' out | cmp - alone || failed=1
 done <<END
 uneven 832706683 75432
 twice 3564577731 110353
