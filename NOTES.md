@@ -79,5 +79,5 @@
   tries a group that holds all of that router's links.
 - Auditing 5,000 two-leg routes over 2,000 routers and 5,000 links should take a minute at most on four
   cores, if they have up to 255 hops and the report has up to four million lines. Longer routes or
-  reports may take longer. Tied paths are no excuse, in `compile` and `fail` either.
+  reports may take longer. That holds however many paths tie, and for `compile` and `fail` too.
 - A route that isn't picked is read and checked for mistakes, but takes no time to compile or audit.

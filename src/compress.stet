@@ -79,7 +79,8 @@ fn Reached.promising_from(
   entries.links_from(network, route, spot)
 }
 
-// Moves the front past spots that have just been reached.
+// Moves the front past spots that have just been reached. This round can't make a list that beats
+// `size` entries with `links` links, so only a spot that has one as good is left behind.
 fn Reached.advance(
   self,
   network: Network,

@@ -17,7 +17,9 @@ while read -r shape checksum; do
   fi
 
   # One route has too little to share for an atlas, and still gets the same lines.
-  "$PROGRAM" audit --only t7 net > alone || true
+  code=0
+  "$PROGRAM" audit --only t7 net > alone || code=$?
+  [ "$code" = 1 ] || failed=1
   awk '/^t/ { is_it = $1 == "t7:" } is_it' out | cmp - alone || failed=1
 done <<END
 uneven 832706683 75432
