@@ -1020,6 +1020,145 @@ test "the help shows --only" with scenarios {
   })
 }
 
+test "a link may cost more in one direction, and costs add up past 32 bits" with scenarios {
+  with_tool(() => {
+    write_file(
+      "net",
+      """
+        router a, b, c, d, e limit 3
+        link ab = a b cost 1
+        link bd = b d cost 1
+        link ac = a c cost 1
+        link cd = c d cost 1 back 4
+        link de = d e cost 4294967295
+        """,
+    )
+    expect compile("route out = a ~> e\nroute home = e ~> a\nroute dear = d -> c\n")
+      == CommandResult {
+        stdout: """
+          out: a to e, cost 4294967297, 1 of 3 entries
+            waypoint e  a -> b -> d -> e (tied paths also use ac, cd)
+          home: e to a, cost 4294967297, 1 of 3 entries
+            waypoint a  e -> d -> b -> a
+          dear: d to c, cost 4, 1 of 3 entries
+            link cd  d -> c
+
+          """,
+      }
+  })
+}
+
+// Four routers in a line, one beside them that supports no entries, and one that's cut off.
+const four_in_line = """
+  router a, b, c, d, island limit 1
+  router weak limit 0
+  link ab = a b cost 1
+  link bc = b c cost 1
+  link cd = c d cost 1
+  link aw = a weak cost 1
+  """
+
+test "a route may use stretches that come later, and may end at a router whose limit is 0"
+    with scenarios {
+  with_tool(() => {
+    write_file("net", four_in_line)
+    routes = """
+      route joined = far + east
+      stretch far = west -> c
+      stretch west = a -> b
+      stretch east = c ~> d
+      route frail = weak -> a
+      route toward = a -> weak
+      route lost = a ~> island
+      """
+    expect compile(routes) == CommandResult {
+      exit_code: 1,
+      stdout: """
+        joined: a to d, cost 3, 1 of 1 entry
+          waypoint d  a -> b -> c -> d
+        frail: refused: it needs 1 entry, and weak supports 0
+        toward: a to weak, cost 1, 1 of 1 entry
+          waypoint weak  a -> weak
+        lost: refused: no path leads from a to island
+
+        """,
+    }
+  })
+}
+
+test "a comment that only looks like a declaration doesn't stop one from going on" with scenarios {
+  with_tool(() => {
+    write_file("net", four_in_line)
+    expect compile(
+      "route mine = a -> b\n# was: route old = a -> b\n# route link = down\n    -> c\n"
+    ) == CommandResult { stdout: "mine: a to c, cost 2, 1 of 1 entry\n  waypoint c  a -> b -> c\n" }
+  })
+}
+
+test "a declaration is reported where it stops, even if a commented-out one comes next"
+    with scenarios {
+  with_tool(() => {
+    write_file("net", four_in_line)
+    expect compile("route mine = a ->\n# route old = a -> b\nroute next = a -> b\n")
+      == CommandResult {
+        exit_code: 2,
+        stderr: "routes:1:18: expected a router, but found the next declaration\n",
+      }
+  })
+}
+
+test "stretches that contain each other stop the command, even if they're unused" with scenarios {
+  with_tool(() => {
+    write_file("net", four_in_line)
+    write_file("routes", "route mine = a -> b\nstretch s = a -> b + t\nstretch t = b -> a + s\n")
+    expect run_command("audit net routes") == CommandResult {
+      exit_code: 2,
+      stderr: "routes:2:9: a stretch can't contain itself, but s uses t uses s\n",
+    }
+  })
+}
+
+test "the name of a failure is checked before those after --only" with scenarios {
+  with_tool(() => {
+    write_file("net", four_in_line)
+    write_file("routes", "route mine = a -> b\n")
+    expect run_command("fail --only nowhere mine net routes")
+      == mistake("no router, link or group is named 'mine'")
+  })
+}
+
+// Over 120 routers, two routes are enough for the atlas to have a table, and one isn't.
+test "a dear detour is audited alike with and without a table of paths" with scenarios {
+  var net = """
+    router h, s1, s2 limit 2
+    link far = s1 s2 cost 1
+    link near = s2 h cost 1
+    link backup = s1 p0 cost 1000
+    """
+  for i in 0..117 { net.add("\nrouter p{i} limit 2 link l{i} = h p{i} cost 1") }
+  mine = """
+    mine: holds in 233 of 238 failures
+      h: dropped at s1, because waypoint p5 is unreachable
+      l5: dropped at s1, because waypoint p5 is unreachable
+      far: strays into p0, and its cost goes from 3 to 1002
+      near: strays into p0, and its cost goes from 3 to 1002
+      s2: strays into p0, and its cost goes from 3 to 1002
+
+    """
+  other = """
+    other: holds in 237 of 238 failures
+      l1: dropped at p1, because waypoint h is unreachable
+
+    """
+  with_tool(() => {
+    write_file("net", net)
+    write_file("routes", "route mine = s1 ~> p5 avoid p0\nroute other = p1 -> h\n")
+    expect run_command("audit net routes") == CommandResult { exit_code: 1, stdout: mine + other }
+    expect run_command("--only mine audit net routes")
+      == CommandResult { exit_code: 1, stdout: mine }
+  })
+}
+
 // A random network, and some routes over it. The route at index 0 is named t0.
 data Trial { world: World, limits: List<Int>, requests: List<Request> }
 
