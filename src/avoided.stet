@@ -49,11 +49,12 @@ fn covers(segment: Segment, stage: Stage) -> Bool {
   stage.from < segment.to.spent and segment.from.spent < stage.to
 }
 
-// The places that are avoided by a leg that the entry covers, apart from those on its usual hops.
-pub fn off_limits(stages: [Stage], segment: Segment, usual: [Hop]) -> Set<Place> {
+// The places that are avoided by a leg that the entry covers, apart from those on the hops that it
+// may take on the intact network.
+pub fn off_limits(stages: [Stage], segment: Segment, intact_hops: [Hop]) -> Set<Place> {
   claim every place: Place {
     result.has(place)
-      == (is_avoided(stages, segment, place) and not any hop in usual { touches(hop, place) })
+      == (is_avoided(stages, segment, place) and not any hop in intact_hops { touches(hop, place) })
   }
 
   var places = Set<Place>()
@@ -65,7 +66,7 @@ pub fn off_limits(stages: [Stage], segment: Segment, usual: [Hop]) -> Set<Place>
     if stage.step is :leg(leg) and covers(segment, stage) { places.extend(leg.avoid.places()) }
   }
 
-  for hop in usual {
+  for hop in intact_hops {
     for place in hop.places() { places.swap_remove(place) }
   }
 

@@ -45,6 +45,12 @@ pub type CheapestPaths {
   pub readonly costs: List<Int?>,  // For each router, or none if no path reaches it.
 }
 
+// Whether these are the cheapest paths from the router on the intact network, where nothing is
+// closed.
+pub spec fn are_intact(network: Network, from: RouterId, paths: CheapestPaths) -> Bool {
+  paths.from == from and paths.closed == Closed {} and paths.are_right(network)
+}
+
 data Queued { cost: Int, router: RouterId }
 
 fn is_cheaper(a: Queued, b: Queued) -> Bool { a.cost < b.cost }

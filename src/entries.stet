@@ -1,6 +1,5 @@
 // The entries of a list, and how far along a route one entry can safely take a packet.
-import ./atlas { are_usual }
-import ./cheapest { CheapestPaths, Path, cost_of, is_cheapest, is_path }
+import ./cheapest { CheapestPaths, Path, are_intact, cost_of, is_cheapest, is_path }
 import ./network { Closed, Hop, Network, RouterId }
 import ./route { Route, Spot }
 
@@ -164,7 +163,7 @@ fn waypoints_from(
   from: Spot,
   paths: CheapestPaths,
 ) -> List<Segment> {
-  proved require are_usual(network, from.router, paths)
+  proved require are_intact(network, from.router, paths)
   claim every segment in result { segment.from == from and segment.is_faithful(network, route) }
   claim every segment: Segment {
     if segment.from == from
@@ -180,6 +179,10 @@ fn waypoints_from(
     entry: :waypoint(router),
     to: Spot { router, spent: from.spent + paths.cost_to(router) },
   })
+
+  prove every segment in segments { segment.is_faithful(network, route) } by {
+    faithful_waypoint(network, route, paths, segment)
+  }
 
   prove every segment: Segment {
     if segment.from == from
@@ -221,7 +224,7 @@ pub fn segments_from(
   from: Spot,
   paths: CheapestPaths,
 ) -> List<Segment> {
-  proved require are_usual(network, from.router, paths)
+  proved require are_intact(network, from.router, paths)
   claim every segment in result { segment.from == from and segment.is_faithful(network, route) }
   claim every segment: Segment {
     if segment.from == from and segment.is_faithful(network, route) { result.has(segment) }

@@ -6,7 +6,7 @@
 // of them does.
 import ./atlas { Atlas }
 import ./avoided { can_touch, enters, is_avoided }
-import ./cheapest { CheapestPaths, Path, cost_of, is_cheapest, is_on_cheapest, is_path }
+import ./cheapest { CheapestPaths, Path, are_intact, cost_of, is_cheapest, is_on_cheapest, is_path }
 import ./compile { Compiled, is_list_for }
 import ./entries { Entry, Segment }
 import ./forwarding {
@@ -101,40 +101,44 @@ pub spec fn Fate.names_what_is_entered(
   }
 }
 
-// What an entry does on the intact network. `first` and `second` have the places on two of its
-// paths, which keep apart if ties allow it, so that few failures touch both.
+// What an entry does on the intact network.
 data Usual {
-  paths: Frozen<CheapestPaths>,
+  // The cheapest paths from its start, which guide the search for a detour.
+  intact: Frozen<CheapestPaths>,
+  // The ways to its waypoint, which can give that search a head start. This is none for a link
+  // entry, or if the atlas has no table.
   ways: Frozen<Inbound>?,
+  // The places on two of its paths. Those keep apart if ties allow it, so few failures touch both.
   first: Set<Place>,
   second: Set<Place>,
+  // The avoided places that a detour would be said to enter, if it touched them.
   off_limits: Set<Place>,
 }
 
 fn places_on_a_path(
   network: Network,
-  paths: CheapestPaths,
+  intact: CheapestPaths,
   to: RouterId,
   taken: Set<Place>,
 ) -> Set<Place> {
-  proved require paths.are_right(network), paths.closed == Closed {}
-  claim has_a_path(network, paths.from, to, result)
+  proved require are_intact(network, intact.from, intact)
+  claim has_a_path(network, intact.from, to, result)
 
-  Set.of(paths.one_path_to(network, to, taken).flat_map(hop => hop.places()))
+  Set.of(intact.one_path_to(network, to, taken).flat_map(hop => hop.places()))
 }
 
 fn Usual.of(network: Network, atlas: Atlas, stages: [Stage], segment: Segment) -> Usual {
   proved require atlas.is_for(network)
   claim result.is_for(network, stages, segment)
 
-  paths = atlas.paths_from(network, segment.from.router)
-  first = places_on_a_path(network, paths, segment.to.router, Set())
-  second = places_on_a_path(network, paths, segment.to.router, first)
-  hops = paths.hops_to(network, segment.to.router)
+  intact = atlas.paths_from(network, segment.from.router)
+  first = places_on_a_path(network, intact, segment.to.router, Set())
+  second = places_on_a_path(network, intact, segment.to.router, first)
+  hops = intact.hops_to(network, segment.to.router)
   prove every hop: Hop {
     hops.has(hop) == is_on_cheapest(network, Closed {}, segment.from.router, hop, segment.to.router)
   } by {
-    cheapest.hops_are_exact(network, paths, hops, segment.to.router, hop)
+    cheapest.hops_are_exact(network, intact, hops, segment.to.router, hop)
   }
 
   proof if segment.entry == :waypoint(segment.to.router) {
@@ -142,7 +146,7 @@ fn Usual.of(network: Network, atlas: Atlas, stages: [Stage], segment: Segment) -
   }
 
   Usual {
-    paths,
+    intact,
     ways: if segment.entry is :waypoint(router) { atlas.ways_to(router) } else { none },
     first,
     second,
@@ -181,7 +185,7 @@ fn passage(
         return Passage { cost: segment.to.spent - segment.from.spent }
       }
 
-      rerouted = reroute.search(network, usual.paths, router, usual.ways, down)
+      rerouted = reroute.search(network, usual.intact, router, usual.ways, down)
       cost = try rerouted.cost()
       if usual.off_limits.is_empty() { return Passage { cost } }
       hops = rerouted.hops(network, down)

@@ -4,8 +4,7 @@
 // - A spot leaves it, or never joins, once it has a list that the round can't beat.
 // - A waypoint can only make a better list by way of a spot on the front. So a source's waypoints
 //   aren't looked for unless one may lead to such a spot, and improve on its list.
-import ./atlas { are_usual }
-import ./cheapest { CheapestPaths }
+import ./cheapest { CheapestPaths, are_intact }
 import ./entries { Segment }
 import ./network { Hop, Network }
 import ./reached { Arrival, Reached }
@@ -72,7 +71,7 @@ pub fn Front.promising_from(
   source: Spot,
   here: Arrival,
 ) -> List<Segment> {
-  proved require are_usual(network, source.router, paths), reached.by_spot.get(source) == here
+  proved require are_intact(network, source.router, paths), reached.by_spot.get(source) == here
   proved require @is_ahead_of(network, route, reached, []), @is_round_of(here)
   claim every segment in result {
     segment.from == source and segment.is_faithful(network, route)

@@ -5,7 +5,9 @@
 // out all that are too far off the way. But it rules out little if the detour is very dear, or
 // there's none. So a search that drags on starts again, from all the routers that the failure
 // doesn't affect.
-import ./cheapest { CheapestPaths, Path, cost_at, cost_of, is_cheapest, is_on_cheapest, is_path }
+import ./cheapest {
+  CheapestPaths, Path, are_intact, cost_at, cost_of, is_cheapest, is_on_cheapest, is_path,
+}
 import ./inbound { Inbound, are_attained, attains, is_no_shortcut, is_tight }
 import ./network { Closed, Hop, Network, RouterId }
 
@@ -45,18 +47,18 @@ fn cost_by_one_hop(hops: [Hop], down: Closed, kept: [Int?]) -> Int? {
   best
 }
 
-// A search that has already tried the routers whose usual way to the destination is still open.
+// A search that has already tried the routers whose way to the destination is still open.
 fn head_start(
   network: Network,
-  usual: CheapestPaths,
+  intact: CheapestPaths,
   ways: Inbound,
   down: Closed,
 ) -> (List<Int?>, Heap<Queued>) {
   proved require ways.is_for(network, ways.to)
   claim are_attained(network, down, ways.to, result.0)
   claim every router in 0..result.0.size {
-    is_done(network, usual, down, result.0, router)
-      or is_queued(result.1.items(), usual, result.0, router)
+    is_done(network, intact, down, result.0, router)
+      or is_queued(result.1.items(), intact, result.0, router)
   }
 
   kept = ways.costs_without(network, down)
@@ -64,7 +66,7 @@ fn head_start(
   for router, hops in network.leaving {
     invariant every each in 0..left.size {
       if each < router and kept[each] is none {
-        (left[each] is none or is_queued(queue.items(), usual, left, each))
+        (left[each] is none or is_queued(queue.items(), intact, left, each))
           and every hop in network.leaving[each] { is_no_better_than(down, kept, hop, left[each]) }
       } else {
         left[each] == kept[each]
@@ -74,31 +76,31 @@ fn head_start(
     if kept[router] is not none { continue }
     cost = cost_by_one_hop(hops, down, kept) else continue
     left[router] = cost
-    queue.push(Queued { total: usual.cost_to(router) + cost, router }, is_cheaper)
+    queue.push(Queued { total: intact.cost_to(router) + cost, router }, is_cheaper)
   }
 
   (left, queue)
 }
 
-// `usual` has the costs on the intact network, where `to` has to be reachable.
+// `intact` has the costs on the intact network, where `to` has to be reachable.
 pub fn search(
   network: Network,
-  usual: CheapestPaths,
+  intact: CheapestPaths,
   to: RouterId,
   ways: Frozen<Inbound>?,
   down: Closed,
 ) -> Rerouted {
-  proved require usual.are_right(network), usual.closed == Closed {}
+  proved require are_intact(network, intact.from, intact)
   proved require if ways is some(known) { known.is_for(network, to) }
-  claim result.from == usual.from and result.to == to and result.is_right(network, down)
+  claim result.from == intact.from and result.to == to and result.is_right(network, down)
 
   // There's a cost just if some path is left, and it's that of the cheapest paths.
   claim if result.cost() is not none {
-    any path: Path { is_cheapest(network, down, usual.from, path.hops, to) }
+    any path: Path { is_cheapest(network, down, intact.from, path.hops, to) }
   }
 
   claim every path: Path {
-    if is_cheapest(network, down, usual.from, path.hops, to) {
+    if is_cheapest(network, down, intact.from, path.hops, to) {
       result.cost() is some(cost) and cost == cost_of(path.hops)
     }
   }
@@ -106,40 +108,41 @@ pub fn search(
   var left = List<Int?>.filled(network.routers.size, none), queue = Heap<Queued>()
   left[to] = 0
 
-  // Most steps follow a usual path, and add nothing to the total. They can jump the queue.
-  var urgent: List<Queued> = [Queued { total: usual.cost_to(to), router: to }]
+  // Most steps follow a cheapest path of the intact network, and add nothing to the total. They can
+  // jump the queue.
+  var urgent: List<Queued> = [Queued { total: intact.cost_to(to), router: to }]
   var turns = 0
   loop {
     // Each cost is that of some path, and a router stays queued until it's tried or ruled out.
     invariant are_attained(network, down, to, left)
     invariant every router in 0..left.size {
-      is_done(network, usual, down, left, router)
-        or is_queued(urgent, usual, left, router)
-        or is_queued(queue.items(), usual, left, router)
+      is_done(network, intact, down, left, router)
+        or is_queued(urgent, intact, left, router)
+        or is_queued(queue.items(), intact, left, router)
     }
 
     if urgent.is_empty() and queue.size > short_queue {
       turns += 1
       if turns == patience(network) and ways is some(known) {
-        (left, queue) = head_start(network, usual, known, down)
+        (left, queue) = head_start(network, intact, known, down)
       }
     }
 
     next = (urgent.pop() else queue.pop(is_cheaper)) else break
-    if left[usual.from] is some(best) and next.total > best {
+    if left[intact.from] is some(best) and next.total > best {
       queue.retain(each => each.total <= best, is_cheaper)
       continue
     }
 
-    rest = next.total - usual.cost_to(next.router)
+    rest = next.total - intact.cost_to(next.router)
     if left[next.router] != rest { continue }  // A cheaper path was found after this one.
     for done, hop in network.entering[next.router] {
       invariant are_attained(network, down, to, left) and left[next.router] == rest
       invariant every router in 0..left.size {
         router == next.router
-          or is_done(network, usual, down, left, router)
-          or is_queued(urgent, usual, left, router)
-          or is_queued(queue.items(), usual, left, router)
+          or is_done(network, intact, down, left, router)
+          or is_queued(urgent, intact, left, router)
+          or is_queued(queue.items(), intact, left, router)
       }
 
       invariant every each in network.entering[next.router][..done] {
@@ -150,24 +153,24 @@ pub fn search(
       if left[hop.from] is some(known) and known <= cost { continue }
       if down.blocks(hop) { continue }
       left[hop.from] = cost
-      found = Queued { total: usual.cost_to(hop.from) + cost, router: hop.from }
+      found = Queued { total: intact.cost_to(hop.from) + cost, router: hop.from }
       if found.total == next.total { urgent.push(found) } else { queue.push(found, is_cheaper) }
     }
   }
 
   prove every path: Path {
-    if is_path(network, down, usual.from, path.hops, to) {
-      is_no_better(down, left, usual.from, path.hops, 0)
+    if is_path(network, down, intact.from, path.hops, to) {
+      is_no_better(down, left, intact.from, path.hops, 0)
     }
   } by {
-    none_is_missed(network, usual, down, left, path.hops, to)
+    none_is_missed(network, intact, down, left, path.hops, to)
   }
 
-  rerouted = Rerouted { from: usual.from, to, left }
+  rerouted = Rerouted { from: intact.from, to, left }
   proof cost_is_least(network, down, rerouted, Path { hops: [] })
   prove every path: Path {
-    if is_cheapest(network, down, usual.from, path.hops, to) {
-      cost_at(rerouted.left, usual.from) is some(cost) and cost == cost_of(path.hops)
+    if is_cheapest(network, down, intact.from, path.hops, to) {
+      cost_at(rerouted.left, intact.from) is some(cost) and cost == cost_of(path.hops)
     }
   } by {
     cost_is_least(network, down, rerouted, path)

@@ -8,7 +8,9 @@ proof fn first_hop_is_no_shortcut(
   next: CheapestPaths,
   to: RouterId,
 ) {
-  require network.has_hop(hop), are_usual(network, hop.from, here), are_usual(network, hop.to, next)
+  require network.has_hop(hop),
+    are_intact(network, hop.from, here),
+    are_intact(network, hop.to, next)
   claim if next.least(to) is some(rest) { here.least(to) is some(cost) and cost <= hop.cost + rest }
 
   if next.least(to) is not none {

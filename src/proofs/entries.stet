@@ -183,7 +183,7 @@ pub proof fn faithful_waypoint(
   paths: CheapestPaths,
   segment: Segment,
 ) {
-  require paths.are_right(network), paths.from == segment.from.router, paths.closed == Closed {}
+  require are_intact(network, segment.from.router, paths)
   claim if segment.entry is :waypoint(router) {
     segment.is_faithful(network, route)
       == (router == segment.to.router
@@ -229,7 +229,7 @@ pub proof fn waypoint_ends_with_link(
   paths: CheapestPaths,
   whole: Segment,
 ) {
-  require are_usual(network, whole.from.router, paths)
+  require are_intact(network, whole.from.router, paths)
   require whole.entry is :waypoint(_), whole.is_faithful(network, route), whole.to != whole.from
   claim any last: Segment {
     last.to == whole.to

@@ -24,9 +24,7 @@ spec fn has_a_path(network: Network, from: RouterId, to: RouterId, places: Set<P
 }
 
 spec fn Usual.is_for(self, network: Network, stages: [Stage], segment: Segment) -> Bool {
-  @paths.are_right(network)
-    and @paths.from == segment.from.router
-    and @paths.closed == Closed {}
+  are_intact(network, segment.from.router, @intact)
     and (if @ways is some(ways) { ways.is_for(network, segment.entry.end()) } else { true })
     and (segment.entry != :waypoint(segment.to.router) or every place: Place {
       @off_limits.has(place)
@@ -121,10 +119,10 @@ spec fn is_tally(
   detours: [Segment],
   total: Int,
 ) -> Bool {
-  usual = last_spot(Spot { router: from, spent: 0 }, list).spent
+  spent = last_spot(Spot { router: from, spent: 0 }, list).spent
   gets_through(network, down, from, entries_of(list))
     and detours == list.filter(segment => goes_another_way(network, down, segment))
-    and (if detours.is_empty() { total == usual } else { total > usual })
+    and (if detours.is_empty() { total == spent } else { total > spent })
     and every path: Path {
       if is_permitted_without(network, down, from, entries_of(list), path.hops) {
         cost_of(path.hops) == total

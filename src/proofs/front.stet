@@ -26,7 +26,7 @@ proof fn faithful_is_in_reach(
   paths: CheapestPaths,
   segment: Segment,
 ) {
-  require front.is_for(network, route), are_usual(network, segment.from.router, paths)
+  require front.is_for(network, route), are_intact(network, segment.from.router, paths)
   require segment.entry is :waypoint(_), segment.is_faithful(network, route)
   require front.wrong_ways.has(segment.to)
   claim is_in_reach(paths, segment.from, segment.to, front.wrong_ways[segment.to])
@@ -80,7 +80,7 @@ proof fn front_is_enough(
 ) {
   require front.is_ahead_of(network, route, reached, []), front.links <= links
   require reached.is_within(segment.from, front.size, links),
-    are_usual(network, segment.from.router, paths)
+    are_intact(network, segment.from.router, paths)
   require every next, wrong_ways in front.wrong_ways {
     not is_in_reach(paths, segment.from, next, wrong_ways)
       or reached.is_within(next, front.size, links)

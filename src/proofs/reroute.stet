@@ -14,27 +14,27 @@ spec fn is_no_better_than(down: Closed, left: [Int?], hop: Hop, best: Int?) -> B
   }
 }
 
-spec fn is_too_dear(usual: CheapestPaths, left: [Int?], router: Int) -> Bool {
-  cost_at(left, usual.from) is some(best)
-    and usual.least(router) is some(before)
+spec fn is_too_dear(intact: CheapestPaths, left: [Int?], router: Int) -> Bool {
+  cost_at(left, intact.from) is some(best)
+    and intact.least(router) is some(before)
     and cost_at(left, router) is some(rest)
     and before + rest > best
 }
 
 spec fn is_done(
   network: Network,
-  usual: CheapestPaths,
+  intact: CheapestPaths,
   down: Closed,
   left: [Int?],
   router: Int,
 ) -> Bool {
-  is_too_dear(usual, left, router)
+  is_too_dear(intact, left, router)
     or (0 <= router < network.entering.size
       and every hop in network.entering[router] { is_no_shortcut(down, left, hop) })
 }
 
-spec fn is_queued(queue: [Queued], usual: CheapestPaths, left: [Int?], router: Int) -> Bool {
-  usual.least(router) is some(before)
+spec fn is_queued(queue: [Queued], intact: CheapestPaths, left: [Int?], router: Int) -> Bool {
+  intact.least(router) is some(before)
     and cost_at(left, router) is some(rest)
     and any each in queue { each.router == router and each.total == before + rest }
 }
@@ -57,21 +57,21 @@ pub spec fn Rerouted.is_right(self, network: Network, down: Closed) -> Bool {
 
 proof fn none_is_missed(
   network: Network,
-  usual: CheapestPaths,
+  intact: CheapestPaths,
   down: Closed,
   left: [Int?],
   hops: [Hop],
   to: RouterId,
 ) {
-  require usual.are_right(network), usual.closed == Closed {}, left.size == network.entering.size
-  require every router in 0..left.size { is_done(network, usual, down, left, router) }
-  require is_path(network, down, usual.from, hops, to)
-  claim if cost_at(left, to) is some(rest) { is_no_better(down, left, usual.from, hops, rest) }
+  require are_intact(network, intact.from, intact), left.size == network.entering.size
+  require every router in 0..left.size { is_done(network, intact, down, left, router) }
+  require is_path(network, down, intact.from, hops, to)
+  claim if cost_at(left, to) is some(rest) { is_no_better(down, left, intact.from, hops, rest) }
 
-  cheapest.path_was_open(network, down, usual.from, hops, to)
-  cheapest.no_path_is_cheaper(network, usual, hops, to)
+  cheapest.path_was_open(network, down, intact.from, hops, to)
+  cheapest.no_path_is_cheaper(network, intact, hops, to)
   if hops.last() is some(last) {
-    none_is_missed(network, usual, down, left, hops[..hops.size - 1], last.from)
+    none_is_missed(network, intact, down, left, hops[..hops.size - 1], last.from)
   }
 }
 
