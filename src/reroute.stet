@@ -22,12 +22,23 @@ data Queued { total: Int, router: RouterId }
 
 fn is_cheaper(a: Queued, b: Queued) -> Bool { a.total < b.total }
 
-// While its queue is this short, as on a ring, a search is as quick as a head start would be.
-const short_queue = 2
+// A search that's under way. `left` has the costs so far, and the rest are the routers to try next.
+type Search {
+  to: RouterId,
+  left: List<Int?>,
+  queue: Heap<Queued>,
+  // Most steps follow a cheapest path of the intact network, and add nothing to the total. They can
+  // jump the queue.
+  urgent: List<Queued>,
+}
 
-// Most searches end within this many turns of a longer queue, which cost less than a head start
-// does.
-fn patience(network: Network) -> Size { 1 + network.routers.size / 64 }
+fn Search.from_destination(network: Network, intact: CheapestPaths, to: RouterId) -> Search {
+  claim result.to == to and every down: Closed { result.is_sound(network, intact, down) }
+
+  var left = List<Int?>.filled(network.routers.size, none)
+  left[to] = 0
+  Search { to, left, queue: Heap(), urgent: [Queued { total: intact.cost_to(to), router: to }] }
+}
 
 // The least cost from a router by one open hop to another that has a cost.
 fn cost_by_one_hop(hops: [Hop], down: Closed, kept: [Int?]) -> Int? {
@@ -48,18 +59,14 @@ fn cost_by_one_hop(hops: [Hop], down: Closed, kept: [Int?]) -> Int? {
 }
 
 // A search that has already tried the routers whose way to the destination is still open.
-fn head_start(
+fn Search.with_head_start(
   network: Network,
   intact: CheapestPaths,
   ways: Inbound,
   down: Closed,
-) -> (List<Int?>, Heap<Queued>) {
+) -> Search {
   proved require ways.is_for(network, ways.to)
-  claim are_attained(network, down, ways.to, result.0)
-  claim every router in 0..result.0.size {
-    is_done(network, intact, down, result.0, router)
-      or is_queued(result.1.items(), intact, result.0, router)
-  }
+  claim result.to == ways.to and result.is_sound(network, intact, down)
 
   kept = ways.costs_without(network, down)
   var left = copy kept, queue = Heap<Queued>()
@@ -79,53 +86,45 @@ fn head_start(
     queue.push(Queued { total: intact.cost_to(router) + cost, router }, is_cheaper)
   }
 
-  (left, queue)
+  Search { to: ways.to, left, queue, urgent: [] }
 }
 
-// `intact` has the costs on the intact network, where `to` has to be reachable.
-pub fn search(
+fn Search.is_over(self) -> Bool { @urgent.is_empty() and @queue.is_empty() }
+
+// While its queue is this short, as on a ring, a search is as quick as a head start would be.
+const short_queue = 2
+
+// Whether the next step has to sort out a long queue.
+fn is_slow_step(urgent: [Queued], queue: Heap<Queued>) -> Bool {
+  urgent.is_empty() and queue.size > short_queue
+}
+
+// A head start goes through every router, so a search gets one slow step for this many of them
+// before it's given one. The number is a compromise from timing audits, and changes no answer. With
+// 16, the spur in test/ takes a third longer, and with 256, the grid takes a quarter longer.
+const routers_per_slow_step = 64
+
+// Goes on until the search is over, or has taken as many slow steps as it may.
+fn Search.run(
+  take self,
   network: Network,
   intact: CheapestPaths,
-  to: RouterId,
-  ways: Frozen<Inbound>?,
   down: Closed,
-) -> Rerouted {
-  proved require are_intact(network, intact.from, intact)
-  proved require if ways is some(known) { known.is_for(network, to) }
-  claim result.from == intact.from and result.to == to and result.is_right(network, down)
+  max_slow_steps: Size?,
+) -> Search {
+  proved require @is_sound(network, intact, down)
+  claim result.to == @to and result.is_sound(network, intact, down)
+  claim if max_slow_steps is none { result.is_over() }
 
-  // There's a cost just if some path is left, and it's that of the cheapest paths.
-  claim if result.cost() is not none {
-    any path: Path { is_cheapest(network, down, intact.from, path.hops, to) }
-  }
-
-  claim every path: Path {
-    if is_cheapest(network, down, intact.from, path.hops, to) {
-      result.cost() is some(cost) and cost == cost_of(path.hops)
-    }
-  }
-
-  var left = List<Int?>.filled(network.routers.size, none), queue = Heap<Queued>()
-  left[to] = 0
-
-  // Most steps follow a cheapest path of the intact network, and add nothing to the total. They can
-  // jump the queue.
-  var urgent: List<Queued> = [Queued { total: intact.cost_to(to), router: to }]
-  var turns = 0
+  // An audit spends most of its time in this loop, which is faster on variables than on fields.
+  to = @to
+  var left = take @left, queue = take @queue, urgent = take @urgent, slow_steps = 0
   loop {
-    // Each cost is that of some path, and a router stays queued until it's tried or ruled out.
-    invariant are_attained(network, down, to, left)
-    invariant every router in 0..left.size {
-      is_done(network, intact, down, left, router)
-        or is_queued(urgent, intact, left, router)
-        or is_queued(queue.items(), intact, left, router)
-    }
+    invariant Search { to, left, queue, urgent }.is_sound(network, intact, down)
 
-    if urgent.is_empty() and queue.size > short_queue {
-      turns += 1
-      if turns == patience(network) and ways is some(known) {
-        (left, queue) = head_start(network, intact, known, down)
-      }
+    if is_slow_step(urgent, queue) {
+      if slow_steps == max_slow_steps { break }
+      slow_steps += 1
     }
 
     next = (urgent.pop() else queue.pop(is_cheaper)) else break
@@ -158,6 +157,40 @@ pub fn search(
     }
   }
 
+  Search { to, left, queue, urgent }
+}
+
+// `intact` has the costs on the intact network, where `to` has to be reachable.
+pub fn search(
+  network: Network,
+  intact: CheapestPaths,
+  to: RouterId,
+  ways: Frozen<Inbound>?,
+  down: Closed,
+) -> Rerouted {
+  proved require are_intact(network, intact.from, intact)
+  proved require if ways is some(known) { known.is_for(network, to) }
+  claim result.from == intact.from and result.to == to and result.is_right(network, down)
+
+  // There's a cost just if some path is left, and it's that of the cheapest paths.
+  claim if result.cost() is not none {
+    any path: Path { is_cheapest(network, down, intact.from, path.hops, to) }
+  }
+
+  claim every path: Path {
+    if is_cheapest(network, down, intact.from, path.hops, to) {
+      result.cost() is some(cost) and cost == cost_of(path.hops)
+    }
+  }
+
+  var state = Search.from_destination(network, intact, to)
+  if ways is some(known) {
+    state = state.run(network, intact, down, network.routers.size / routers_per_slow_step)
+    if not state.is_over() { state = Search.with_head_start(network, intact, known, down) }
+  }
+
+  state = state.run(network, intact, down, max_slow_steps: none)
+  left = take state.left
   prove every path: Path {
     if is_path(network, down, intact.from, path.hops, to) {
       is_no_better(down, left, intact.from, path.hops, 0)

@@ -39,6 +39,15 @@ spec fn is_queued(queue: [Queued], intact: CheapestPaths, left: [Int?], router: 
     and any each in queue { each.router == router and each.total == before + rest }
 }
 
+// Each cost is that of some path, and a router stays queued until it's tried or ruled out.
+spec fn Search.is_sound(self, network: Network, intact: CheapestPaths, down: Closed) -> Bool {
+  are_attained(network, down, @to, @left) and every router in 0..@left.size {
+    is_done(network, intact, down, @left, router)
+      or is_queued(@urgent, intact, @left, router)
+      or is_queued(@queue.items(), intact, @left, router)
+  }
+}
+
 // Whether the path and what's left after it cost no less than was found, and only as little if all
 // its hops are tight.
 spec fn is_no_better(down: Closed, left: [Int?], from: RouterId, hops: [Hop], rest: Int) -> Bool {
