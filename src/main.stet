@@ -51,7 +51,7 @@ fn read_plan(files: [cli.File]) -> Plan {
 fn run(command: Command, only: [Text]) -> report.Report {
   // No command says that all is well without having checked a route.
   claim if succeeds and result.is_clean {
-    last read_plan returned checked and report.picks_routes_that_all_fit(checked, only)
+    last read_plan returned checked and report.may_be_clean(checked, only)
   }
 
   // There's never a report unless every name after `--only` picked a route.

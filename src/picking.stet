@@ -26,13 +26,14 @@ pub spec fn picks_a_route(plan: Plan, name: Text) -> Bool {
   any request in plan.requests { is_picked(plan, [name], request) }
 }
 
-pub spec fn all_pick_routes(plan: Plan, only: [Text]) -> Bool {
+// Whether the files declare a route, and no name picks nothing.
+pub spec fn is_valid_choice(plan: Plan, only: [Text]) -> Bool {
   plan.requests.size > 0 and every name in only { picks_a_route(plan, name) }
 }
 
 // The positions of the picked routes in `plan.requests`.
 pub fn picked(plan: Plan, only: [Text]) -> List<Size> {
-  claim succeeds == all_pick_routes(plan, only)
+  claim succeeds == is_valid_choice(plan, only)
   claim (fails UnknownName) == not are_known(plan, only)
 
   // It gives every route that's picked, and no other.

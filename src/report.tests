@@ -7,12 +7,15 @@ import ./texts
 
 // A square grid with equal costs, in which a leg has many tied paths.
 fn grid(side: Size) -> World {
-  var hops = List<Hop>()
+  var hops = List<network.Hop>()
   for from in 0..side * side {
     for to in [from + 1, from + side] {
       if to >= side * side or (to == from + 1 and to % side == 0) { continue }
       link = hops.size / 2
-      hops.extend([Hop { link, from, to, cost: 1 }, Hop { link, from: to, to: from, cost: 1 }])
+      hops.extend([
+        network.Hop { link, from, to, cost: 1 },
+        network.Hop { link, from: to, to: from, cost: 1 },
+      ])
     }
   }
 
