@@ -12,5 +12,5 @@ test "the paths are the same whether or not they were worked out in advance" (se
 }
 
 test "a very large network's paths aren't all kept, however many routes it has" {
-  expect Atlas.of(World { router_count: 3_001, hops: [] }.network(), 1_000_000).table is none
+  expect Atlas.of(World { router_count: 3_001 }.network(), 1_000_000).table is none
 }

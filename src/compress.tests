@@ -1,7 +1,7 @@
 import random
 import ./entries { Entry }
 import ./model { World }
-import ./network { Closed, Hop }
+import ./network { Closed }
 import ./route { Leg, Step, resolve }
 
 test "a list is faithful, is as short as any, and is refused just if it's too long" (seed: u64) {
@@ -33,12 +33,9 @@ test "a list is faithful, is as short as any, and is refused just if it's too lo
 
 // Each link is (one end, the other end, its cost).
 fn world_of(router_count: Size, links: [(Int, Int, Int)]) -> World {
-  var hops = List<Hop>()
-  for link, (from, to, cost) in links {
-    hops.extend([Hop { link, from, to, cost }, Hop { link, from: to, to: from, cost }])
-  }
-
-  World { router_count, hops }
+  var world = World { router_count }
+  for (from, to, cost) in links { world.add_link(from, to, cost, back: cost) }
+  world
 }
 
 fn list_for(world: World, steps: [Step]) -> List<Entry> {

@@ -155,8 +155,7 @@ test "a route of over 400 steps may use all of the highest limit" with scenarios
 }
 
 test "a route that doubles itself 80 times is refused without being written out" with scenarios {
-  var routes = "stretch s0 = a -> b -> a\nroute huge = s80\n"
-  for level in 0..80 { routes.add("stretch s{level + 1} = s{level} + s{level}\n") }
+  routes = "route huge = s80\n" + texts.doubled("a -> b -> a", times: 80)
   with_tool(() => {
     expect compile(routes) == CommandResult {
       exit_code: 1,
@@ -167,8 +166,8 @@ test "a route that doubles itself 80 times is refused without being written out"
 
 test "such a route is refused even under the highest limit, and doesn't stop the others"
     with scenarios {
-  var routes = "router big limit 255\nlink l = big a cost 1\nstretch s0 = big -> a -> big\n"
-  for level in 0..80 { routes.add("stretch s{level + 1} = s{level} + s{level}\n") }
+  routes =
+    "router big limit 255\nlink l = big a cost 1\n" + texts.doubled("big -> a -> big", times: 80)
   with_tool(() => {
     expect compile(routes + "route huge = {each("s20", "s30", "s40", "s80")} route fine = a -> b")
       == CommandResult {
@@ -1256,11 +1255,14 @@ test "--only prints just the picked routes' part of the whole report" (seed: u64
     only = names.map(name => "--only {name}").join(" ")
     (failure, _) = rng.choice(world.failures()) else panic("a router can fail")
     for (command, operand) in [("compile", ""), ("fail", failure[..]), ("audit", "")] {
-      whole = run_command("{command} {operand} trial").stdout
+      whole = texts.sections_in(run_command("{command} {operand} trial").stdout)
+      expect whole.size == requests.size
+
       var expected = "", is_clean = true
       for index, request in requests {
         if not names.has("t{index}") and not names.has("r{request.from}") { continue }
-        lines = texts.lines_about("t{index}", whole)
+        lines = whole[index]
+        expect lines.starts_with("t{index}: ")
         expected.add(lines)
         if ["refused", "strays", "dropped"].any(word => lines.contains(word)) { is_clean = false }
       }

@@ -5,7 +5,15 @@ import ./entries { Entry }
 import ./network { Closed, Hop, Network, Place, Router }
 import ./route { Leg, Step }
 
-pub data World { router_count: Size, hops: List<Hop>, groups: List<Closed> = [] }
+pub data World { router_count: Size, hops: List<Hop> = [], groups: List<Closed> = [] }
+
+pub fn World.link_count(self) -> Size { @hops.size / 2 }
+
+// A link is kept as its two hops, one after the other.
+pub fn World.add_link(edit self, from: Size, to: Size, cost: Int, back: Int) {
+  link = @link_count()
+  @hops.extend([Hop { link, from, to, cost }, Hop { link, from: to, to: from, cost: back }])
+}
 
 // A small network. Its costs are low, so that many paths tie. It may have parallel links, links
 // whose directions cost different amounts, and routers that are cut off. Its groups may overlap,
@@ -13,14 +21,13 @@ pub data World { router_count: Size, hops: List<Hop>, groups: List<Closed> = [] 
 pub fn random_world(edit rng: random.Rng) -> World {
   router_count = 2 + rng.below(6)
   highest_cost = 1 + rng.below(4)
-  var hops = List<Hop>()
-  for link in 0..router_count - 1 + rng.below(6) {
+  var world = World { router_count }
+  for _ in 0..router_count - 1 + rng.below(6) {
     from = rng.below(router_count)
     to = (from + 1 + rng.below(router_count - 1)) % router_count
     cost = 1 + rng.below(highest_cost)
     back = if rng.below(4) == 0 { 1 + rng.below(highest_cost) } else { cost }
-    hops.push(Hop { link, from, to, cost })
-    hops.push(Hop { link, from: to, to: from, cost: back })
+    world.add_link(from, to, cost, back)
   }
 
   var groups = List.filled(rng.below(4), Closed {})
@@ -29,15 +36,13 @@ pub fn random_world(edit rng: random.Rng) -> World {
       if rng.below(3) == 0 {
         group.routers.push(rng.below(router_count))
       } else {
-        group.links.push(rng.below(hops.size / 2))
+        group.links.push(rng.below(world.link_count()))
       }
     }
   }
 
-  World { router_count, hops, groups }
+  World { ..world, groups }
 }
-
-pub fn World.link_count(self) -> Size { @hops.size / 2 }
 
 pub fn World.network(self, limit: Size = 99) -> Network {
   var network = Network.new()

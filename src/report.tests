@@ -7,19 +7,15 @@ import ./texts
 
 // A square grid with equal costs, in which a leg has many tied paths.
 fn grid(side: Size) -> World {
-  var hops = List<network.Hop>()
+  var world = World { router_count: side * side }
   for from in 0..side * side {
     for to in [from + 1, from + side] {
       if to >= side * side or (to == from + 1 and to % side == 0) { continue }
-      link = hops.size / 2
-      hops.extend([
-        network.Hop { link, from, to, cost: 1 },
-        network.Hop { link, from: to, to: from, cost: 1 },
-      ])
+      world.add_link(from, to, cost: 1, back: 1)
     }
   }
 
-  World { router_count: side * side, hops }
+  world
 }
 
 // What `compile` prints for the routes. It fails if that takes more memory than this.
@@ -34,8 +30,7 @@ fn lists_within(megabytes: Int, world: World, limit: Int, routes: Str) -> Text {
 }
 
 test "a route of 4,096 wide legs is refused under an ordinary limit, and doesn't stop the others" {
-  var routes = "route huge = s11 route fine = r0 -> r1 stretch s0 = r0 ~> r399 ~> r0\n"
-  for level in 0..11 { routes.add("stretch s{level + 1} = s{level} + s{level}\n") }
+  routes = "route huge = s11 route fine = r0 -> r1\n" + texts.doubled("r0 ~> r399 ~> r0", times: 11)
   expect lists_within(32, grid(20), 10, routes) == """
     huge: refused: it needs more than the 10 entries that r0 supports
     fine: r0 to r1, cost 1, 1 of 10 entries
@@ -45,8 +40,7 @@ test "a route of 4,096 wide legs is refused under an ordinary limit, and doesn't
 }
 
 test "no limit lets a stretch that's doubled 20 times use up the memory" {
-  var routes = "route big = s20 stretch s0 = r0 -> r1 -> r0\n"
-  for level in 0..20 { routes.add("stretch s{level + 1} = s{level} + s{level}\n") }
+  routes = "route big = s20\n" + texts.doubled("r0 -> r1 -> r0", times: 20)
   expect lists_within(16, grid(2), 255, routes)
     == "big: refused: it needs more than the 255 entries that r0 supports\n"
   expect lists_within(16, grid(2), 4_294_967_295, routes) fails Mistake { .. }
@@ -54,8 +48,7 @@ test "no limit lets a stretch that's doubled 20 times use up the memory" {
 
 test "a doubled stretch that avoids 200 routers is refused in little memory" {
   places = List.filled_by(200, index => "r{index + 2}").join(", ")
-  var routes = "route big = s15 stretch s0 = r0 ~> r1 avoid {places} -> r0\n"
-  for level in 0..15 { routes.add("stretch s{level + 1} = s{level} + s{level}\n") }
+  routes = "route big = s15\n" + texts.doubled("r0 ~> r1 avoid {places} -> r0", times: 15)
   expect lists_within(16, grid(20), 255, routes)
     == "big: refused: it needs more than the 255 entries that r0 supports\n"
 }
@@ -92,7 +85,7 @@ test "refusing a repeated stretch takes little memory, whatever its steps hold" 
   var rng = random.new(each(0..8))
   world = grid(20)
   limit = 255 - rng.below(128)
-  var routes = "stretch s0 = r0", step_count = 0
+  var course = "r0", step_count = 0
   for _ in 0..1 + rng.below(3) {
     places = List.filled_by(1 + rng.below(400), _ => {
       if rng.below(2) == 0 {
@@ -102,18 +95,18 @@ test "refusing a repeated stretch takes little memory, whatever its steps hold" 
       }
     })
 
-    routes.add(" ~> r1 avoid {places.join(", ")} -> r0")
+    course.add(" ~> r1 avoid {places.join(", ")} -> r0")
     step_count += 2
   }
 
   // One level more, and the route would be refused by its count of steps alone.
   var level = 0
   while 2 * step_count <= (limit + 1) * world.router_count {
-    routes.add("\nstretch s{level + 1} = s{level} + s{level}")
     level += 1
     step_count *= 2
   }
 
-  expect lists_within(16, world, limit, "{routes}\nroute long = s{level}")
+  routes = texts.doubled(course, times: level) + "route long = s{level}"
+  expect lists_within(16, world, limit, routes)
     == "long: refused: it needs more than the {limit} entries that r0 supports\n"
 }

@@ -24,7 +24,7 @@ test "the cost and hops are those of the model's cheapest paths" (seed: u64) {
 
 // The model's networks are so small that a search seldom lasts long enough to start again.
 test "a search that starts again finds what a search of the whole network does" (seed: u64) {
-  var rng = random.new(seed), hops = List<Hop>()
+  var rng = random.new(seed), world = model.World { router_count: 30 }
   highest_cost = [1, 3, 1000][rng.below(3)]
   for link in 0..55 {
     // The first 29 links make a tree, whose last ten routers hang in a line.
@@ -35,11 +35,9 @@ test "a search that starts again finds what a search of the whole network does" 
     }
 
     from = if 19 <= link < 29 { link } else { rng.below(to) }
-    hops.push(Hop { link, from, to, cost: 1 + rng.below(highest_cost) })
-    hops.push(Hop { link, from: to, to: from, cost: 1 + rng.below(highest_cost) })
+    world.add_link(from, to, cost: 1 + rng.below(highest_cost), back: 1 + rng.below(highest_cost))
   }
 
-  world = model.World { router_count: 30, hops }
   network = world.network()
   atlas = Atlas.of(network, 1)
   for _ in 0..50 {

@@ -64,31 +64,32 @@ pub fn course_text(
   "{before}{keyword} {name} ={parts}\n{after}"
 }
 
-// What's printed about one route: a heading, and the lines under it without their padding.
-pub data Block { heading: Text, rows: List<Text> }
-
-pub fn blocks_in(output: Str) -> List<Block> {
-  var blocks = List<Block>()
-  for line in output.lines() {
-    if line.starts_with("  ") {
-      blocks[blocks.size - 1].rows.push(line.words().list().join(" "))
-    } else {
-      blocks.push(Block { heading: line, rows: [] })
-    }
-  }
-
-  blocks
+// Declares the stretch s0 as this course, s1 as s0 twice, s2 as s1 twice, and so on.
+pub fn doubled(course: Str, times: Size) -> Text {
+  var text = "stretch s0 = {course}\n"
+  for level in 0..times { text.add("stretch s{level + 1} = s{level} + s{level}\n") }
+  text
 }
 
-// A route's heading and the lines under it, just as they were printed.
-pub fn lines_about(name: Str, output: Str) -> Text {
-  var text = "", is_about_it = false
-  for line in output.lines() {
-    if not line.starts_with("  ") { is_about_it = line.starts_with("{name}: ") }
-    if is_about_it { text.add("{line}\n") }
+// Splits a report by route. Each section is a heading and the lines under it, as they were printed.
+pub fn sections_in(report: Str) -> List<Text> {
+  var sections = List<Text>()
+  for line in report.lines() {
+    if not line.starts_with("  ") { sections.push("") }
+    sections[sections.size - 1].add("{line}\n")
   }
 
-  text
+  sections
+}
+
+// A section's heading, and the lines under it without their padding.
+pub data Block { heading: Text, rows: List<Text> }
+
+pub fn blocks_in(report: Str) -> List<Block> {
+  sections_in(report).map(section => {
+    lines = section.lines()
+    Block { heading: lines[0], rows: lines[1..].map(line => line.words().list().join(" ")) }
+  })
 }
 
 // An entry, and the router where a packet is when its turn comes.
