@@ -24,6 +24,14 @@ fn compile(routes: Str) -> CommandResult {
   run_command("compile net routes")
 }
 
+// How a command ends for a mistake at this file, line and column.
+fn mistake_at(place: Str, message: Str) -> CommandResult {
+  CommandResult { exit_code: 2, stderr: "{place}: {message}\n" }
+}
+
+// The same, for a mistake that has no place in a file.
+fn mistake(message: Str) -> CommandResult { mistake_at("waypoints", message) }
+
 test "each entry is printed with its path, and any that tie with it" with scenarios {
   with_tool(() => {
     routes = """
@@ -87,10 +95,8 @@ test "only the first router's limit counts" with scenarios {
 test "a limit above 255 is a mistake, even for a router that starts no route" with scenarios {
   with_tool(() => {
     write_file("net", "router a limit 3\nrouter b limit 256\nlink ab = a b cost 1\n")
-    expect compile("route r = a ~> b") == CommandResult {
-      exit_code: 2,
-      stderr: "net:2:16: expected a limit from 0 to 255, but found '256'\n",
-    }
+    expect compile("route r = a ~> b")
+      == mistake_at("net:2:16", "expected a limit from 0 to 255, but found '256'")
   })
 }
 
@@ -230,10 +236,7 @@ test "a failed link is reported for each list" with scenarios {
       stdout: "any: holds\nexact: holds\ncable: dropped at d, because link de2 is down\n",
     }
 
-    expect run_command("fail any net routes") == CommandResult {
-      exit_code: 2,
-      stderr: "waypoints: no router, link or group is named 'any'\n",
-    }
+    expect run_command("fail any net routes") == mistake("no router, link or group is named 'any'")
   })
 }
 
@@ -372,26 +375,21 @@ test "every entry that goes another way is shown, and a drop is placed where it 
 
 test "a mistake is reported with its file and line, and no list is printed" with scenarios {
   with_tool(() => {
-    expect compile("route fine = a -> b\nroute r = a ~> d avoid x") == CommandResult {
-      exit_code: 2,
-      stderr: "routes:2:24: no router, link or group is named 'x'\n",
-    }
+    expect compile("route fine = a -> b\nroute r = a ~> d avoid x")
+      == mistake_at("routes:2:24", "no router, link or group is named 'x'")
 
-    expect run_command("compile x")
-      == CommandResult { exit_code: 2, stderr: "waypoints: \"x\": no such file or folder\n" }
+    expect run_command("compile x") == mistake("\"x\": no such file or folder")
     expect run_command("compile").exit_code == 2
     expect run_command("--help").stdout.contains("usage")
   })
 }
 
-const no_routes = CommandResult { exit_code: 2, stderr: "waypoints: the files declare no route\n" }
-
 test "leaving off the file of routes is a mistake, and a stretch isn't a route" with scenarios {
   command = each("compile", "fail ab", "audit")
   with_tool(() => {
-    expect run_command("{command} net") == no_routes
+    expect run_command("{command} net") == mistake("the files declare no route")
     write_file("routes", "stretch s = a ~> d\n# route r = s\n")
-    expect run_command("{command} net routes") == no_routes
+    expect run_command("{command} net routes") == mistake("the files declare no route")
   })
 }
 
@@ -416,7 +414,7 @@ test "a command reports on every route, or else says that there are none" (seed:
     for command in ["compile", "fail ab", "audit"] {
       outcome = run_command("{command} f0 f1 f2")
       if route_count == 0 {
-        expect outcome == no_routes
+        expect outcome == mistake("the files declare no route")
       } else {
         expect texts.blocks_in(outcome.stdout).size == route_count and outcome.stderr == ""
         expect outcome.exit_code == if files.any(file => file.contains("refused")) { 1 } else { 0 }
@@ -427,29 +425,20 @@ test "a command reports on every route, or else says that there are none" (seed:
 
 test "any other mistake is reported in place of the lack of routes" with scenarios {
   with_tool(() => {
-    expect run_command("fail nowhere net") == CommandResult {
-      exit_code: 2,
-      stderr: "waypoints: no router, link or group is named 'nowhere'\n",
-    }
+    expect run_command("fail nowhere net") == mistake("no router, link or group is named 'nowhere'")
 
-    expect compile("stretch s = a -> x")
-      == CommandResult { exit_code: 2, stderr: "routes:1:18: no router is named 'x'\n" }
-    expect run_command("compile net x")
-      == CommandResult { exit_code: 2, stderr: "waypoints: \"x\": no such file or folder\n" }
+    expect compile("stretch s = a -> x") == mistake_at("routes:1:18", "no router is named 'x'")
+    expect run_command("compile net x") == mistake("\"x\": no such file or folder")
   })
 }
 
 test "an unfinished declaration is reported on its own line" with scenarios {
   with_tool(() => {
-    expect compile("router x\n\n# The routes\nroute fine = a -> b\n") == CommandResult {
-      exit_code: 2,
-      stderr: "routes:1:9: expected 'limit', but found the next declaration\n",
-    }
+    expect compile("router x\n\n# The routes\nroute fine = a -> b\n")
+      == mistake_at("routes:1:9", "expected 'limit', but found the next declaration")
 
-    expect compile("link x = a b\n") == CommandResult {
-      exit_code: 2,
-      stderr: "routes:1:13: expected 'cost', but found the end of the file\n",
-    }
+    expect compile("link x = a b\n")
+      == mistake_at("routes:1:13", "expected 'cost', but found the end of the file")
   })
 }
 
@@ -510,9 +499,8 @@ test "a mistake is placed on its own line, in any file and for any command" (see
 
 test "a comment can't hide what follows a lone carriage return" with scenarios {
   with_tool(() => {
-    problem = "a line has to end with LF or CR LF, but this one has only CR\n"
-    expect compile("\nroute r = a ~> d # west\r  avoid b\r")
-      == CommandResult { exit_code: 2, stderr: "routes:2:24: {problem}" }
+    problem = "a line has to end with LF or CR LF, but this one has only CR"
+    expect compile("\nroute r = a ~> d # west\r  avoid b\r") == mistake_at("routes:2:24", problem)
     expect compile("route r = a ~> d # west\r\n  avoid b\r\n")
       == compile("route r = a ~> d avoid b")
   })
@@ -520,10 +508,8 @@ test "a comment can't hide what follows a lone carriage return" with scenarios {
 
 test "a comment can't hide what follows a Unicode line separator" with scenarios {
   with_tool(() => {
-    expect compile("\nroute r = a ~> d # wést\u{2028}  avoid b\n") == CommandResult {
-      exit_code: 2,
-      stderr: "routes:2:24: a line has to end with LF or CR LF, but this one has U+2028\n",
-    }
+    expect compile("\nroute r = a ~> d # wést\u{2028}  avoid b\n")
+      == mistake_at("routes:2:24", "a line has to end with LF or CR LF, but this one has U+2028")
   })
 }
 
@@ -586,10 +572,8 @@ test "a commented-out declaration is fine between others, and other comments any
 
 test "a character that can't be seen is reported with its code point" with scenarios {
   with_tool(() => {
-    expect compile("router x,\u{a0}y limit 3") == CommandResult {
-      exit_code: 2,
-      stderr: "routes:1:10: expected a name for the router, but found '\u{a0}' (U+00A0)\n",
-    }
+    expect compile("router x,\u{a0}y limit 3")
+      == mistake_at("routes:1:10", "expected a name for the router, but found '\u{a0}' (U+00A0)")
 
     expect compile("route r = a ~> \u{200b}b").stderr.ends_with("' (U+200B)\n")
     outcome = compile("\n\u{feff}route r = a ~> b")
@@ -601,8 +585,7 @@ test "a character that can't be seen is reported with its code point" with scena
 test "a byte that isn't UTF-8 is reported with its line" with scenarios {
   with_tool(() => {
     write_file("routes", concat(["route r = a -> b\n# é, caf", [u8(0xe9)], "\n"]))
-    expect run_command("compile net routes")
-      == CommandResult { exit_code: 2, stderr: "routes:2:9: this isn't UTF-8 text\n" }
+    expect run_command("compile net routes") == mistake_at("routes:2:9", "this isn't UTF-8 text")
   })
 }
 
@@ -612,7 +595,7 @@ test "a file may be empty, or start with a byte-order mark" with scenarios {
     expect outcome.exit_code == 0
     write_file("empty", "")
     expect run_command("compile net empty routes") == outcome
-    expect run_command("compile net empty") == no_routes
+    expect run_command("compile net empty") == mistake("the files declare no route")
   })
 }
 
@@ -667,10 +650,8 @@ test "a leg keeps clear of a group's members, and a refusal names them" with sce
         """,
     }
 
-    expect compile("group site = ber, fra\nroute r = dub ~> fra avoid site") == CommandResult {
-      exit_code: 2,
-      stderr: "routes:2:28: this leg can't avoid fra, which is one of its ends\n",
-    }
+    expect compile("group site = ber, fra\nroute r = dub ~> fra avoid site")
+      == mistake_at("routes:2:28", "this leg can't avoid fra, which is one of its ends")
   })
 }
 
@@ -952,10 +933,6 @@ test "fail and audit judge only the picked routes" with scenarios {
   })
 }
 
-fn mistake(message: Str) -> CommandResult {
-  CommandResult { exit_code: 2, stderr: "waypoints: {message}\n" }
-}
-
 test "a name after --only has to be a route's or a router's" with scenarios {
   with_tool(() => {
     write_backbone(team_routes)
@@ -968,35 +945,26 @@ test "a name after --only has to be a route's or a router's" with scenarios {
   })
 }
 
-test "picking no route at all is a mistake, and never an all-clear" with scenarios {
-  command = each("compile", "fail sea", "audit")
-  with_tool(() => {
-    write_backbone(team_routes)
-    expect run_command("{command} --only par net routes") == mistake("no route starts at par")
-    expect run_command("{command} --only par --only ams net routes")
-      == mistake("no route starts at par")
-    expect run_command("{command} --only par --only south net routes")
-      == mistake("no route starts at par")
-
-    expect run_command("{command} --only dub net") == no_routes
-    expect run_command("{command} --only south net")
-      == mistake("no route or router is named 'south'")
-  })
-}
-
 test "each name after --only has to pick a route, and the first that doesn't is named"
     with scenarios {
+  command = each("compile", "fail fra-prg", "audit")
   with_tool(() => {
     write_file("net", europe_net)
     write_file("routes", europe_routes)
-    expect run_command("fail --only par --only plain fra-prg net routes")
-      == mistake("no route starts at par")
-    expect run_command("audit --only dub --only plain --only waw --only ams net routes")
-      == mistake("no route starts at waw")
-    expect run_command("compile --only par --only par --only ams net routes")
-      == mistake("no route starts at par")
-    expect run_command("compile --only par --only plain --only nowhere net routes")
-      == mistake("no route or router is named 'nowhere'")
+    for (only, message) in [
+      ("--only par", "no route starts at par"),
+      ("--only par --only ams", "no route starts at par"),
+      ("--only par --only par --only ams", "no route starts at par"),
+      ("--only par --only plain", "no route starts at par"),
+      ("--only dub --only plain --only waw --only ams", "no route starts at waw"),
+      ("--only par --only plain --only nowhere", "no route or router is named 'nowhere'"),
+    ] {
+      expect run_command("{command} {only} net routes") == mistake(message)
+    }
+
+    expect run_command("{command} --only dub net") == mistake("the files declare no route")
+    expect run_command("{command} --only south net")
+      == mistake("no route or router is named 'south'")
   })
 }
 
@@ -1004,7 +972,7 @@ test "--only hides no mistake, even in a route that isn't picked" with scenarios
   with_tool(() => {
     write_file("routes", "route mine = a -> b\nroute theirs = b -> x")
     expect run_command("{each("compile", "fail ab", "audit")} --only mine net routes")
-      == CommandResult { exit_code: 2, stderr: "routes:2:21: no router is named 'x'\n" }
+      == mistake_at("routes:2:21", "no router is named 'x'")
 
     write_file("routes", "route mine = a -> b")
     expect run_command("fail --only {each("b", "unknown")} x net routes")
@@ -1099,10 +1067,7 @@ test "a declaration is reported where it stops, even if a commented-out one come
   with_tool(() => {
     write_file("net", four_in_line)
     expect compile("route mine = a ->\n# route old = a -> b\nroute next = a -> b\n")
-      == CommandResult {
-        exit_code: 2,
-        stderr: "routes:1:18: expected a router, but found the next declaration\n",
-      }
+      == mistake_at("routes:1:18", "expected a router, but found the next declaration")
   })
 }
 
@@ -1110,10 +1075,8 @@ test "stretches that contain each other stop the command, even if they're unused
   with_tool(() => {
     write_file("net", four_in_line)
     write_file("routes", "route mine = a -> b\nstretch s = a -> b + t\nstretch t = b -> a + s\n")
-    expect run_command("audit net routes") == CommandResult {
-      exit_code: 2,
-      stderr: "routes:2:9: a stretch can't contain itself, but s uses t uses s\n",
-    }
+    expect run_command("audit net routes")
+      == mistake_at("routes:2:9", "a stretch can't contain itself, but s uses t uses s")
   })
 }
 
