@@ -1,6 +1,7 @@
 #!/bin/sh
 # Routes that aren't picked cost no time. Auditing all of these would take minutes.
 set -eu
+. "$(dirname "$0")/helpers.sh"
 
 # A ring of 2,000 routers, with 5,000 routes of 1,800 hops and one of a single hop.
 awk 'BEGIN {
@@ -14,9 +15,7 @@ awk 'BEGIN {
   print "route mine = r0 -> r1"
 }' > net
 
-code=0
-timeout 10 "$PROGRAM" audit --only mine net > out || code=$?
-[ "$code" = 1 ]
+expect_exit 1 timeout 10 "$PROGRAM" audit --only mine net
 diff - out <<END
 mine: holds in 3997 of 3998 failures
   l0: strays, and its cost goes from 1 to 1999
