@@ -10,6 +10,4 @@ ulimit -t 240
 draw_network spur 5000
 expect_exit 1 "$PROGRAM" audit net
 [ "$(grep -c '^  duct1900: dropped at r1999, because waypoint r[0-9]* is unreachable$' out)" = 5000 ]
-
-# This is the checksum of the report that plain searches give, with no shortcuts.
-[ "$(cksum < out)" = "3336942627 225757384" ]
+expect_checksum spur 5000
