@@ -6,6 +6,9 @@ import ./route { Leg }
 import ./stretches { Course, Part, StretchId, Stretches }
 import ./syntax { Declarations, Mistake, Name }
 
+// Places that can fail together, or be avoided by one name.
+pub data Group { name: Text, members: Closed }
+
 // A router, a link or a group, and the places that fail with it.
 pub data Failure { name: Text, down: Closed }
 
@@ -13,7 +16,7 @@ pub data Request { name: Text, course: Course }
 
 pub type Plan {
   pub readonly network: Network,
-  pub readonly groups: List<Failure>,
+  pub readonly groups: List<Group>,
   pub readonly stretches: Stretches,
   pub readonly requests: List<Request>,
 }
@@ -32,7 +35,7 @@ pub fn Plan.failures(self) -> List<Failure> {
     down: Closed { links: [id] },
   })
 
-  routers + links + @groups
+  routers + links + @groups.map(group => Failure { name: group.name, down: group.members })
 }
 
 type Kind = router | link | group | stretch | route
@@ -104,10 +107,10 @@ fn build_network(declarations: Declarations, names: Names) -> Network {
   network
 }
 
-fn build_group(written: syntax.Group, names: Names) -> Failure {
+fn build_group(written: syntax.Group, names: Names) -> Group {
   claim every place: Place {
     if succeeds {
-      result.down.has(place) == any name in written.members { names.is_name_of(name, place) }
+      result.members.has(place) == any name in written.members { names.is_name_of(name, place) }
     }
   }
 
@@ -117,13 +120,13 @@ fn build_group(written: syntax.Group, names: Names) -> Failure {
     if place.kind == :link { members.links.push(place.id) } else { members.routers.push(place.id) }
   }
 
-  Failure { name: written.name.text, down: members }
+  Group { name: written.name.text, members }
 }
 
 // Checks steps against the network, and against the stretches that have been checked so far.
 type Checker {
   network: Network,
-  groups: List<Failure>,
+  groups: List<Group>,
   names: Names,
   stretches: Stretches = Stretches.new(),
   stretch_ids: Map<Size, StretchId> = Map(),  // The key is a position among the declarations.
@@ -158,7 +161,7 @@ fn Checker.places(self, name: Name) -> Closed {
   match meaning.kind {
     :router => Closed { routers: [meaning.id] }
     :link => Closed { links: [meaning.id] }
-    else => @groups[meaning.id].down
+    else => @groups[meaning.id].members
   }
 }
 
@@ -168,7 +171,7 @@ spec fn Checker.stands_for(self, name: Name, place: Place) -> Bool {
     or (@names.meanings.get(name.text) is some(meaning)
       and meaning.kind == :group
       and meaning.id < @groups.size
-      and @groups[meaning.id].down.has(place))
+      and @groups[meaning.id].members.has(place))
 }
 
 fn Checker.leg(self, from: RouterId, to: Name, avoid: [Name]) -> Leg {
