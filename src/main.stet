@@ -28,10 +28,11 @@ const needs_attention: u8 = 1
 const bad_input: u8 = 2
 const lost_output: u8 = 3
 
-data BadInput { message: Text }
+// `place` is the file, line and column, if the mistake has them.
+data BadInput { place: Text? = none, message: Text }
 
 fn read_file(file: cli.File) -> List<u8> {
-  bytes = io.read(file.path()) catch e { fail BadInput { message: "waypoints: {e}" } }
+  bytes = io.read(file.path()) catch e { fail BadInput { message: "{e}" } }
   bytes.strip_prefix("\u{feff}") else bytes  // Some editors start a file with a byte-order mark.
 }
 
@@ -44,7 +45,7 @@ fn read_plan(files: [cli.File]) -> Plan {
   } catch mistake {
     position = scan.position(contents[mistake.at.file].utf8_lossy(), mistake.at.offset)
     place = "{files[mistake.at.file].text()}:{position.line}:{position.column}"
-    fail BadInput { message: "{place}: {mistake.message}" }
+    fail BadInput { place, message: mistake.message }
   }
 }
 
@@ -65,26 +66,29 @@ fn run(command: Command, only: [Text]) -> report.Report {
       plan = read_plan(files)
       failures = plan.failures()
       named = failures.first_where(each => each.name == name)
-        else fail BadInput { message: "waypoints: no router, link or group is named '{name}'" }
+        else fail BadInput { message: "no router, link or group is named '{name}'" }
       report.fates(plan, only, named.down)
     }
     :audit(files) => report.audits(read_plan(files), only)
   }
 }
 
-fn report_mistake(message: Str) -> u8 {
-  io.report(bad_input, "waypoints: {system.unquoted_line(message)}")
+fn report_mistake(mistake: BadInput) -> u8 {
+  line = "{mistake.place else "waypoints"}: {mistake.message}"
+  io.report(bad_input, system.unquoted_line(line))
 }
 
 fn main() -> u8 {
   options = cli.read<Options>("waypoints") catch e { return cli.report(e) }
   outcome = run(options.command, options.only) catch e {
-    return match e {
-      BadInput(problem) => io.report(bad_input, system.unquoted_line(problem.message))
-      picking.UnknownName(unknown) => report_mistake("no route or router is named '{unknown.name}'")
-      picking.NoRoutes(_) => report_mistake("the files declare no route")
-      picking.IdleRouter(idle) => report_mistake("no route starts at {idle.name}")
-    }
+    return report_mistake(match e {
+      BadInput(mistake) => mistake
+      picking.UnknownName(unknown) => BadInput {
+        message: "no route or router is named '{unknown.name}'",
+      }
+      picking.NoRoutes(_) => BadInput { message: "the files declare no route" }
+      picking.IdleRouter(idle) => BadInput { message: "no route starts at {idle.name}" }
+    })
   }
 
   io.with_stdout(print => print(outcome.text)) catch e {
