@@ -1,17 +1,32 @@
 # waypoints
 
-Turns a wanted backbone route into the shortest list of waypoints and links that ordinary
-cheapest-path forwarding will follow faithfully, and shows which lists would stray if a router, a link
-or a group of them failed.
+`waypoints` is a command for engineers who need traffic to take a certain route across a backbone
+network. Routers send a packet along the cheapest paths, unless the first router puts a short list of
+instructions on it. Each instruction is called an *entry*, and a router supports only so many of them.
+There are two kinds:
 
-## Running it
+- A *waypoint* sends the packet to a certain router, by any of the cheapest paths.
+- A *link* entry sends it across a certain link, from the router where it is, and drops it if that link
+  has failed.
+
+You describe your network and the routes that you want in text files. For each route, the command works
+out the shortest list that keeps every packet on it, even where costs tie. It can also show which lists
+would stray from their routes, or lose packets, if part of the network failed.
+
+## Compiling routes
+
+With Stet installed, run this in the project's folder to build the command as out/waypoints:
 
     stet release -o out/waypoints
 
-The files in examples/ describe a small backbone, and these groups and routes:
+The file examples/europe.net describes a small backbone, with lines like these:
 
-    group sea  = sea-1, sea-2
+    router dub limit 3
+    link dub-lon = dub lon cost 6
     group east = ber, fra-ber
+
+So the router dub supports three entries, and its link to lon costs 6. A *group* gives one name to
+several routers and links. The file examples/europe.routes asks for four routes:
 
     stretch crossing = dub -> lon -> ams via sea-2
 
@@ -20,7 +35,9 @@ The files in examples/ describe a small backbone, and these groups and routes:
     route cable  = crossing ~> waw
     route scenic = crossing -> fra -> ber -> prg -> waw
 
-`compile` prints each route's list, with the path that each entry gives:
+Here `->` is a *hop* to a neighbor, and `~>` is a *leg*, which takes a cheapest path and may avoid some
+places. A *stretch* is a piece that routes can share. The `compile` command prints each route's list,
+with the path that each entry gives:
 
     $ out/waypoints compile examples/europe.net examples/europe.routes
     plain: dub to fra, cost 17, 1 of 3 entries
@@ -35,13 +52,15 @@ The files in examples/ describe a small backbone, and these groups and routes:
       waypoint waw  ams -> ber -> waw
     scenic: refused: it needs 6 entries, and dub supports 3
 
-A `waypoint` sends the packet to that router by any of the cheapest paths. A `link` sends it across
-that link, from the router where it is, and drops it if the link fails. So among a route's shortest
-lists, you get one with the fewest link entries.
+The route scenic is refused, because its list wouldn't fit, and a list is never cut short. Among a
+route's shortest lists, you get one with the fewest link entries, since those can't get around a failure.
 
-`fail` says whether each of those lists holds, strays or has its packets dropped once the routers
-have settled after the failure of a router, a link or a group. A failed router acts as if all its
-links had failed. Under a list that strays are the entries that go another way:
+## Trying failures
+
+The `fail` command says whether each of those lists holds, strays or has its packets dropped once the
+routers have settled after the failure of a router, a link or a group. A failed router acts as if all its
+links had failed, and a group's members all fail at once. Under a list that strays are the entries that
+go another way:
 
     $ out/waypoints fail fra-prg examples/europe.net examples/europe.routes
     plain: holds
@@ -53,8 +72,8 @@ links had failed. Under a list that strays are the entries that go another way:
 A list strays *into* a place if one of its entries can now touch it, couldn't on the intact network,
 and covers at least one hop of a leg that avoids it. One of several tied paths is enough.
 
-`audit` tries each router, link and group in turn, and gives the verdict of `fail` wherever a list
-doesn't hold. Drops come first, then strays into avoided places, then other strays. It leaves out the
+The `audit` command tries each router, link and group in turn, and gives the verdict of `fail` wherever a
+list doesn't hold. Drops come first, then strays into avoided places, then other strays. It leaves out the
 failures that take down a route's first or last router, since no list survives those:
 
     $ out/waypoints audit examples/europe.net examples/europe.routes
@@ -83,6 +102,8 @@ failures that take down a route's first or last router, since no list survives t
       east: strays, and its cost goes from 26 to 30
     scenic: refused: it needs 6 entries, and dub supports 3
 
+## Picking routes
+
 Each command takes `--only NAME`, to report on just some of the routes. A route's name picks that
 route. A router's name picks the routes that start there, even by a stretch, and not those that just
 pass through it or end there. Repeat the option to pick more:
@@ -91,9 +112,11 @@ pass through it or end there. Repeat the option to pick more:
     plain: holds
     cable: holds
 
-Picked routes are reported once each, in the order that they were declared, with the lines that they
-would get without `--only`. The others aren't compiled or audited, so their refusals and strays don't
-affect the exit code. A mistake anywhere in the files still stops the command.
+Routes are always reported once each, in the order that they were declared. A picked route gets the lines
+that it would get without `--only`. The others aren't compiled or audited, so their refusals and strays
+don't affect the exit code. A mistake anywhere in the files still stops the command.
+
+## Exit codes
 
 The exit code is 0 if all is well, 1 if a route is refused or a list doesn't hold, 2 for a mistake in
 the files or the command line, and 3 if the output couldn't be written. If its reader goes away, as
@@ -134,64 +157,41 @@ A file that's cut short is read as it stands, if what's left is valid. If
 
 ## What's proved and what's tested
 
-These are proved for every network and every route, whenever the compiler gives an answer. The proofs
-are about the answers that it works out. Reading your files and printing those answers are only tested,
-as listed below. Each rule names the files in src/ that have its claims.
+These things are proved for every network and every route, whenever the program gives an answer. Each
+names the files in src/ that have its claims.
 
-- A list is *faithful*: on the intact network it permits at least one path, and every path that it
-  permits follows the route to its end, even when costs tie. No faithful list is shorter, and none
-  that's as short has fewer link entries. (compile.stet)
-- A list is never longer than its first router's limit. A route is refused if no faithful list would
-  fit, and never otherwise. (compile.stet, report.stet)
-- A route's cost is the cost of each path that follows it. (compile.stet)
-- A stretch means the same as its steps, however it's nested. Every route that's accepted joins up and
-  has as many steps as were written, and no stretch contains itself. (stretches.stet, plan.stet)
-- A leg never touches what it avoids, and is a cheapest path among those that don't. It avoids exactly
-  the places that it names and the members of the groups that it names. A group has exactly the members
-  that it names. (route.stet, plan.stet)
-- The path for a waypoint is a cheapest one, and its tied links are all the others that a cheapest path
-  can take, and no more. (cheapest.stet)
-- Whichever routers and links fail, a list gets the right verdict. (failure.stet)
-  - It holds if its packets still arrive, and only by paths that follow the route.
-  - It strays if they arrive by other paths. Its new cost and the entries that go another way are exact.
-  - Otherwise it's dropped, at the router where the first entry that can't be followed starts.
-- A stray comes with all the avoided places that it enters, and no others. The proof takes an entry to
-  cover a leg if they overlap when the route is measured by cost. That this is the same as sharing a
-  hop is only tested. (failure.stet, avoided.stet, compile.stet)
-- Of the failures that it's given, an audit finds each that would make the list stray or lose packets,
-  and no other. It leaves out those of the route's own ends. Its counts are exact, and its verdicts meet
-  the two rules above. (audit.stet)
-- `--only` picks exactly the routes that you name and those that start at a router that you name, once
-  each and in order. Without it, every route is picked. A name is called unknown exactly when no route
-  or router has it. (picking.stet)
-- There's no report unless every name after `--only` picks a route. Which name is blamed is only
-  tested. (picking.stet, main.stet)
-- A report has one part for each picked route and nothing else, and finds that all is well exactly when
-  each part does. (report.stet)
-- No command finds that all is well unless at least one route is picked, and every picked route has a
-  faithful list that fits. (report.stet, main.stet)
+- **A route means what it says.** A stretch is the same as its steps, and a route that's accepted joins
+  up and loses no step. A leg keeps clear of exactly the places and the groups' members that it names,
+  and is a cheapest path among those that do. (plan.stet, stretches.stet, route.stet)
+- **A list keeps to its route, and is the best that does.** On the intact network it permits some path,
+  and every path that it permits follows the route to its end, at the cost that's given. No such list is
+  shorter, and none that's as short has fewer link entries. A route is refused exactly when no such list
+  fits its first router's limit. A waypoint's path and tied links are exact. (compile.stet, cheapest.stet)
+- **A failure gets the right verdict.** That includes where packets are dropped, and a stray's new cost,
+  the entries that go another way and the avoided places that it enters. Of the failures that it's given,
+  an audit counts and finds exactly those in which the list doesn't hold, apart from those of the route's
+  own ends. (failure.stet, avoided.stet, audit.stet)
+- **A report covers exactly the picked routes,** once each and in order, and there's none unless every
+  name after `--only` picks a route. No command finds that all is well unless it has checked a route,
+  and every picked route has a list that fits. (picking.stet, report.stet, main.stet)
 
-These are only tested:
+The proofs are about the answers that the program works out, and what comes before and after that is only
+tested. That includes reading the command line and the files, reporting their mistakes, and turning what
+you wrote into the right network, groups and routes. It also includes the exit code and all the printed
+text, such as a refusal's reason and the order of an audit's lines.
 
-- reading the command line and the files, and reporting each mistake with its line, including a
-  declaration that runs on past a commented-out one
-- that the network, groups and routes are the ones that you wrote: what each name stands for, the links,
-  costs and limits, each route's name, start and steps, and the order of the routes
-- that `fail` and `audit` judge the same list that `compile` prints
-- that `fail` takes down the places that you named, and an audit is given every router, link and group
-- the exit code, including that `fail` and `audit` exit with 1 when a list strays or is dropped
-- the printed text, including that each path belongs to the entry and failure that it's shown for, a
-  refusal's reason and number of entries, and the order of an audit's lines
-- that a picked route gets the same lines as it would without `--only`, and that the others take no
-  time to compile or audit
-- which of several equally good lists a route gets, and that it's the same with or without the table
-  of cheapest paths that's described below
-- that the compiler always finishes with an answer, how long it takes, and the memory that it takes to
-  refuse a long route
+The steps that join the proved parts are only tested too: that `fail` and `audit` judge the list that
+`compile` prints, that they take down the right places, that an audit tries every router, link and group,
+and that `--only` changes no route's lines. The proof about avoided places takes an entry to cover a leg
+if they overlap by cost, and it's only tested that this is the same as sharing a hop. Nor is it proved
+which of several equally good lists a route gets, that the program always finishes, or how much time and
+memory it takes.
 
-On small random networks, every line that the commands print is compared with a model that lists
-every path and tries every list, each audit with what `fail` prints for every failure, and what
-`--only` prints with the whole report.
+On small random networks, the tests compare every line that the commands print with a slow model that
+lists every path and tries every list. To run the proofs and all the tests, use `stet prove --thorough`
+and then `stet test --thorough --scripts`.
+
+## Time and memory
 
 A route's memory grows with its limit and with the tied hops of its legs. Under a limit of 255,
 refusing an endless run of legs from corner to corner of a grid of 10,000 routers takes 1 GB.
@@ -209,4 +209,5 @@ if each has 300 links, or cuts a route on both sides of a large mesh, and more w
 
 Those times rely on a table of the cheapest paths between all routers, which takes 100 MB for 2,000. It's
 made if there are at most 3,000 routers, and about one picked route or more for every 50 of them. Without
-it the answers are the same, but a route with thousands of tied paths takes a search for each.
+it the answers are the same, which is only tested, but a route with thousands of tied paths takes a
+search for each.
