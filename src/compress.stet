@@ -100,8 +100,11 @@ fn run_round(
   var added = List<Spot>(), front = Front.new(size, fewest_links)
   front.advance(network, route, reached, sources)
   for done, source in sources {
+    // Every list so far is faithful.
     invariant reached.is_sound(network, route, size)
     invariant reached.improves(old reached, size, added)
+
+    // The front has moved past every spot that's been reached.
     invariant front.size == size and front.is_ahead_of(network, route, reached, [])
     invariant every each in sources {
       reached.by_spot.get(each) is some(here) and front.is_round_of(here)

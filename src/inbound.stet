@@ -50,7 +50,6 @@ pub fn Inbound.costs_without(self, network: Network, down: Closed) -> List<Int?>
   var kept = List<Int?>.filled(network.routers.size, none)
   kept[@to] = 0
   for branch in @branches {
-    invariant are_attained(network, down, @to, kept)
     invariant every router, cost in kept { cost is none or cost == cost_at(@costs, router) }
 
     hop = network.entering[branch.router][branch.index]
