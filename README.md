@@ -53,14 +53,15 @@ with the path that each entry gives:
     scenic: refused: it needs 6 entries, and dub supports 3
 
 The route scenic is refused, because its list wouldn't fit, and a list is never cut short. Among a
-route's shortest lists, you get one with the fewest link entries, since those can't get around a failure.
+route's shortest lists, you get one with the fewest link entries, since those can't get around a
+failure.
 
 ## Trying failures
 
 The `fail` command says whether each of those lists holds, strays or has its packets dropped once the
-routers have settled after the failure of a router, a link or a group. A failed router acts as if all its
-links had failed, and a group's members all fail at once. Under a list that strays are the entries that
-go another way:
+routers have settled after the failure of a router, a link or a group. A failed router acts as if all
+its links had failed, and a group's members all fail at once. Under a list that strays are the entries
+that go another way:
 
     $ out/waypoints fail fra-prg examples/europe.net examples/europe.routes
     plain: holds
@@ -72,9 +73,9 @@ go another way:
 A list strays *into* a place if one of its entries can now touch it, couldn't on the intact network,
 and covers at least one hop of a leg that avoids it. One of several tied paths is enough.
 
-The `audit` command tries each router, link and group in turn, and gives the verdict of `fail` wherever a
-list doesn't hold. Drops come first, then strays into avoided places, then other strays. It leaves out the
-failures that take down a route's first or last router, since no list survives those:
+The `audit` command tries each router, link and group in turn, and gives the verdict of `fail`
+wherever a list doesn't hold. Drops come first, then strays into avoided places, then other strays. It
+leaves out the failures that take down a route's first or last router, since no list survives those:
 
     $ out/waypoints audit examples/europe.net examples/europe.routes
     plain: holds in 18 of 20 failures
@@ -112,9 +113,9 @@ pass through it or end there. Repeat the option to pick more:
     plain: holds
     cable: holds
 
-Routes are always reported once each, in the order that they were declared. A picked route gets the lines
-that it would get without `--only`. The others aren't compiled or audited, so their refusals and strays
-don't affect the exit code. A mistake anywhere in the files still stops the command.
+Routes are always reported once each, in the order that they were declared. A picked route gets the
+lines that it would get without `--only`. The others aren't compiled or audited, so their refusals and
+strays don't affect the exit code. A mistake anywhere in the files still stops the command.
 
 ## Exit codes
 
@@ -160,32 +161,33 @@ A file that's cut short is read as it stands, if what's left is valid. If
 These things are proved for every network and every route, whenever the program gives an answer. Each
 names the files in src/ that have its claims.
 
-- **A route means what it says.** A stretch is the same as its steps, and a route that's accepted joins
-  up and loses no step. A leg keeps clear of exactly the places and the groups' members that it names,
-  and is a cheapest path among those that do. (plan.stet, stretches.stet, route.stet)
-- **A list keeps to its route, and is the best that does.** On the intact network it permits some path,
-  and every path that it permits follows the route to its end, at the cost that's given. No such list is
-  shorter, and none that's as short has fewer link entries. A route is refused exactly when no such list
-  fits its first router's limit. A waypoint's path and tied links are exact. (compile.stet, cheapest.stet)
-- **A failure gets the right verdict.** That includes where packets are dropped, and a stray's new cost,
-  the entries that go another way and the avoided places that it enters. Of the failures that it's given,
-  an audit counts and finds exactly those in which the list doesn't hold, apart from those of the route's
-  own ends. (failure.stet, avoided.stet, audit.stet)
+- **A route means what it says.** A stretch is the same as its steps, and a route that's accepted
+  joins up and loses no step. A leg keeps clear of exactly the places and the groups' members that it
+  names, and is a cheapest path among those that do. (plan.stet, stretches.stet, route.stet)
+- **A list keeps to its route, and is the best that does.** On the intact network it permits some
+  path, and every path that it permits follows the route to its end, at the cost that's given. No such
+  list is shorter, and none that's as short has fewer link entries. A route is refused exactly when no
+  such list fits its first router's limit. A waypoint's path and tied links are exact. (compile.stet,
+  cheapest.stet)
+- **A failure gets the right verdict.** That includes where packets are dropped, and a stray's new
+  cost, the entries that go another way and the avoided places that it enters. Of the failures that
+  it's given, an audit counts and finds exactly those in which the list doesn't hold, apart from those
+  of the route's own ends. (failure.stet, avoided.stet, audit.stet)
 - **A report covers exactly the picked routes,** once each and in order, and there's none unless every
   name after `--only` picks a route. No command finds that all is well unless it has checked a route,
   and every picked route has a list that fits. (picking.stet, report.stet, main.stet)
 
-The proofs are about the answers that the program works out, and what comes before and after that is only
-tested. That includes reading the command line and the files, reporting their mistakes, and turning what
-you wrote into the right network, groups and routes. It also includes the exit code and all the printed
-text, such as a refusal's reason and the order of an audit's lines.
+The proofs are about the answers that the program works out, and what comes before and after that is
+only tested. That includes reading the command line and the files, reporting their mistakes, and
+turning what you wrote into the right network, groups and routes. It also includes the exit code and
+all the printed text, such as a refusal's reason and the order of an audit's lines.
 
 The steps that join the proved parts are only tested too: that `fail` and `audit` judge the list that
-`compile` prints, that they take down the right places, that an audit tries every router, link and group,
-and that `--only` changes no route's lines. The proof about avoided places takes an entry to cover a leg
-if they overlap by cost, and it's only tested that this is the same as sharing a hop. Nor is it proved
-which of several equally good lists a route gets, that the program always finishes, or how much time and
-memory it takes.
+`compile` prints, that they take down the right places, that an audit tries every router, link and
+group, and that `--only` changes no route's lines. The proof about avoided places takes an entry to
+cover a leg if they overlap by cost, and tests check that this is the same as sharing a hop. It's also
+only tested which of several equally good lists a route gets, that the program always finishes, and
+how much time and memory it takes.
 
 On small random networks, the tests compare every line that the commands print with a slow model that
 lists every path and tries every list. To run the proofs and all the tests, use `stet prove --thorough`
@@ -207,7 +209,7 @@ with the square of its routes' length, so on a ring of that size, routes of 900 
 1.4 GB. It also grows with the number and size of the groups. Hundreds of groups take nearly a minute
 if each has 300 links, or cuts a route on both sides of a large mesh, and more would take longer.
 
-Those times rely on a table of the cheapest paths between all routers, which takes 100 MB for 2,000. It's
-made if there are at most 3,000 routers, and about one picked route or more for every 50 of them. Without
-it the answers are the same, which is only tested, but a route with thousands of tied paths takes a
-search for each.
+Those times rely on a table of the cheapest paths between all routers, which takes 100 MB for 2,000.
+It's made if there are at most 3,000 routers, and about one picked route or more for every 50 of them.
+Without it the answers are the same, which is only tested, but a route with thousands of tied paths
+takes a search for each.
